@@ -1,0 +1,3 @@
+// Measures how unevenly something is spread, with Lorenz curves and the Gini and Theil indexes.
+
+pub module
