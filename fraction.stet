@@ -1,0 +1,75 @@
+// Exact fractions of any size, in which the package gives its shares and Gini indexes.
+
+import big { Integer }
+
+// A fraction is always in lowest terms, so `==` compares values.
+pub type Fraction { pub readonly numerator: Integer, pub readonly denominator: Integer }
+
+pub Fraction is Equal
+
+pub Fraction is Shown {
+  fn text(self) -> Text {
+    if @denominator.to_int() == 1 { "{@numerator}" } else { "{@numerator}/{@denominator}" }
+  }
+}
+
+pub fn Fraction.new(numerator: Int, denominator: Int = 1) -> Fraction {
+  require denominator != 0
+
+  Fraction.of_big(Integer.from_int(numerator), Integer.from_int(denominator))
+}
+
+pub fn Fraction.of_big(numerator: Integer, denominator: Integer) -> Fraction {
+  require not denominator.is_zero()
+
+  common = gcd(numerator, denominator).mul_int(denominator.sign())
+  Fraction {
+    numerator: divide_exactly(numerator, common),
+    denominator: divide_exactly(denominator, common),
+  }
+}
+
+pub fn Fraction.add(self, other: Fraction) -> Fraction {
+  // Only a factor that the denominators share can cancel. Looking for no other keeps a long sum
+  // fast, since each gcd then has one small argument.
+  shared = gcd(@denominator, other.denominator)
+  own = divide_exactly(@denominator, shared)
+  sum = @numerator.mul(divide_exactly(other.denominator, shared)).add(other.numerator.mul(own))
+  common = gcd(sum, shared)
+  Fraction {
+    numerator: divide_exactly(sum, common),
+    denominator: own.mul(divide_exactly(other.denominator, common)),
+  }
+}
+
+pub fn Fraction.sub(self, other: Fraction) -> Fraction {
+  @add(Fraction { numerator: other.numerator.neg(), denominator: other.denominator })
+}
+
+pub fn Fraction.mul(self, other: Fraction) -> Fraction {
+  Fraction.of_big(@numerator.mul(other.numerator), @denominator.mul(other.denominator))
+}
+
+pub fn Fraction.div(self, other: Fraction) -> Fraction {
+  require not other.numerator.is_zero()
+
+  Fraction.of_big(@numerator.mul(other.denominator), @denominator.mul(other.numerator))
+}
+
+// Returns -1, 0 or 1, as this fraction is less than, equal to or greater than the other.
+pub fn Fraction.compare(self, other: Fraction) -> Int {
+  @numerator.mul(other.denominator).compare(other.numerator.mul(@denominator))
+}
+
+// Returns the nearest F64, which is an infinity if the fraction is beyond an F64's range.
+pub fn Fraction.to_float(self) -> F64 {
+  @numerator.divide_to_float(@denominator) else F64.infinity().copysign(F64(@numerator.sign()))
+}
+
+fn gcd(a: Integer, b: Integer) -> Integer { a.magnitude.gcd(b.magnitude).to_integer() }
+
+fn divide_exactly(multiple: Integer, factor: Integer) -> Integer {
+  division = multiple.div_rem_truncated(factor) else panic("a common factor is never 0")
+  if not division.remainder.is_zero() { panic("a common factor leaves no remainder") }
+  division.quotient
+}
