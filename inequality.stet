@@ -2,6 +2,14 @@
 
 pub module
 
+import ./curve
 import ./fraction
+import ./population
+import ./problem
 
+pub type Row = population.Row
+pub type Population = population.Population
+pub type Curve = curve.Curve
+pub type Point = curve.Point
 pub type Fraction = fraction.Fraction
+pub type Problem = problem.Problem

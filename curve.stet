@@ -1,0 +1,74 @@
+// Lorenz curves. A curve is kept as running sums in whole numbers, and is only divided into shares
+// when a caller asks for one, so nothing is rounded on the way.
+
+import big { Integer }
+import ./fraction { Fraction }
+
+// Some holders who each have the same amount: their weight, and what they hold together.
+internal data Block { weight: Integer, total: Integer }
+
+// The weight of everyone up to some place in the order, and what they hold together.
+internal data Corner { weight: Integer, total: Integer }
+
+// A point of a curve: the bottom `holders` of the population have `share` of the total.
+pub data Point { holders: Fraction, share: Fraction }
+
+// The share of the total that's held by each bottom fraction of a population.
+pub type Curve { corners: List<Corner> }
+
+// Builds a curve from blocks that are in order of amount, the lowest first. Each must have some
+// weight. Returns none if they hold nothing, since then there are no shares.
+internal fn Curve.of_blocks(blocks: [Block]) -> Curve? {
+  var corners = List<Corner>()
+  var reached = Corner { weight: Integer.from_int(0), total: Integer.from_int(0) }
+  for at, block in blocks {
+    next = Corner {
+      weight: reached.weight.add(block.weight),
+      total: reached.total.add(block.total),
+    }
+
+    // The curve only bends where the amount changes.
+    if at == 0 or blocks[at - 1].is_poorer_than(block) { corners.push(reached) }
+    reached = next
+  }
+
+  if reached.total.is_zero() { return none }
+  corners.push(reached)
+  Curve { corners }
+}
+
+internal fn Block.is_poorer_than(self, other: Block) -> Bool {
+  @total.mul(other.weight).compare(other.total.mul(@weight)) < 0
+}
+
+// Returns the points where the curve bends, with (0, 0) first and (1, 1) last. It's straight
+// between them.
+pub fn Curve.points(self) -> List<Point> {
+  end = @end()
+  @corners.map(corner => Point {
+    holders: Fraction.of_big(corner.weight, end.weight),
+    share: Fraction.of_big(corner.total, end.total),
+  })
+}
+
+// Returns the Gini index, which is 0 if all have the same, and nears 1 as one holder gets it all.
+pub fn Curve.gini(self) -> Fraction {
+  end = @end()
+  Fraction.of_big(@spread(), end.weight.mul(end.total))
+}
+
+// Returns twice the area between the curve and its diagonal, by the shoelace formula. That's also
+// the sum, over all pairs of holders, of the gap between their amounts times both weights.
+fn Curve.spread(self) -> Integer {
+  var sum = Integer.from_int(0)
+  for at in 1..@corners.size {
+    from = @corners[at - 1]
+    to = @corners[at]
+    sum = sum.add(from.weight.mul(to.total).sub(to.weight.mul(from.total)))
+  }
+
+  sum
+}
+
+// Returns the last corner, which has the whole weight and the whole total.
+fn Curve.end(self) -> read Corner { @corners[@corners.size - 1] }

@@ -1,0 +1,28 @@
+// Small generated populations, and the textbook definitions to judge them by. The definitions work
+// on a plain list with one amount for each person, and call nothing of the package's.
+
+import inequality { Curve, Population, Row }
+
+// With so few values, ties, zeros and curves that touch are common.
+pub type Amount = Int where 0 <= it <= 12
+pub type Weight = Int where 0 <= it <= 4
+pub data SmallRow { amount: Amount, weight: Weight }
+
+// The first row has some weight and some amount, so that every sample has a curve.
+pub data Sample { first: SmallRow, rest: List<SmallRow> }
+
+pub fn Sample.rows(self) -> List<Row> {
+  var rows: List<Row> = [Row { amount: @first.amount + 1, weight: @first.weight + 1 }]
+  for row in @rest { rows.push(Row { amount: row.amount, weight: row.weight }) }
+  rows
+}
+
+pub fn Sample.curve(self) -> Curve { Population(@rows()).curve }
+
+// Lists each person's amount, the lowest first.
+pub fn people(rows: [Row]) -> List<Int> {
+  rows.flat_map(row => List.filled(row.weight, row.amount)).sorted()
+}
+
+// Adds up the gap between two amounts, over all ordered pairs.
+pub fn all_gaps(amounts: [Int]) -> Int { amounts.sum(a => amounts.sum(b => (a - b).abs())) }
