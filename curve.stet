@@ -51,6 +51,28 @@ pub fn Curve.points(self) -> List<Point> {
   })
 }
 
+// Returns the share of the total that the bottom `holders` of the population have.
+pub fn Curve.bottom_share(self, holders: Fraction) -> Fraction {
+  require holders.is_share()
+
+  end = @end()
+  weight = holders.mul(Fraction.whole(end.weight))
+  passed =
+    @corners[1..].partition_point(corner => Fraction.whole(corner.weight).compare(weight) < 0)
+  from = @corners[passed]
+  to = @corners[passed + 1]
+  amount = Fraction.of_big(to.total.sub(from.total), to.weight.sub(from.weight))
+  held = Fraction.whole(from.total).add(amount.mul(weight.sub(Fraction.whole(from.weight))))
+  held.div(Fraction.whole(end.total))
+}
+
+// Returns the share of the total that the top `holders` of the population have.
+pub fn Curve.top_share(self, holders: Fraction) -> Fraction {
+  require holders.is_share()
+
+  @bottom_share(holders.rest()).rest()
+}
+
 // Returns the Gini index, which is 0 if all have the same, and nears 1 as one holder gets it all.
 pub fn Curve.gini(self) -> Fraction {
   end = @end()

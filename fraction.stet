@@ -29,6 +29,20 @@ pub fn Fraction.of_big(numerator: Integer, denominator: Integer) -> Fraction {
   }
 }
 
+internal fn Fraction.whole(take number: Integer) -> Fraction {
+  Fraction { numerator: number, denominator: Integer.from_int(1) }
+}
+
+// Returns true if the fraction is from 0 to 1.
+pub fn Fraction.is_share(self) -> Bool {
+  not @numerator.negative and @numerator.compare(@denominator) <= 0
+}
+
+// Returns 1 minus this fraction.
+internal fn Fraction.rest(self) -> Fraction {
+  Fraction { numerator: @denominator.sub(@numerator), denominator: @denominator }
+}
+
 pub fn Fraction.add(self, other: Fraction) -> Fraction {
   // Only a factor that the denominators share can cancel. Looking for no other keeps a long sum
   // fast, since each gcd then has one small argument.

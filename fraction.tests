@@ -21,3 +21,8 @@ test "arithmetic follows the school rules, in lowest terms" (a: Top, b: Bottom, 
   expect left.compare(right) == (a * d - c * b).sign()
   if c != 0 { expect left.div(right) == Fraction(a * d, b * c) }
 }
+
+test "a share is from 0 to 1" (a: Top, b: Bottom) {
+  expect Fraction(a, b).is_share() == (0 <= a <= b)
+  expect Fraction(a, b).rest() == Fraction(b - a, b)
+}

@@ -26,3 +26,10 @@ pub fn people(rows: [Row]) -> List<Int> {
 
 // Adds up the gap between two amounts, over all ordered pairs.
 pub fn all_gaps(amounts: [Int]) -> Int { amounts.sum(a => amounts.sum(b => (a - b).abs())) }
+
+// Cuts each person into `slices` equal slices, and adds up the amounts of the lowest `taken`
+// slices. That's a share of `slices * amounts.sum()`.
+pub fn held_by_slices(amounts: [Int], slices: Int, taken: Int) -> Int {
+  whole = taken / slices
+  amounts[..whole].sum() * slices + (amounts.get(whole) else 0) * (taken % slices)
+}
