@@ -14,3 +14,6 @@ SPEC.md is silent on these. Each has the answer that the package gives today.
 5. The parts of a split among groups add up to the whole, and none is negative.
 6. The true figure for any data that fits the brackets lies within their bounds.
 7. Data that has no answer is refused with the reason. It never gives a wrong number, an overflow or a NaN.
+
+## Other rules
+- A row whose weight is 0 counts for nothing, but its amount is still checked.

@@ -8,6 +8,7 @@ import ./population
 import ./problem
 
 pub type Row = population.Row
+pub type FloatRow = population.FloatRow
 pub type Population = population.Population
 pub type Curve = curve.Curve
 pub type Point = curve.Point

@@ -7,6 +7,9 @@ import ./problem { Problem }
 // An amount that each of `weight` holders has. A row whose weight is 0 counts for nothing.
 pub data Row { amount: Int, weight: Int = 1 }
 
+// A row whose numbers needn't be whole, as a survey's weights seldom are.
+pub data FloatRow { amount: F64, weight: F64 = 1.0 }
+
 // A row that has been checked, and has some weight.
 data Holder { amount: Integer, weight: Integer }
 
@@ -30,6 +33,35 @@ pub fn Population.new(rows: [Row]) -> Population fails Problem {
 // Takes one amount for each holder.
 pub fn Population.of_amounts(amounts: [Int]) -> Population fails Problem {
   Population.new(amounts.map(amount => Row { amount }))
+}
+
+// Takes each float as the decimal that it prints as, so 0.1 is exactly a tenth. Its binary value
+// would make the curve of 0.1, 0.2 and 0.3 differ from that of 1, 2 and 3.
+pub fn Population.of_floats(rows: [FloatRow]) -> Population fails Problem {
+  for at, row in rows {
+    if not row.amount.is_finite() or not row.weight.is_finite() { fail :not_finite(at) }
+    if row.amount < 0.0 or row.weight < 0.0 { fail :negative(at) }
+  }
+
+  counted = rows.filter(row => row.weight > 0.0)
+  amounts = in_common_unit(counted.map(row => row.amount))
+  weights = in_common_unit(counted.map(row => row.weight))
+  Population.of_holders(List.filled_by(counted.size, at => Holder {
+    amount: amounts[at],
+    weight: weights[at],
+  }))
+}
+
+// Multiplies finite numbers by one power of ten that makes them all whole. That loses nothing,
+// since no result of this package depends on the unit.
+fn in_common_unit(numbers: [F64]) -> List<Integer> {
+  decimals = numbers.map(number => number.decimal_digits() else panic("the numbers are finite"))
+  lowest = decimals.map(((_, exponent)) => exponent).min() else return []
+  var powers = Map<Int, Integer>()
+  decimals.map(((digits, exponent)) => {
+    power = powers.get_or_insert_by(exponent, () => Integer.from_int(10).pow(exponent - lowest))
+    power.mul_int(digits)
+  })
 }
 
 fn Population.of_holders(take holders: List<Holder>) -> Population fails Problem {

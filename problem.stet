@@ -1,5 +1,5 @@
 // Why some data was refused. A number is a position in the caller's list, counted from 0.
-pub type Problem = no_holders | nothing_held | negative(Int)
+pub type Problem = no_holders | nothing_held | negative(Int) | not_finite(Int)
 
 pub Problem is Shown {
   fn text(self) -> Text {
@@ -7,6 +7,7 @@ pub Problem is Shown {
       :no_holders => "there's nobody to measure: no item has a weight or a count above 0"
       :nothing_held => "every amount is 0, so there are no shares"
       :negative(at) => "the item at index {at} has a negative number"
+      :not_finite(at) => "the item at index {at} has an infinity or a NaN"
     }
   }
 }
