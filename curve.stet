@@ -1,6 +1,8 @@
 // Lorenz curves. A curve is kept as running sums in whole numbers, and is only divided into shares
 // when a caller asks for one, so nothing is rounded on the way.
 
+part ranking
+
 import big { Integer }
 import ./fraction { Fraction }
 

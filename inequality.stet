@@ -12,5 +12,6 @@ pub type FloatRow = population.FloatRow
 pub type Population = population.Population
 pub type Curve = curve.Curve
 pub type Point = curve.Point
+pub type Ranking = curve.Ranking
 pub type Fraction = fraction.Fraction
 pub type Problem = problem.Problem

@@ -33,3 +33,12 @@ pub fn held_by_slices(amounts: [Int], slices: Int, taken: Int) -> Int {
   whole = taken / slices
   amounts[..whole].sum() * slices + (amounts.get(whole) else 0) * (taken % slices)
 }
+
+// Returns how far a's curve is above b's at each of `a.size * b.size` even steps, and at 0. Both
+// curves are straight between the steps. The unit is 1 / (steps * a.sum() * b.sum()).
+pub fn gaps_between(a: [Int], b: [Int]) -> List<Int> {
+  List.filled_by(a.size * b.size + 1, step => {
+    held_by_slices(a, b.size, step) * a.size * b.sum()
+      - held_by_slices(b, a.size, step) * b.size * a.sum()
+  })
+}
