@@ -45,12 +45,10 @@ internal fn Block.is_poorer_than(self, other: Block) -> Bool {
 
 // Returns the points where the curve bends, with (0, 0) first and (1, 1) last. It's straight
 // between them.
-pub fn Curve.points(self) -> List<Point> {
-  end = @end()
-  @corners.map(corner => Point {
-    holders: Fraction.of_big(corner.weight, end.weight),
-    share: Fraction.of_big(corner.total, end.total),
-  })
+pub fn Curve.points(self) -> List<Point> { @corners.map(corner => corner.as_point(@end())) }
+
+fn Corner.as_point(self, end: Corner) -> Point {
+  Point { holders: Fraction.of_big(@weight, end.weight), share: Fraction.of_big(@total, end.total) }
 }
 
 // Returns the share of the total that the bottom `holders` of the population have.

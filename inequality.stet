@@ -13,5 +13,6 @@ pub type Population = population.Population
 pub type Curve = curve.Curve
 pub type Point = curve.Point
 pub type Ranking = curve.Ranking
+pub type Crossing = curve.Crossing
 pub type Fraction = fraction.Fraction
 pub type Problem = problem.Problem

@@ -10,8 +10,17 @@ pub type Ranking =
   | more_equal
   // Its curve is nowhere higher, and somewhere lower.
   | less_equal
-  // Each curve is higher somewhere, so they can't be ranked.
-  | crossing
+  // Each curve is higher somewhere, so they can't be ranked. This has every crossing, in order.
+  | crossing(List<Crossing>)
+
+// A place where two curves change sides. They meet at `from` and part at `to`, which is the same
+// point unless they run together for a while. Curves that touch and keep their sides don't cross.
+pub data Crossing {
+  from: Point,
+  to: Point,
+  // True if the curve that `rank` was called on is the higher one just before they meet.
+  was_higher: Bool,
+}
 
 // A stretch over which both curves are straight, and the corner that each one is coming from.
 // `lead` is 1, 0 or -1, as the first curve is above, on or below the second at the stretch's end.
@@ -28,7 +37,7 @@ pub fn Curve.rank(self, other: Curve) -> Ranking {
     (false, false) => :same
     (true, false) => :more_equal
     (false, true) => :less_equal
-    (true, true) => :crossing
+    (true, true) => :crossing(crossings_of(first, second, stretches))
   }
 }
 
@@ -58,6 +67,57 @@ fn stretches_of(first: [Corner], second: [Corner]) -> List<Stretch> {
   }
 
   stretches
+}
+
+fn crossings_of(first: [Corner], second: [Corner], stretches: [Stretch]) -> List<Crossing> {
+  var crossings = List<Crossing>()
+  var last_apart: Size? = none
+  for at, stretch in stretches {
+    if stretch.lead == 0 { continue }
+    if last_apart is some(before) and stretches[before].lead != stretch.lead {
+      was_higher = stretch.lead < 0
+      if before + 1 == at {
+        point = stretch.intersection(first, second)
+        crossings.push(Crossing { from: point, to: point, was_higher })
+      } else {
+        from = stretches[before + 1].shared_end(first, second)
+        to = stretches[at - 1].shared_end(first, second)
+        crossings.push(Crossing { from, to, was_higher })
+      }
+    }
+
+    last_apart = at
+  }
+
+  crossings
+}
+
+// Returns the point inside a stretch where the curves change sides.
+fn Stretch.intersection(self, first: [Corner], second: [Corner]) -> Point {
+  from = first[@first]
+  to = first[@first + 1]
+
+  // The first curve's segment is cut in the ratio of its ends' distances from the second's line.
+  before = from.height_over(second[@second], second[@second + 1]).abs()
+  after = to.height_over(second[@second], second[@second + 1]).abs()
+  cut = to.times(before).plus(from.times(after))
+  cut.as_point(first[first.size - 1].times(before.add(after)))
+}
+
+// Returns the end of a stretch whose lead is 0, which is on both curves.
+fn Stretch.shared_end(self, first: [Corner], second: [Corner]) -> Point {
+  a = first[@first + 1]
+  b = second[@second + 1]
+  end = first[first.size - 1]
+  if a.weight.compare(b.weight) <= 0 { a.as_point(end) } else { b.as_point(end) }
+}
+
+fn Corner.times(self, factor: Integer) -> Corner {
+  Corner { weight: @weight.mul(factor), total: @total.mul(factor) }
+}
+
+fn Corner.plus(self, other: Corner) -> Corner {
+  Corner { weight: @weight.add(other.weight), total: @total.add(other.total) }
 }
 
 // Returns how far this corner is above the line through two others, times the width between them.
