@@ -4,6 +4,8 @@
 part ranking
 
 import big { Integer }
+import math
+import ./entropy { divergence }
 import ./fraction { Fraction }
 
 // Some holders who each have the same amount: their weight, and what they hold together.
@@ -60,8 +62,8 @@ pub fn Curve.bottom_share(self, holders: Fraction) -> Fraction {
   passed =
     @corners[1..].partition_point(corner => Fraction.whole(corner.weight).compare(weight) < 0)
   from = @corners[passed]
-  to = @corners[passed + 1]
-  amount = Fraction.of_big(to.total.sub(from.total), to.weight.sub(from.weight))
+  block = @corners[passed + 1].since(from)
+  amount = Fraction.of_big(block.total, block.weight)
   held = Fraction.whole(from.total).add(amount.mul(weight.sub(Fraction.whole(from.weight))))
   held.div(Fraction.whole(end.total))
 }
@@ -90,6 +92,35 @@ fn Curve.spread(self) -> Integer {
   }
 
   sum
+}
+
+// Returns Theil's T index, in natural logarithms. It's 0 if all have the same, and ln(n) if one
+// holder in n has it all.
+pub fn Curve.theil(self) -> F64 { @sum_by_block(divergence) }
+
+// Returns the mean log deviation, which is Theil's L index. Returns none if anyone holds nothing,
+// since it's then infinite.
+pub fn Curve.mean_log_deviation(self) -> F64? {
+  if @corners[1].total.is_zero() { return none }
+  @sum_by_block((share, holders, whole) => divergence(holders, share, whole))
+}
+
+// Adds up a term for each straight part of the curve. `term` gets that part's share of the total
+// and of the holders, as two numerators and their common denominator.
+fn Curve.sum_by_block(self, term: fn(Integer, Integer, Integer) -> F64) -> F64 {
+  end = @end()
+  whole = end.weight.mul(end.total)
+  var sum = math.ExactSum.new()
+  for at in 1..@corners.size {
+    block = @corners[at].since(@corners[at - 1])
+    sum.add(term(block.total.mul(end.weight), block.weight.mul(end.total), whole))
+  }
+
+  sum.value()
+}
+
+fn Corner.since(self, earlier: Corner) -> Block {
+  Block { weight: @weight.sub(earlier.weight), total: @total.sub(earlier.total) }
 }
 
 // Returns the last corner, which has the whole weight and the whole total.

@@ -42,3 +42,25 @@ pub fn gaps_between(a: [Int], b: [Int]) -> List<Int> {
       - held_by_slices(b, a.size, step) * b.size * a.sum()
   })
 }
+
+pub fn mean(amounts: [Int]) -> F64 { F64(amounts.sum()) / F64(amounts.size) }
+
+pub fn plain_theil(amounts: [Int]) -> F64 {
+  var sum = 0.0
+  for amount in amounts {
+    ratio = F64(amount) / mean(amounts)
+    if amount > 0 { sum += ratio * ratio.ln() }
+  }
+
+  sum / F64(amounts.size)
+}
+
+// This is infinite if any amount is 0.
+pub fn plain_log_deviation(amounts: [Int]) -> F64 {
+  var sum = 0.0
+  for amount in amounts { sum += (mean(amounts) / F64(amount)).ln() }
+  sum / F64(amounts.size)
+}
+
+// The plain formulas round at every step, so they're only this good.
+pub fn is_close(a: F64, b: F64) -> Bool { a == b or (a - b).abs() <= 1e-12 }

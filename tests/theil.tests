@@ -1,0 +1,55 @@
+import inequality { Curve, FloatRow, Population }
+import ./model { Sample, is_close, people, plain_log_deviation, plain_theil }
+
+fn curve_of(amounts: [Int]) -> Curve { Population.of_amounts(amounts).curve }
+
+fn has_14_digits(found: F64, exact: F64) -> Bool { (found - exact).abs() <= exact * 1e-14 }
+
+fn has_indexes(curve: Curve, theil: F64, log_deviation: F64) -> Bool {
+  found = curve.mean_log_deviation() else return false
+  has_14_digits(curve.theil(), theil) and has_14_digits(found, log_deviation)
+}
+
+// The expected values were worked out to 80 digits with Python's decimal module.
+test "both indexes keep their digits, however small or large they are" {
+  large = 1_000_000_000_000_000_000
+  expect has_indexes(curve_of([1, 2, 3, 4, 5]), 0.11968759358350925, 0.1411139401117005)
+  expect has_indexes(curve_of([937, 1063]), 0.001985814835309067, 0.001988448691951994)
+  expect has_indexes(curve_of([999, 1000, 1002]), 7.771364869104342e-7, 7.770137571970205e-7)
+  expect has_indexes(curve_of([large - 1, large + 1]), 5e-37, 5e-37)
+  expect has_indexes(curve_of([1, large]), 0.6931471805599453, 20.030118656386467)
+
+  extremes = Population.of_floats([FloatRow { amount: 5e-324 }, FloatRow { amount: 1e308 }])
+  expect has_indexes(extremes.curve, 0.6931471805599453, 726.1190232493415)
+}
+
+expect has_indexes(curve_of([4, 4, 4]), 0.0, 0.0)
+
+test "one holder in n who has it all gives ln(n), and no log deviation" {
+  curve = curve_of([0, 0, 0, 0, 0, 0, 3])
+  expect has_14_digits(curve.theil(), 7.0.ln())
+  expect curve.mean_log_deviation() is none
+
+  rows = [FloatRow { amount: 0.0, weight: 1e300 }, FloatRow { amount: 1.0, weight: 1e-300 }]
+  expect has_14_digits(Population.of_floats(rows).curve.theil(), 600.0 * 10.0.ln())
+}
+
+test "both indexes follow their definitions" (sample: Sample) {
+  amounts = people(sample.rows())
+  curve = sample.curve()
+  expect is_close(curve.theil(), plain_theil(amounts))
+  expect is_close(curve.mean_log_deviation() else F64.infinity(), plain_log_deviation(amounts))
+}
+
+test "any floats are refused, or give finite indexes" (numbers: List<(F64, F64)>) {
+  rows = numbers.map(((amount, weight)) => FloatRow { amount: amount.abs(), weight: weight.abs() })
+  population = Population.of_floats(rows) catch _ {
+    expect rows.any(row => not row.amount.is_finite() or not row.weight.is_finite())
+      or rows.all(row => row.amount == 0.0 or row.weight == 0.0)
+
+    return
+  }
+
+  expect 0.0 <= population.curve.theil() < F64.infinity()
+  if population.curve.mean_log_deviation() is some(index) { expect 0.0 <= index < F64.infinity() }
+}
