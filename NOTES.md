@@ -17,3 +17,5 @@ SPEC.md is silent on these. Each has the answer that the package gives today.
 
 ## Other rules
 - A row whose weight is 0 counts for nothing, but its amount is still checked.
+- A label whose rows all have a weight of 0 isn't listed as a group.
+- Labels are compared exactly, so "North" and "north" are two groups. Rows with no label make up the group "".

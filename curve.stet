@@ -41,6 +41,16 @@ internal fn Curve.of_blocks(blocks: [Block]) -> Curve? {
   Curve { corners }
 }
 
+internal fn Block.sum(blocks: [Block]) -> Block {
+  var weight = Integer.from_int(0), total = Integer.from_int(0)
+  for block in blocks {
+    weight = weight.add(block.weight)
+    total = total.add(block.total)
+  }
+
+  Block { weight, total }
+}
+
 internal fn Block.is_poorer_than(self, other: Block) -> Bool {
   @total.mul(other.weight).compare(other.total.mul(@weight)) < 0
 }
@@ -122,6 +132,8 @@ fn Curve.sum_by_block(self, term: fn(Integer, Integer, Integer) -> F64) -> F64 {
 fn Corner.since(self, earlier: Corner) -> Block {
   Block { weight: @weight.sub(earlier.weight), total: @total.sub(earlier.total) }
 }
+
+internal fn Curve.as_block(self) -> Block { @end().since(@corners[0]) }
 
 // Returns the last corner, which has the whole weight and the whole total.
 fn Curve.end(self) -> read Corner { @corners[@corners.size - 1] }

@@ -4,6 +4,7 @@ pub module
 
 import ./curve
 import ./fraction
+import ./groups
 import ./population
 import ./problem
 
@@ -14,5 +15,9 @@ pub type Curve = curve.Curve
 pub type Point = curve.Point
 pub type Ranking = curve.Ranking
 pub type Crossing = curve.Crossing
+pub type Split = groups.Split
+pub type Group = groups.Group
+pub type GiniParts = groups.GiniParts
+pub type TheilParts = groups.TheilParts
 pub type Fraction = fraction.Fraction
 pub type Problem = problem.Problem

@@ -2,18 +2,20 @@
 
 import big { Integer }
 import ./curve { Block, Curve }
+import ./groups { Split }
 import ./problem { Problem }
 
 // An amount that each of `weight` holders has. A row whose weight is 0 counts for nothing.
-pub data Row { amount: Int, weight: Int = 1 }
+pub data Row { amount: Int, weight: Int = 1, group: Text = "" }
 
 // A row whose numbers needn't be whole, as a survey's weights seldom are.
-pub data FloatRow { amount: F64, weight: F64 = 1.0 }
+pub data FloatRow { amount: F64, weight: F64 = 1.0, group: Text = "" }
 
 // A row that has been checked, and has some weight.
-data Holder { amount: Integer, weight: Integer }
+data Holder { amount: Integer, weight: Integer, group: Text }
 
-pub type Population { pub readonly curve: Curve }
+// The holders are in order of amount.
+pub type Population { holders: List<Holder>, pub readonly curve: Curve }
 
 // Takes the rows in any order.
 pub fn Population.new(rows: [Row]) -> Population fails Problem {
@@ -24,6 +26,7 @@ pub fn Population.new(rows: [Row]) -> Population fails Problem {
     holders.push(Holder {
       amount: Integer.from_int(row.amount),
       weight: Integer.from_int(row.weight),
+      group: row.group,
     })
   }
 
@@ -49,6 +52,7 @@ pub fn Population.of_floats(rows: [FloatRow]) -> Population fails Problem {
   Population.of_holders(List.filled_by(counted.size, at => Holder {
     amount: amounts[at],
     weight: weights[at],
+    group: counted[at].group,
   }))
 }
 
@@ -68,7 +72,14 @@ fn Population.of_holders(take holders: List<Holder>) -> Population fails Problem
   if holders.is_empty() { fail :no_holders }
   holders.sort_with((a, b) => a.amount.compare(b.amount) < 0)
   curve = Curve.of_blocks(holders.map(holder => holder.block())) else fail :nothing_held
-  Population { curve }
+  Population { holders, curve }
+}
+
+// Says how much of each index lies within the groups, and how much between them.
+pub fn Population.split(self) -> Split {
+  var members = Map<Text, List<Block>>()
+  for holder in @holders { members.get_or_insert(holder.group, []).push(holder.block()) }
+  groups.split(@curve, members)
 }
 
 fn Holder.block(self) -> Block { Block { weight: @weight, total: @amount.mul(@weight) } }

@@ -6,15 +6,15 @@ import inequality { Curve, Population, Row }
 // With so few values, ties, zeros and curves that touch are common.
 pub type Amount = Int where 0 <= it <= 12
 pub type Weight = Int where 0 <= it <= 4
-pub data SmallRow { amount: Amount, weight: Weight }
+pub type Label = east | north | west
+pub data SmallRow { amount: Amount, weight: Weight, label: Label }
 
 // The first row has some weight and some amount, so that every sample has a curve.
 pub data Sample { first: SmallRow, rest: List<SmallRow> }
 
 pub fn Sample.rows(self) -> List<Row> {
-  var rows: List<Row> = [Row { amount: @first.amount + 1, weight: @first.weight + 1 }]
-  for row in @rest { rows.push(Row { amount: row.amount, weight: row.weight }) }
-  rows
+  first = Row { amount: @first.amount + 1, weight: @first.weight + 1, group: @first.label.name }
+  [first] + @rest.map(row => Row { amount: row.amount, weight: row.weight, group: row.label.name })
 }
 
 pub fn Sample.curve(self) -> Curve { Population(@rows()).curve }
