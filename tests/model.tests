@@ -37,10 +37,14 @@ pub fn held_by_slices(amounts: [Int], slices: Int, taken: Int) -> Int {
 // Returns how far a's curve is above b's at each of `a.size * b.size` even steps, and at 0. Both
 // curves are straight between the steps. The unit is 1 / (steps * a.sum() * b.sum()).
 pub fn gaps_between(a: [Int], b: [Int]) -> List<Int> {
-  List.filled_by(a.size * b.size + 1, step => {
-    held_by_slices(a, b.size, step) * a.size * b.sum()
-      - held_by_slices(b, a.size, step) * b.size * a.sum()
-  })
+  a_unit = a.size * b.sum()
+  b_unit = b.size * a.sum()
+  var gaps: List<Int> = [0]
+  for step in 0..a.size * b.size {
+    gaps.push(gaps[step] + a[step / b.size] * a_unit - b[step / a.size] * b_unit)
+  }
+
+  gaps
 }
 
 pub fn mean(amounts: [Int]) -> F64 { F64(amounts.sum()) / F64(amounts.size) }

@@ -60,6 +60,7 @@ fn sign_changes(gaps: [Int]) -> List<(Fraction, Fraction, Bool)> {
   steps = gaps.size - 1
   var changes = List<(Fraction, Fraction, Bool)>()
   for at, gap in gaps {
+    if gap == 0 { continue }
     ahead = gaps[at + 1..].find_where(later => later != 0) else break
     next = gaps[at + 1 + ahead]
     if gap.sign() != -next.sign() { continue }
