@@ -19,3 +19,5 @@ SPEC.md is silent on these. Each has the answer that the package gives today.
 - A row whose weight is 0 counts for nothing, but its amount is still checked.
 - A label whose rows all have a weight of 0 isn't listed as a group.
 - Labels are compared exactly, so "North" and "north" are two groups. Rows with no label make up the group "".
+- A bracket whose count is 0 must have a total of 0. Its edges still limit the brackets beside it.
+- A bracket whose mean is outside its edges is refused, even if a table's rounding is the cause.

@@ -2,6 +2,7 @@
 
 pub module
 
+import ./brackets
 import ./curve
 import ./fraction
 import ./groups
@@ -19,5 +20,8 @@ pub type Split = groups.Split
 pub type Group = groups.Group
 pub type GiniParts = groups.GiniParts
 pub type TheilParts = groups.TheilParts
+pub type Bracket = brackets.Bracket
+pub type Brackets = brackets.Brackets
+pub type Bounds = brackets.Bounds
 pub type Fraction = fraction.Fraction
 pub type Problem = problem.Problem

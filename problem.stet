@@ -1,5 +1,11 @@
 // Why some data was refused. A number is a position in the caller's list, counted from 0.
-pub type Problem = no_holders | nothing_held | negative(Int) | not_finite(Int)
+pub type Problem =
+  | no_holders
+  | nothing_held
+  | negative(Int)
+  | not_finite(Int)
+  | impossible_bracket(Int)
+  | out_of_order(Int)
 
 pub Problem is Shown {
   fn text(self) -> Text {
@@ -8,6 +14,9 @@ pub Problem is Shown {
       :nothing_held => "every amount is 0, so there are no shares"
       :negative(at) => "the item at index {at} has a negative number"
       :not_finite(at) => "the item at index {at} has an infinity or a NaN"
+      :impossible_bracket(at) =>
+        "no amounts fit the count, total and edges of the bracket at index {at}"
+      :out_of_order(at) => "the bracket at index {at} is below an earlier one, or overlaps it"
     }
   }
 }

@@ -1,0 +1,143 @@
+// Bounds for a population of which only each bracket's count and total are known.
+//
+// Inequality is least if everyone in a bracket has its mean, and greatest if everyone is at one of
+// its two edges. Every bound here comes from one of those two cases.
+
+import big { Integer }
+import ./curve { Block, Curve }
+import ./fraction { Fraction }
+import ./problem { Problem }
+
+// `count` holders, in any unit, who have `total` between them. Each has from `low` to `high`,
+// including both. An edge that's left out is taken from the brackets beside this one.
+pub data Bracket { count: Int, total: Int, low: Int? = none, high: Int? = none }
+
+// The true value is from `low` to `high`, including both.
+pub data Bounds { low: Fraction, high: Fraction }
+
+// Some holders who each have the same amount, as shares of the population and of the total.
+data Part { holders: Fraction, share: Fraction }
+
+// A bracket at its most unequal, with its holders at the two edges.
+data Extremes { poor: Part, rich: Part }
+
+pub type Brackets {
+  // The curve if everyone had their bracket's mean. The true curve is nowhere above it.
+  pub readonly most_equal: Curve,
+  extremes: List<Extremes>,
+}
+
+// Takes the brackets in order, the lowest first. They may share an edge, but not overlap.
+pub fn Brackets.new(brackets: [Bracket]) -> Brackets fails Problem {
+  for at, bracket in brackets { bracket.check(at) }
+  floors = floors_of(brackets)
+  ceilings = ceilings_of(brackets)
+
+  blocks = brackets.filter(bracket => bracket.count > 0).map(bracket => bracket.block())
+  if blocks.is_empty() { fail :no_holders }
+  most_equal = Curve.of_blocks(blocks) else fail :nothing_held
+
+  whole = most_equal.as_block()
+  var extremes = List<Extremes>()
+  for at, bracket in brackets {
+    if bracket.count > 0 {
+      extremes.push(bracket.extremes(floors[at], ceilings[at], whole))
+    }
+  }
+
+  Brackets { most_equal, extremes }
+}
+
+// Fails if no data could fit the bracket, since any bounds would then be made up.
+fn Bracket.check(self, at: Int) fails Problem {
+  if @count < 0 or @total < 0 or [@low, @high].any(edge => edge is some(n) and n < 0) {
+    fail :negative(at)
+  }
+
+  if @count == 0 and @total > 0 { fail :impossible_bracket(at) }
+  marks = @marks()
+  for i in 1..marks.size {
+    if marks[i - 1].compare(marks[i]) > 0 { fail :impossible_bracket(at) }
+  }
+}
+
+// Returns the low edge, the mean and the high edge, leaving out any that the bracket doesn't have.
+fn Bracket.marks(self) -> List<Fraction> {
+  var marks = List<Fraction>()
+  if @low is some(low) { marks.push(Fraction(low)) }
+  if @count > 0 { marks.push(Fraction(@total, @count)) }
+  if @high is some(high) { marks.push(Fraction(high)) }
+  marks
+}
+
+// Returns the least that a holder in each bracket can have. With no low edge, that's the last mark
+// below the bracket. It fails if the marks ever go down, since the bounds assume no overlap.
+fn floors_of(brackets: [Bracket]) -> List<Fraction> fails Problem {
+  var floors = List<Fraction>(), reached = Fraction(0)
+  for at, bracket in brackets {
+    floors.push(if bracket.low is some(low) { Fraction(low) } else { reached })
+    for mark in bracket.marks() {
+      if mark.compare(reached) < 0 { fail :out_of_order(at) }
+      reached = mark
+    }
+  }
+
+  floors
+}
+
+// Returns the most that a holder in each bracket can have. With no high edge, that's the first mark
+// above the bracket, or none if there's no such mark.
+fn ceilings_of(brackets: [Bracket]) -> List<Fraction?> {
+  var ceilings = List<Fraction?>()
+  var above: Fraction? = none
+  for _, bracket in reverse brackets {
+    ceilings.push(if bracket.high is some(high) { Fraction(high) } else { above })
+    if bracket.marks().first() is some(mark) { above = mark }
+  }
+
+  ceilings.reversed()
+}
+
+fn Bracket.block(self) -> Block {
+  Block { weight: Integer.from_int(@count), total: Integer.from_int(@total) }
+}
+
+// With no ceiling, ever fewer holders can have all that's above the floor. The rich part is then
+// the limit of that: a share of the total, with no share of the population.
+fn Bracket.extremes(self, floor: Fraction, ceiling: Fraction?, whole: Block) -> Extremes {
+  count = Fraction(@count)
+  total = Fraction(@total)
+  excess = total.sub(count.mul(floor))
+  rich_count = if ceiling is some(top) and top != floor {
+    excess.div(top.sub(floor))
+  } else {
+    Fraction(0)
+  }
+
+  poor_count = count.sub(rich_count)
+  poor_total = poor_count.mul(floor)
+  Extremes {
+    poor: Part.of(poor_count, poor_total, whole),
+    rich: Part.of(rich_count, total.sub(poor_total), whole),
+  }
+}
+
+fn Part.of(count: Fraction, total: Fraction, whole: Block) -> Part {
+  Part {
+    holders: count.div(Fraction.whole(whole.weight)),
+    share: total.div(Fraction.whole(whole.total)),
+  }
+}
+
+// Returns bounds on the Gini index. These are Gastwirth's, and if all the edges between brackets
+// are given, no tighter ones hold.
+pub fn Brackets.gini(self) -> Bounds {
+  low = @most_equal.gini()
+  var high = low
+  for each in @extremes {
+    high =
+      high.add(each.poor.holders.mul(each.rich.share).sub(each.rich.holders.mul(each.poor.share)))
+  }
+
+  Bounds { low, high }
+}

@@ -1,0 +1,107 @@
+import inequality { Bounds, Bracket, Brackets, Fraction, Population }
+import ./model { Amount, Sample, all_gaps, people }
+
+fn gini(brackets: [Bracket]) -> Text {
+  bounds = Brackets(brackets).gini()
+  "{bounds.low} to {bounds.high}"
+}
+
+// The extremes are 5, 5, 20, 20 and 0, 10, 10, 30.
+const closed: List<Bracket> = [
+  Bracket { count: 2, total: 10, low: 0, high: 10 },
+  Bracket { count: 2, total: 40, low: 10, high: 30 },
+]
+
+expect gini(closed) == "3/10 to 9/20"
+expect gini([Bracket { count: 5, total: 10 }]) == "0 to 1"
+expect gini([Bracket { count: 5, total: 10, low: 2, high: 2 }]) == "0 to 0"
+
+test "an edge that's left out comes from a neighbor's edge, or else from its mean" {
+  bottom = Bracket { count: 2, total: 10 }
+  top = Bracket { count: 2, total: 40, high: 30 }
+  expect gini([bottom, Bracket { ..top, low: 10 }]) == gini(closed)
+  expect gini([Bracket { ..bottom, high: 10 }, top]) == gini(closed)
+  expect gini([bottom, Bracket { count: 0, total: 0, low: 10 }, top]) == gini(closed)
+  expect gini([bottom, top]) == "3/10 to 99/200"
+}
+
+test "with an open top, the upper bound is approached as fewer and fewer hold the excess" {
+  expect gini([closed[0], Bracket { count: 2, total: 40 }]) == "3/10 to 11/20"
+  near = Population.of_amounts(List.filled(1000, 0) + List.filled(2999, 10) + [20_010])
+  expect 0.5498 < near.curve.gini().to_float() < 0.55
+}
+
+test "brackets that no data could fit are refused, with the reason" {
+  expect gini([]) fails :no_holders
+  expect gini([Bracket { count: 0, total: 0 }]) fails :no_holders
+  expect gini([Bracket { count: 3, total: 0 }]) fails :nothing_held
+  expect gini([Bracket { count: -1, total: 5 }]) fails :negative(0)
+  expect gini([Bracket { count: 1, total: -5 }]) fails :negative(0)
+  expect gini([Bracket { count: 1, total: 5, low: -1 }]) fails :negative(0)
+  expect gini([closed[0], Bracket { count: 0, total: 5 }]) fails :impossible_bracket(1)
+  expect gini([Bracket { count: 2, total: 9, low: 5 }]) fails :impossible_bracket(0)
+  expect gini([Bracket { count: 2, total: 11, high: 5 }]) fails :impossible_bracket(0)
+  expect gini([Bracket { count: 0, total: 0, low: 6, high: 5 }]) fails :impossible_bracket(0)
+  expect gini(closed.reversed()) fails :out_of_order(1)
+  expect gini([closed[0], Bracket { ..closed[1], low: 9 }]) fails :out_of_order(1)
+  expect gini([Bracket { count: 1, total: 5 }, Bracket { count: 2, total: 9 }]) fails :out_of_order(
+    1
+  )
+}
+
+// An edge between two brackets, and whether each of them states it.
+data Edge { amount: Amount, ends_lower: Bool, starts_upper: Bool, ties_go_up: Bool }
+
+// Tabulates amounts that are in order.
+fn tabulate(amounts: [Int], edges: [Edge]) -> Brackets {
+  var brackets = List<Bracket>(), done = 0
+  var low: Int? = none
+  for edge in edges.sorted_by(edge => edge.amount) {
+    count =
+      amounts[done..].count(a => a < edge.amount or (a == edge.amount and not edge.ties_go_up))
+    high: Int? = if edge.ends_lower { edge.amount } else { none }
+    brackets.push(Bracket { count, total: amounts[done..done + count].sum(), low, high })
+    low = if edge.starts_upper { edge.amount } else { none }
+    done += count
+  }
+
+  brackets.push(Bracket { count: amounts.size - done, total: amounts[done..].sum(), low })
+  Brackets(brackets)
+}
+
+fn is_within(value: Fraction, bounds: Bounds) -> Bool {
+  bounds.low.is_share()
+    and bounds.high.is_share()
+    and bounds.low.compare(value) <= 0
+    and value.compare(bounds.high) <= 0
+}
+
+test "the true Gini index is within the bounds" (sample: Sample, edges: List<Edge>) {
+  amounts = people(sample.rows())
+  brackets = tabulate(amounts, edges)
+  expect is_within(Fraction(all_gaps(amounts), 2 * amounts.size * amounts.sum()), brackets.gini())
+  expect brackets.most_equal.rank(sample.curve()) is :same | :more_equal
+}
+
+// Brackets from 0 to 3, 3 to 6 and so on, with some people at each edge, and those people.
+fn at_the_edges(counts: [(Amount, Amount)]) -> (Brackets, List<Int>) {
+  var brackets = List<Bracket>(), amounts = List<Int>()
+  for at, (poor, rich) in counts {
+    members = List.filled(poor, 3 * at) + List.filled(rich, 3 * at + 3)
+    brackets.push(Bracket {
+      count: members.size,
+      total: members.sum(),
+      low: 3 * at,
+      high: 3 * at + 3,
+    })
+
+    amounts.append(members)
+  }
+
+  (Brackets(brackets), amounts)
+}
+
+test "people at the edges reach the upper Gini bound" (counts: List<(Amount, Amount)>) {
+  (brackets, amounts) = at_the_edges(counts + [(1, 1)])
+  expect brackets.gini().high == Fraction(all_gaps(amounts), 2 * amounts.size * amounts.sum())
+}
