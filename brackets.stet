@@ -4,7 +4,9 @@
 // its two edges. Every bound here comes from one of those two cases.
 
 import big { Integer }
+import math
 import ./curve { Block, Curve }
+import ./entropy { divergence }
 import ./fraction { Fraction }
 import ./problem { Problem }
 
@@ -14,6 +16,9 @@ pub data Bracket { count: Int, total: Int, low: Int? = none, high: Int? = none }
 
 // The true value is from `low` to `high`, including both.
 pub data Bounds { low: Fraction, high: Fraction }
+
+// The same for a Theil index, apart from rounding. `high` is none if the index could be any size.
+pub data TheilBounds { low: F64, high: F64? }
 
 // Some holders who each have the same amount, as shares of the population and of the total.
 data Part { holders: Fraction, share: Fraction }
@@ -140,4 +145,72 @@ pub fn Brackets.gini(self) -> Bounds {
   }
 
   Bounds { low, high }
+}
+
+// Returns bounds on the share of the total that the bottom `holders` of the population have.
+pub fn Brackets.bottom_share(self, holders: Fraction) -> Bounds {
+  require holders.is_share()
+
+  Bounds { low: @least_bottom_share(holders), high: @most_equal.bottom_share(holders) }
+}
+
+// Returns bounds on the share of the total that the top `holders` of the population have.
+pub fn Brackets.top_share(self, holders: Fraction) -> Bounds {
+  require holders.is_share()
+
+  others = @bottom_share(holders.rest())
+  Bounds { low: others.high.rest(), high: others.low.rest() }
+}
+
+fn Brackets.least_bottom_share(self, holders: Fraction) -> Fraction {
+  var left = holders, held = Fraction(0)
+  for each in @extremes {
+    for part in [each.poor, each.rich] {
+      if part.holders.compare(left) > 0 { return held.add(part.share.mul(left).div(part.holders)) }
+      left = left.sub(part.holders)
+      held = held.add(part.share)
+    }
+  }
+
+  held
+}
+
+// Returns bounds on Theil's T index. It has no upper bound if the top bracket has no high edge,
+// unless everyone in that bracket is at its low edge.
+pub fn Brackets.theil(self) -> TheilBounds {
+  low = @most_equal.theil()
+  within = @most_within(part => part.share, part => part.holders)
+  TheilBounds { low, high: within.map(most => low + most) }
+}
+
+// Returns bounds on the mean log deviation. It has no upper bound if anyone could hold nothing. The
+// result is none if someone must, since the index is then infinite.
+pub fn Brackets.mean_log_deviation(self) -> TheilBounds? {
+  low = try @most_equal.mean_log_deviation()
+  within = @most_within(part => part.holders, part => part.share)
+  TheilBounds { low, high: within.map(most => low + most) }
+}
+
+// Returns the most that a Theil index can have within the brackets, or none if there's no limit.
+// Both indexes add up x ln(x / y), and differ in which of a part's two shares is x.
+fn Brackets.most_within(self, x_of: fn(Part) -> Fraction, y_of: fn(Part) -> Fraction) -> F64? {
+  var sum = math.ExactSum.new()
+  for each in @extremes {
+    bracket_x = x_of(each.poor).add(x_of(each.rich))
+    bracket_y = y_of(each.poor).add(y_of(each.rich))
+    for part in [each.poor, each.rich] {
+      // Scaling y to the bracket's x leaves out what lies between brackets.
+      sum.add(try term(x_of(part), y_of(part).mul(bracket_x).div(bracket_y)))
+    }
+  }
+
+  sum.value()
+}
+
+// Returns the divergence of two shares, or none if it's infinite.
+fn term(x: Fraction, y: Fraction) -> F64? {
+  if x == y { return 0.0 }
+  if y.numerator.is_zero() { return none }
+  whole = x.denominator.mul(y.denominator)
+  divergence(x.numerator.mul(y.denominator), y.numerator.mul(x.denominator), whole)
 }

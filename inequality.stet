@@ -23,5 +23,6 @@ pub type TheilParts = groups.TheilParts
 pub type Bracket = brackets.Bracket
 pub type Brackets = brackets.Brackets
 pub type Bounds = brackets.Bounds
+pub type TheilBounds = brackets.TheilBounds
 pub type Fraction = fraction.Fraction
 pub type Problem = problem.Problem

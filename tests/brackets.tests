@@ -1,5 +1,7 @@
-import inequality { Bounds, Bracket, Brackets, Fraction, Population }
-import ./model { Amount, Sample, all_gaps, people }
+import inequality { Bounds, Bracket, Brackets, Fraction, Population, TheilBounds }
+import ./model {
+  Amount, Sample, all_gaps, held_by_slices, is_close, people, plain_log_deviation, plain_theil,
+}
 
 fn gini(brackets: [Bracket]) -> Text {
   bounds = Brackets(brackets).gini()
@@ -104,4 +106,62 @@ fn at_the_edges(counts: [(Amount, Amount)]) -> (Brackets, List<Int>) {
 test "people at the edges reach the upper Gini bound" (counts: List<(Amount, Amount)>) {
   (brackets, amounts) = at_the_edges(counts + [(1, 1)])
   expect brackets.gini().high == Fraction(all_gaps(amounts), 2 * amounts.size * amounts.sum())
+}
+
+test "the true shares are within the bounds" (sample: Sample, edges: List<Edge>, cut: u16) {
+  amounts = people(sample.rows())
+  brackets = tabulate(amounts, edges)
+  all = 3 * amounts.size
+  for taken in [0, Int(cut) % all, all / 2, all - 1, all] {
+    bottom = Fraction(held_by_slices(amounts, 3, taken), 3 * amounts.sum())
+    top = Fraction(held_by_slices(amounts.reversed(), 3, taken), 3 * amounts.sum())
+    expect is_within(bottom, brackets.bottom_share(Fraction(taken, all)))
+    expect is_within(top, brackets.top_share(Fraction(taken, all)))
+  }
+}
+
+test "a share is known exactly where two brackets meet, and at the ends" {
+  brackets = Brackets([closed[0], Bracket { count: 2, total: 40 }])
+  expect brackets.bottom_share(Fraction(1, 2))
+    == Bounds { low: Fraction(1, 5), high: Fraction(1, 5) }
+  expect brackets.bottom_share(Fraction(1)) == Bounds { low: Fraction(1), high: Fraction(1) }
+  expect brackets.top_share(Fraction(1, 4)) == Bounds { low: Fraction(2, 5), high: Fraction(3, 5) }
+}
+
+// A missing bound counts as infinite.
+fn is_about_within(value: F64, bounds: TheilBounds?) -> Bool {
+  low = bounds?.low else F64.infinity()
+  high = bounds?.high else F64.infinity()
+  low <= high and (low < value or is_close(low, value)) and (value < high or is_close(value, high))
+}
+
+test "the true Theil indexes are within the bounds" (sample: Sample, edges: List<Edge>) {
+  amounts = people(sample.rows())
+  brackets = tabulate(amounts, edges)
+  expect is_about_within(plain_theil(amounts), brackets.theil())
+  expect is_about_within(plain_log_deviation(amounts), brackets.mean_log_deviation())
+}
+
+test "people at the edges reach the other bounds" (counts: List<(Amount, Amount)>, cut: u16) {
+  // With the first bracket empty, nobody holds nothing.
+  (brackets, amounts) = at_the_edges([(0, 0)] + counts + [(1, 1)])
+  expect brackets.theil().high is some(high) and is_close(high, plain_theil(amounts))
+  expect brackets.mean_log_deviation()?.high is some(high)
+    and is_close(high, plain_log_deviation(amounts))
+
+  taken = Int(cut) % amounts.size
+  least = brackets.bottom_share(Fraction(taken, amounts.size)).low
+  expect least == Fraction(amounts[..taken].sum(), amounts.sum())
+}
+
+test "a Theil index has no upper bound only where it could be any size" {
+  open = Brackets([Bracket { count: 2, total: 40, low: 10 }])
+  expect open.theil() == TheilBounds { low: 0.0, high: none }
+  expect open.mean_log_deviation()?.high is some(high) and is_close(high, 2.0.ln())
+  expect Brackets([Bracket { count: 2, total: 20, low: 10 }]).theil().high == 0.0
+  expect Brackets(closed).mean_log_deviation() is some(bounds) and bounds.high is none
+
+  some_have_nothing = Brackets([Bracket { count: 1, total: 0 }, closed[1]])
+  expect some_have_nothing.mean_log_deviation() is none
+  expect some_have_nothing.theil().high is some(high) and is_close(high, plain_theil([0, 10, 30]))
 }
