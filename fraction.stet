@@ -4,6 +4,15 @@ import big { Integer }
 
 // A fraction is always in lowest terms, so `==` compares values.
 pub type Fraction { pub readonly numerator: Integer, pub readonly denominator: Integer }
+  claim @bottom() > 0
+
+pub spec fn Fraction.top(self) -> Int { @numerator.value() }
+pub spec fn Fraction.bottom(self) -> Int { @denominator.value() }
+
+// Whether the fraction's value is top / bottom.
+pub spec fn Fraction.is_ratio(self, top: Int, bottom: Int) -> Bool {
+  @top() * bottom == top * @bottom()
+}
 
 pub Fraction is Equal
 
@@ -22,6 +31,8 @@ pub fn Fraction.new(numerator: Int, denominator: Int = 1) -> Fraction {
 pub fn Fraction.of_big(numerator: Integer, denominator: Integer) -> Fraction {
   require not denominator.is_zero()
 
+  claim result.is_ratio(numerator.value(), denominator.value())
+
   common = gcd(numerator, denominator).mul_int(denominator.sign())
   Fraction {
     numerator: divide_exactly(numerator, common),
@@ -35,6 +46,9 @@ internal fn Fraction.whole(take number: Integer) -> Fraction {
 
 // Returns true if the fraction is from 0 to 1.
 pub fn Fraction.is_share(self) -> Bool {
+  claim result == (0 <= @top() <= @bottom())
+
+  prove if @numerator.negative { not @numerator.is_zero() }
   not @numerator.negative and @numerator.compare(@denominator) <= 0
 }
 
@@ -44,6 +58,11 @@ internal fn Fraction.rest(self) -> Fraction {
 }
 
 pub fn Fraction.add(self, other: Fraction) -> Fraction {
+  claim result.is_ratio(
+    @top() * other.bottom() + other.top() * @bottom(),
+    @bottom() * other.bottom(),
+  )
+
   // Only a factor that the denominators share can cancel. Looking for no other keeps a long sum
   // fast, since each gcd then has one small argument.
   shared = gcd(@denominator, other.denominator)
@@ -57,21 +76,32 @@ pub fn Fraction.add(self, other: Fraction) -> Fraction {
 }
 
 pub fn Fraction.sub(self, other: Fraction) -> Fraction {
+  claim result.is_ratio(
+    @top() * other.bottom() - other.top() * @bottom(),
+    @bottom() * other.bottom(),
+  )
+
   @add(Fraction { numerator: other.numerator.neg(), denominator: other.denominator })
 }
 
 pub fn Fraction.mul(self, other: Fraction) -> Fraction {
+  claim result.is_ratio(@top() * other.top(), @bottom() * other.bottom())
+
   Fraction.of_big(@numerator.mul(other.numerator), @denominator.mul(other.denominator))
 }
 
 pub fn Fraction.div(self, other: Fraction) -> Fraction {
   require not other.numerator.is_zero()
 
+  claim result.is_ratio(@top() * other.bottom(), @bottom() * other.top())
+
   Fraction.of_big(@numerator.mul(other.denominator), @denominator.mul(other.numerator))
 }
 
 // Returns -1, 0 or 1, as this fraction is less than, equal to or greater than the other.
 pub fn Fraction.compare(self, other: Fraction) -> Int {
+  claim result == (@top() * other.bottom() - other.top() * @bottom()).sign()
+
   @numerator.mul(other.denominator).compare(other.numerator.mul(@denominator))
 }
 
@@ -80,9 +110,15 @@ pub fn Fraction.to_float(self) -> F64 {
   @numerator.divide_to_float(@denominator) else F64.infinity().copysign(F64(@numerator.sign()))
 }
 
-fn gcd(a: Integer, b: Integer) -> Integer { a.magnitude.gcd(b.magnitude).to_integer() }
+fn gcd(a: Integer, b: Integer) -> Integer {
+  claim result.value() >= 0
+
+  a.magnitude.gcd(b.magnitude).to_integer()
+}
 
 fn divide_exactly(multiple: Integer, factor: Integer) -> Integer {
+  claim factor.value() != 0 and result.value() * factor.value() == multiple.value()
+
   division = multiple.div_rem_truncated(factor) else panic("a common factor is never 0")
   if not division.remainder.is_zero() { panic("a common factor leaves no remainder") }
   division.quotient
