@@ -1,7 +1,7 @@
 // Lorenz curves. A curve is kept as running sums in whole numbers, and is only divided into shares
 // when a caller asks for one, so nothing is rounded on the way.
 
-part ranking
+part meaning, ranking
 
 import big { Integer }
 import math
@@ -19,13 +19,23 @@ pub data Point { holders: Fraction, share: Fraction }
 
 // The share of the total that's held by each bottom fraction of a population.
 pub type Curve { corners: List<Corner> }
+  claim is_path(@corners) and @total() > 0
 
-// Builds a curve from blocks that are in order of amount, the lowest first. Each must have some
-// weight. Returns none if they hold nothing, since then there are no shares.
+// Builds a curve from blocks that are in order of amount, the lowest first. Returns none if they
+// hold nothing, since then there are no shares.
 internal fn Curve.of_blocks(blocks: [Block]) -> Curve? {
+  require blocks.all(block => block.weight.sign() > 0 and block.total.sign() >= 0)
+
   var corners = List<Corner>()
   var reached = Corner { weight: Integer.from_int(0), total: Integer.from_int(0) }
   for at, block in blocks {
+    invariant reached.y() >= 0 and (at == 0) == corners.is_empty()
+    invariant if at == 0 {
+      reached.x() == 0 and reached.y() == 0
+    } else {
+      is_path(corners + [reached])
+    }
+
     next = Corner {
       weight: reached.weight.add(block.weight),
       total: reached.total.add(block.total),
@@ -67,15 +77,43 @@ fn Corner.as_point(self, end: Corner) -> Point {
 pub fn Curve.bottom_share(self, holders: Fraction) -> Fraction {
   require holders.is_share()
 
+  claim @has_share(holders.top(), holders.bottom(), result.top(), result.bottom())
+
+  // Weights are counted in slices of 1 / `slices`, which makes the cut a whole number.
   end = @end()
-  weight = holders.mul(Fraction.whole(end.weight))
-  passed =
-    @corners[1..].partition_point(corner => Fraction.whole(corner.weight).compare(weight) < 0)
-  from = @corners[passed]
-  block = @corners[passed + 1].since(from)
-  amount = Fraction.of_big(block.total, block.weight)
-  held = Fraction.whole(from.total).add(amount.mul(weight.sub(Fraction.whole(from.weight))))
-  held.div(Fraction.whole(end.total))
+  slices = holders.denominator
+  cut = holders.numerator.mul(end.weight)
+  at = @segment_at(cut, slices)
+  from = @corners[at]
+  block = @corners[at + 1].since(from)
+  width = block.weight.mul(slices)
+  held = from.total.mul(width).add(block.total.mul(cut.sub(from.weight.mul(slices))))
+  prove held.value()
+    == line_height(from, @corners[at + 1], holders.top() * @weight(), holders.bottom())
+  prove width.value() == (@corners[at + 1].x() - from.x()) * holders.bottom()
+  prove end.y() == @total()
+  share = Fraction.of_big(held, width.mul(end.total))
+  prove @has_share_on(at, holders.top(), holders.bottom(), share.top(), share.bottom())
+  share
+}
+
+// Returns the first corner whose segment reaches the weight `cut / slices`.
+fn Curve.segment_at(self, cut: Integer, slices: Integer) -> Size {
+  proved require slices.value() > 0, 0 <= cut.value() <= @weight() * slices.value()
+
+  claim is_on_segment(@corners, result, cut.value(), slices.value())
+
+  var low = 0, high = @corners.size - 1
+  while low + 1 < high {
+    invariant 0 <= low < high < @corners.size
+    invariant low == 0 or @corners[low].x() * slices.value() < cut.value()
+    invariant cut.value() <= @corners[high].x() * slices.value()
+
+    middle = (low + high) / 2
+    if @corners[middle].weight.mul(slices).compare(cut) < 0 { low = middle } else { high = middle }
+  }
+
+  low
 }
 
 // Returns the share of the total that the top `holders` of the population have.
