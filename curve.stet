@@ -1,7 +1,7 @@
 // Lorenz curves. A curve is kept as running sums in whole numbers, and is only divided into shares
 // when a caller asks for one, so nothing is rounded on the way.
 
-part meaning, ranking
+part meaning, ranking, proofs/ranking
 
 import big { Integer }
 import math
@@ -86,13 +86,13 @@ pub fn Curve.bottom_share(self, holders: Fraction) -> Fraction {
   at = @segment_at(cut, slices)
   from = @corners[at]
   block = @corners[at + 1].since(from)
-  width = block.weight.mul(slices)
-  held = from.total.mul(width).add(block.total.mul(cut.sub(from.weight.mul(slices))))
+  sliced = block.weight.mul(slices)
+  held = from.total.mul(sliced).add(block.total.mul(cut.sub(from.weight.mul(slices))))
   prove held.value()
     == line_height(from, @corners[at + 1], holders.top() * @weight(), holders.bottom())
-  prove width.value() == (@corners[at + 1].x() - from.x()) * holders.bottom()
+  prove sliced.value() == (@corners[at + 1].x() - from.x()) * holders.bottom()
   prove end.y() == @total()
-  share = Fraction.of_big(held, width.mul(end.total))
+  share = Fraction.of_big(held, sliced.mul(end.total))
   prove @has_share_on(at, holders.top(), holders.bottom(), share.top(), share.bottom())
   share
 }

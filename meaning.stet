@@ -46,3 +46,38 @@ spec fn Curve.has_share_on(self, at: Int, n: Int, d: Int, top: Int, bottom: Int)
   to = @corners[at + 1]
   top * ((to.x() - from.x()) * d * @total()) == line_height(from, to, n * @weight(), d) * bottom
 }
+
+// The bottom n / d of two populations, and the segment of each one's curve that it's on.
+pub spec data Place { n: Int, d: Int, first: Int, second: Int }
+
+// Whether this curve is above the other anywhere, at a corner or between corners.
+pub spec fn Curve.is_ever_above(self, other: Curve) -> Bool {
+  any place: Place { @side_at(other, place) > 0 }
+}
+
+pub spec fn Curve.is_ever_below(self, other: Curve) -> Bool {
+  any place: Place { @side_at(other, place) < 0 }
+}
+
+// This is 1 if this curve is the higher one at a place, and -1 if the other is. It's 0 if they meet
+// there, or if the place names the wrong segments.
+spec fn Curve.side_at(self, other: Curve, place: Place) -> Int {
+  own_cut = place.n * @weight()
+  other_cut = place.n * other.weight()
+  if not is_on_segment(@corners, place.first, own_cut, place.d) { return 0 }
+  if not is_on_segment(other.corners, place.second, other_cut, place.d) { return 0 }
+  own = line_height(@corners[place.first], @corners[place.first + 1], own_cut, place.d)
+  others =
+    line_height(other.corners[place.second], other.corners[place.second + 1], other_cut, place.d)
+  own_unit = width(@corners, place.first) * @total()
+  other_unit = width(other.corners, place.second) * other.total()
+  sign_of(own * other_unit - others * own_unit)
+}
+
+spec fn width(corners: [Corner], at: Int) -> Int {
+  if 0 <= at < corners.size - 1 { corners[at + 1].x() - corners[at].x() } else { 0 }
+}
+
+spec fn sign_of(n: Int) -> Int {
+  if n > 0 { 1 } else if n < 0 { -1 } else { 0 }
+}

@@ -28,9 +28,16 @@ data Stretch { first: Size, second: Size, lead: Int }
 
 // Ranks this curve's population against the other's. Nothing is rounded, so any gap counts.
 pub fn Curve.rank(self, other: Curve) -> Ranking {
-  first = @scaled_by(other.end())
-  second = other.scaled_by(@end())
+  claim (result is :more_equal) == (@is_ever_above(other) and not @is_ever_below(other))
+  claim (result is :less_equal) == (@is_ever_below(other) and not @is_ever_above(other))
+  claim (result is :crossing(_)) == (@is_ever_above(other) and @is_ever_below(other))
+
+  first = @scaled_to_match(other)
+  second = other.scaled_to_match(self)
+  proof scaling_keeps_paths(first, self, other)
+  proof scaling_keeps_paths(second, other, self)
   stretches = stretches_of(first, second)
+  proof leads_decide(self, other, first, second, stretches)
   is_ever_higher = stretches.any(stretch => stretch.lead > 0)
   is_ever_lower = stretches.any(stretch => stretch.lead < 0)
   match (is_ever_higher, is_ever_lower) {
@@ -42,7 +49,10 @@ pub fn Curve.rank(self, other: Curve) -> Ranking {
 }
 
 // Two curves that are each scaled by the other's end have the same end, so their corners compare.
-fn Curve.scaled_by(self, factors: Corner) -> List<Corner> {
+fn Curve.scaled_to_match(self, other: Curve) -> List<Corner> {
+  claim is_scaled(result, self, other)
+
+  factors = other.end()
   @corners.map(corner => Corner {
     weight: corner.weight.mul(factors.weight),
     total: corner.total.mul(factors.total),
@@ -52,8 +62,27 @@ fn Curve.scaled_by(self, factors: Corner) -> List<Corner> {
 // Cuts two curves with the same end at every corner of either. The gap between them changes evenly
 // along a stretch, so the leads at the ends show all that happens.
 fn stretches_of(first: [Corner], second: [Corner]) -> List<Stretch> {
+  proved require is_path(first), is_path(second)
+  proved require first[first.size - 1].x() == second[second.size - 1].x()
+
+  claim every stretch in result { stretch.is_right(first, second) }
+  claim every p in 0..first.size {
+    every q in 0..second.size { has_leads(result, first, second, p, q) }
+  }
+
   var stretches = List<Stretch>(), i = 0, j = 0
   while i + 1 < first.size and j + 1 < second.size {
+    invariant 0 <= i < first.size and 0 <= j < second.size
+    invariant (i + 1 == first.size and j + 1 == second.size)
+      or (overlap(first, second, i, j)
+        and has_lead(stretches, first_lead(first[i], first[i + 1], second[j], second[j + 1])))
+    invariant every stretch in stretches { stretch.is_right(first, second) }
+    invariant every p in 0..first.size {
+      every q in 0..second.size {
+        (p >= i and q >= j) or has_leads(stretches, first, second, p, q)
+      }
+    }
+
     order = first[i + 1].weight.compare(second[j + 1].weight)
     lead = if order <= 0 {
       first[i + 1].height_over(second[j], second[j + 1]).sign()
@@ -61,7 +90,17 @@ fn stretches_of(first: [Corner], second: [Corner]) -> List<Stretch> {
       -second[j + 1].height_over(first[i], first[i + 1]).sign()
     }
 
+    prove lead == last_lead(first[i], first[i + 1], second[j], second[j + 1])
     stretches.push(Stretch { first: i, second: j, lead })
+    prove has_lead(stretches, lead)
+    prove has_leads(stretches, first, second, i, j)
+    prove if order == 0 and j + 2 < second.size {
+      sign_of(clearance(first[i + 1], second[j + 1], second[j + 2])) == lead
+    } by {
+      clearance_at_an_end(first[i + 1], second[j], second[j + 1])
+      clearance_at_an_end(first[i + 1], second[j + 1], second[j + 2])
+    }
+
     if order <= 0 { i += 1 }
     if order >= 0 { j += 1 }
   }
@@ -122,6 +161,8 @@ fn Corner.plus(self, other: Corner) -> Corner {
 
 // Returns how far this corner is above the line through two others, times the width between them.
 fn Corner.height_over(self, from: Corner, to: Corner) -> Integer {
+  claim result.value() == clearance(self, from, to)
+
   rise = @total.sub(from.total).mul(to.weight.sub(from.weight))
   rise.sub(to.total.sub(from.total).mul(@weight.sub(from.weight)))
 }
