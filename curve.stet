@@ -1,7 +1,7 @@
 // Lorenz curves. A curve is kept as running sums in whole numbers, and is only divided into shares
 // when a caller asks for one, so nothing is rounded on the way.
 
-part meaning, ranking, proofs/ranking
+part meaning, ranking, proofs/area, proofs/ranking
 
 import big { Integer }
 import math
@@ -26,6 +26,14 @@ pub type Curve { corners: List<Corner> }
 internal fn Curve.of_blocks(blocks: [Block]) -> Curve? {
   require blocks.all(block => block.weight.sign() > 0 and block.total.sign() >= 0)
 
+  claim (result is none) == (blocks.sum(block => block.y()) == 0)
+  claim if result is some(curve) {
+    curve.weight() == blocks.sum(block => block.x())
+      and curve.total() == blocks.sum(block => block.y())
+  }
+
+  claim if result is some(curve) and are_in_order(blocks) { curve.area() == rises(blocks) }
+
   var corners = List<Corner>()
   var reached = Corner { weight: Integer.from_int(0), total: Integer.from_int(0) }
   for at, block in blocks {
@@ -36,13 +44,32 @@ internal fn Curve.of_blocks(blocks: [Block]) -> Curve? {
       is_path(corners + [reached])
     }
 
+    invariant reached.x() == blocks[..at].sum(each => each.x())
+    invariant reached.y() == blocks[..at].sum(each => each.y())
+    invariant if are_in_order(blocks) { shoelace(corners + [reached]) == rises(blocks[..at]) }
+    invariant if are_in_order(blocks) and at > 0 {
+      has_slope(corners[corners.size - 1], reached, blocks[at - 1])
+    }
+
     next = Corner {
       weight: reached.weight.add(block.weight),
       total: reached.total.add(block.total),
     }
 
+    prove rises(blocks[..at + 1]) == rises(blocks[..at]) + wedge(reached, next)
+
     // The curve only bends where the amount changes.
-    if at == 0 or blocks[at - 1].is_poorer_than(block) { corners.push(reached) }
+    if at == 0 or blocks[at - 1].is_poorer_than(block) {
+      corners.push(reached)
+    } else {
+      prove if are_in_order(blocks) { has_slope(corners[corners.size - 1], reached, block) } by {
+        same_slope(corners[corners.size - 1], reached, blocks[at - 1], block)
+      }
+
+      proof shoelace_after_push(corners, reached)
+    }
+
+    proof shoelace_after_push(corners, next)
     reached = next
   }
 
@@ -125,6 +152,8 @@ pub fn Curve.top_share(self, holders: Fraction) -> Fraction {
 
 // Returns the Gini index, which is 0 if all have the same, and nears 1 as one holder gets it all.
 pub fn Curve.gini(self) -> Fraction {
+  claim result.is_ratio(@area(), @weight() * @total())
+
   end = @end()
   Fraction.of_big(@spread(), end.weight.mul(end.total))
 }
@@ -132,8 +161,12 @@ pub fn Curve.gini(self) -> Fraction {
 // Returns twice the area between the curve and its diagonal, by the shoelace formula. That's also
 // the sum, over all pairs of holders, of the gap between their amounts times both weights.
 fn Curve.spread(self) -> Integer {
+  claim result.value() == @area()
+
   var sum = Integer.from_int(0)
   for at in 1..@corners.size {
+    invariant sum.value() == shoelace(@corners[..at])
+
     from = @corners[at - 1]
     to = @corners[at]
     sum = sum.add(from.weight.mul(to.total).sub(to.weight.mul(from.total)))

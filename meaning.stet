@@ -81,3 +81,32 @@ spec fn width(corners: [Corner], at: Int) -> Int {
 spec fn sign_of(n: Int) -> Int {
   if n > 0 { 1 } else if n < 0 { -1 } else { 0 }
 }
+
+internal spec fn Block.x(self) -> Int { @weight.value() }
+internal spec fn Block.y(self) -> Int { @total.value() }
+
+// Twice the area between the curve and its diagonal, times the whole weight and the whole total.
+pub spec fn Curve.area(self) -> Int { shoelace(@corners) }
+
+spec fn shoelace(corners: [Corner]) -> Int {
+  if corners.size < 2 { return 0 }
+  shoelace(corners[..corners.size - 1])
+    + wedge(corners[corners.size - 2], corners[corners.size - 1])
+}
+
+spec fn wedge(from: Corner, to: Corner) -> Int { from.x() * to.y() - to.x() * from.y() }
+
+internal spec fn are_in_order(blocks: [Block]) -> Bool {
+  every at in 1..blocks.size {
+    blocks[at - 1].y() * blocks[at].x() <= blocks[at].y() * blocks[at - 1].x()
+  }
+}
+
+// Adds up how far each block's amount is above each earlier one's, times both weights.
+internal spec fn rises(blocks: [Block]) -> Int {
+  last = blocks.last() else return 0
+  earlier = blocks[..blocks.size - 1]
+  rises(earlier)
+    + earlier.sum(block => block.x()) * last.y()
+    - last.x() * earlier.sum(block => block.y())
+}

@@ -1,5 +1,7 @@
 // Populations whose amounts are all known.
 
+part proofs/population
+
 import big { Integer }
 import ./curve { Block, Curve }
 import ./groups { Split }
@@ -19,8 +21,15 @@ pub type Population { holders: List<Holder>, pub readonly curve: Curve }
 
 // Takes the rows in any order.
 pub fn Population.new(rows: [Row]) -> Population fails Problem {
+  claim fails
+    == (rows.any(row => row.amount < 0 or row.weight < 0) or total_of(masses_of(rows)) == 0)
+  claim if succeeds { describes(result.curve, masses_of(rows)) }
+
   var holders = List<Holder>()
   for at, row in rows {
+    invariant held_masses(holders) == masses_of(rows[..at]).filter(has_weight)
+    invariant every holder in holders { holder.weight.value() > 0 }
+
     if row.amount < 0 or row.weight < 0 { fail :negative(at) }
     if row.weight == 0 { continue }
     holders.push(Holder {
@@ -30,6 +39,7 @@ pub fn Population.new(rows: [Row]) -> Population fails Problem {
     })
   }
 
+  proof weightless_is_ignored(masses_of(rows))
   Population.of_holders(holders)
 }
 
@@ -69,10 +79,21 @@ fn in_common_unit(numbers: [F64]) -> List<Integer> {
 }
 
 fn Population.of_holders(take holders: List<Holder>) -> Population fails Problem {
+  require holders.all(holder => holder.weight.sign() > 0)
+
+  claim fails == (total_of(held_masses(old holders)) == 0)
+  claim if succeeds { describes(result.curve, held_masses(old holders)) }
+
   if holders.is_empty() { fail :no_holders }
   holders.sort_with((a, b) => a.amount.compare(b.amount) < 0)
-  curve = Curve.of_blocks(holders.map(holder => holder.block())) else fail :nothing_held
-  Population { holders, curve }
+  blocks = holders.map(holder => holder.block())
+  proof permutation_map(holders, old holders, holder => holder.mass())
+  proof order_is_ignored(held_masses(holders), held_masses(old holders))
+  prove is_rising(held_masses(holders))
+  prove are_blocks_of(blocks, held_masses(holders))
+  proof rises_are_gaps(blocks, held_masses(holders))
+  proof blocks_rise_too(blocks, held_masses(holders))
+  Population { holders, curve: Curve.of_blocks(blocks) else fail :nothing_held }
 }
 
 // Says how much of each index lies within the groups, and how much between them.
@@ -83,3 +104,29 @@ pub fn Population.split(self) -> Split {
 }
 
 fn Holder.block(self) -> Block { Block { weight: @weight, total: @amount.mul(@weight) } }
+
+// The claims above are written in terms of these definitions, which are never compiled.
+
+pub spec data Mass { amount: Int, weight: Int }
+
+pub spec fn masses_of(rows: [Row]) -> [Mass] {
+  rows.map(row => Mass { amount: row.amount, weight: row.weight })
+}
+
+pub spec fn weight_of(masses: [Mass]) -> Int { masses.sum(mass => mass.weight) }
+pub spec fn total_of(masses: [Mass]) -> Int { masses.sum(mass => mass.amount * mass.weight) }
+
+// The gap between two amounts, times both weights, added up over all ordered pairs.
+pub spec fn all_gaps(masses: [Mass]) -> Int { masses.sum(one => gaps_from(one, masses)) }
+pub spec fn gaps_from(one: Mass, masses: [Mass]) -> Int { masses.sum(other => gap(one, other)) }
+
+pub spec fn gap(a: Mass, b: Mass) -> Int {
+  a.weight * b.weight * max(a.amount - b.amount, b.amount - a.amount)
+}
+
+// Whether a curve has the weight, the total and the area that these masses should give it.
+pub spec fn describes(lorenz: Curve, masses: [Mass]) -> Bool {
+  lorenz.weight() == weight_of(masses)
+    and lorenz.total() == total_of(masses)
+    and 2 * lorenz.area() == all_gaps(masses)
+}
