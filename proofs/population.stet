@@ -100,3 +100,68 @@ proof fn blocks_rise_too(blocks: [Block], masses: [Mass]) {
       >= 0
   }
 }
+
+internal proof fn gaps_are_bounded(masses: [Mass]) {
+  require every mass in masses { mass.amount >= 0 and mass.weight >= 0 }
+
+  claim 0 <= all_gaps(masses) <= 2 * weight_of(masses) * total_of(masses)
+
+  if masses.last() is some(last) {
+    earlier = masses[..masses.size - 1]
+    gaps_are_bounded(earlier)
+    gaps_from_are_bounded(last, earlier)
+    gaps_after_push(earlier, last)
+    prove earlier + [last] == masses
+    prove weight_of(masses) == weight_of(earlier) + last.weight
+    prove total_of(masses) == total_of(earlier) + last.amount * last.weight
+  }
+}
+
+proof fn gaps_from_are_bounded(one: Mass, masses: [Mass]) {
+  require one.amount >= 0, one.weight >= 0
+  require every mass in masses { mass.amount >= 0 and mass.weight >= 0 }
+
+  claim 0
+    <= gaps_from(one, masses)
+    <= one.weight * (one.amount * weight_of(masses) + total_of(masses))
+
+  if masses.last() is some(last) {
+    gaps_from_are_bounded(one, masses[..masses.size - 1])
+    prove 0 <= gap(one, last) <= one.weight * last.weight * (one.amount + last.amount)
+  }
+}
+
+spec fn is_multiple(scaled: [Mass], masses: [Mass], factor: Int) -> Bool {
+  scaled.size == masses.size and every at, mass in masses {
+    scaled[at].amount == mass.amount * factor and scaled[at].weight == mass.weight
+  }
+}
+
+internal proof fn sums_scale(masses: [Mass], scaled: [Mass], factor: Int) {
+  require factor > 0, is_multiple(scaled, masses, factor)
+
+  claim all_gaps(scaled) == all_gaps(masses) * factor
+  claim total_of(scaled) == total_of(masses) * factor and weight_of(scaled) == weight_of(masses)
+
+  if masses.size > 0 {
+    last = masses.size - 1
+    sums_scale(masses[..last], scaled[..last], factor)
+    gaps_from_scale(masses[last], scaled[last], masses[..last], scaled[..last], factor)
+    gaps_after_push(masses[..last], masses[last])
+    gaps_after_push(scaled[..last], scaled[last])
+    prove masses[..last] + [masses[last]] == masses and scaled[..last] + [scaled[last]] == scaled
+  }
+}
+
+proof fn gaps_from_scale(one: Mass, larger: Mass, masses: [Mass], scaled: [Mass], factor: Int) {
+  require factor > 0, is_multiple(scaled, masses, factor)
+  require larger.amount == one.amount * factor, larger.weight == one.weight
+
+  claim gaps_from(larger, scaled) == gaps_from(one, masses) * factor
+
+  if masses.size > 0 {
+    last = masses.size - 1
+    gaps_from_scale(one, larger, masses[..last], scaled[..last], factor)
+    prove gap(larger, scaled[last]) == gap(one, masses[last]) * factor
+  }
+}
