@@ -65,11 +65,8 @@ internal fn Curve.of_blocks(blocks: [Block]) -> Curve? {
       prove if are_in_order(blocks) { has_slope(corners[corners.size - 1], reached, block) } by {
         same_slope(corners[corners.size - 1], reached, blocks[at - 1], block)
       }
-
-      proof shoelace_after_push(corners, reached)
     }
 
-    proof shoelace_after_push(corners, next)
     reached = next
   }
 
@@ -117,7 +114,6 @@ pub fn Curve.bottom_share(self, holders: Fraction) -> Fraction {
   held = from.total.mul(sliced).add(block.total.mul(cut.sub(from.weight.mul(slices))))
   prove held.value()
     == line_height(from, @corners[at + 1], holders.top() * @weight(), holders.bottom())
-  prove sliced.value() == (@corners[at + 1].x() - from.x()) * holders.bottom()
   prove end.y() == @total()
   share = Fraction.of_big(held, sliced.mul(end.total))
   prove @has_share_on(at, holders.top(), holders.bottom(), share.top(), share.bottom())
@@ -132,7 +128,6 @@ fn Curve.segment_at(self, cut: Integer, slices: Integer) -> Size {
 
   var low = 0, high = @corners.size - 1
   while low + 1 < high {
-    invariant 0 <= low < high < @corners.size
     invariant low == 0 or @corners[low].x() * slices.value() < cut.value()
     invariant cut.value() <= @corners[high].x() * slices.value()
 
@@ -165,8 +160,6 @@ fn Curve.spread(self) -> Integer {
 
   var sum = Integer.from_int(0)
   for at in 1..@corners.size {
-    invariant sum.value() == shoelace(@corners[..at])
-
     from = @corners[at - 1]
     to = @corners[at]
     sum = sum.add(from.weight.mul(to.total).sub(to.weight.mul(from.total)))

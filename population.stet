@@ -28,7 +28,6 @@ pub fn Population.new(rows: [Row]) -> Population fails Problem {
   var holders = List<Holder>()
   for at, row in rows {
     invariant held_masses(holders) == masses_of(rows[..at]).filter(has_weight)
-    invariant every holder in holders { holder.weight.value() > 0 }
 
     if row.amount < 0 or row.weight < 0 { fail :negative(at) }
     if row.weight == 0 { continue }
@@ -87,10 +86,8 @@ fn Population.of_holders(take holders: List<Holder>) -> Population fails Problem
   if holders.is_empty() { fail :no_holders }
   holders.sort_with((a, b) => a.amount.compare(b.amount) < 0)
   blocks = holders.map(holder => holder.block())
-  proof permutation_map(holders, old holders, holder => holder.mass())
   proof order_is_ignored(held_masses(holders), held_masses(old holders))
   prove is_rising(held_masses(holders))
-  prove are_blocks_of(blocks, held_masses(holders))
   proof rises_are_gaps(blocks, held_masses(holders))
   proof blocks_rise_too(blocks, held_masses(holders))
   Population { holders, curve: Curve.of_blocks(blocks) else fail :nothing_held }

@@ -41,8 +41,6 @@ pub fn gini_ignores_the_unit(rows: [Row], scaled: [Row], factor: Int) -> Bool {
   proof population.sums_scale(masses_of(rows), masses_of(scaled), factor)
   spec gaps = all_gaps(masses_of(rows))
   spec unit = 2 * weight_of(masses_of(rows)) * total_of(masses_of(rows))
-  prove unit > 0
-  prove (after.top() * unit - gaps * after.bottom()) * factor == 0
   prove after.top() * unit == gaps * after.bottom()
   prove (before.top() * after.bottom() - after.top() * before.bottom()) * unit == 0
   before.compare(after) == 0

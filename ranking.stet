@@ -34,8 +34,6 @@ pub fn Curve.rank(self, other: Curve) -> Ranking {
 
   first = @scaled_to_match(other)
   second = other.scaled_to_match(self)
-  proof scaling_keeps_paths(first, self, other)
-  proof scaling_keeps_paths(second, other, self)
   stretches = stretches_of(first, second)
   proof leads_decide(self, other, first, second, stretches)
   is_ever_higher = stretches.any(stretch => stretch.lead > 0)
@@ -72,11 +70,9 @@ fn stretches_of(first: [Corner], second: [Corner]) -> List<Stretch> {
 
   var stretches = List<Stretch>(), i = 0, j = 0
   while i + 1 < first.size and j + 1 < second.size {
-    invariant 0 <= i < first.size and 0 <= j < second.size
     invariant (i + 1 == first.size and j + 1 == second.size)
       or (overlap(first, second, i, j)
         and has_lead(stretches, first_lead(first[i], first[i + 1], second[j], second[j + 1])))
-    invariant every stretch in stretches { stretch.is_right(first, second) }
     invariant every p in 0..first.size {
       every q in 0..second.size {
         (p >= i and q >= j) or has_leads(stretches, first, second, p, q)
@@ -92,7 +88,6 @@ fn stretches_of(first: [Corner], second: [Corner]) -> List<Stretch> {
 
     prove lead == last_lead(first[i], first[i + 1], second[j], second[j + 1])
     stretches.push(Stretch { first: i, second: j, lead })
-    prove has_lead(stretches, lead)
     prove has_leads(stretches, first, second, i, j)
     prove if order == 0 and j + 2 < second.size {
       sign_of(clearance(first[i + 1], second[j + 1], second[j + 2])) == lead

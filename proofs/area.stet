@@ -2,11 +2,6 @@
 
 part of curve
 
-proof fn shoelace_after_push(corners: [Corner], next: Corner) {
-  claim shoelace(corners + [next])
-    == shoelace(corners) + if corners.last() is some(last) { wedge(last, next) } else { 0 }
-}
-
 // Whether going from one corner to another has the slope of a block.
 spec fn has_slope(from: Corner, to: Corner, block: Block) -> Bool {
   (to.y() - from.y()) * block.x() == (to.x() - from.x()) * block.y()
@@ -16,6 +11,4 @@ proof fn same_slope(from: Corner, to: Corner, a: Block, b: Block) {
   require a.x() > 0, has_slope(from, to, a), a.y() * b.x() == b.y() * a.x()
 
   claim has_slope(from, to, b)
-
-  prove ((to.y() - from.y()) * b.x() - (to.x() - from.x()) * b.y()) * a.x() == 0
 }

@@ -16,28 +16,15 @@ proof fn order_is_ignored(a: [Mass], b: [Mass]) {
   require is_permutation(a, b)
 
   claim are_alike(a, b)
-
-  prove every one in a { gaps_from(one, a) == gaps_from(one, b) } by {
-    permutation_sum(a, b, other => gap(one, other))
-  }
-
-  sum_same(a, one => gaps_from(one, a), one => gaps_from(one, b))
-  permutation_sum(a, b, one => gaps_from(one, b))
 }
 
 proof fn weightless_is_ignored(masses: [Mass]) {
   claim are_alike(masses.filter(has_weight), masses)
 
   kept = masses.filter(has_weight)
-  prove every one in kept { gaps_from(one, kept) == gaps_from(one, masses) } by {
-    filter_sum(masses, has_weight, other => gap(one, other))
-  }
 
   sum_same(kept, one => gaps_from(one, kept), one => gaps_from(one, masses))
   prove every one in masses { has_weight(one) or gaps_from(one, masses) == 0 }
-  filter_sum(masses, has_weight, one => gaps_from(one, masses))
-  filter_sum(masses, has_weight, one => one.weight)
-  filter_sum(masses, has_weight, one => one.amount * one.weight)
 }
 
 proof fn gaps_from_the_top(top: Mass, masses: [Mass]) {
@@ -52,12 +39,8 @@ proof fn gaps_after_push(masses: [Mass], next: Mass) {
   claim all_gaps(masses + [next]) == all_gaps(masses) + 2 * gaps_from(next, masses)
 
   longer = masses + [next]
-  prove every one in masses {
-    gaps_from(one, longer) == gaps_from(one, masses) + gap(next, one)
-  }
 
   prove masses.sum(one => gaps_from(one, longer)) == all_gaps(masses) + gaps_from(next, masses)
-  prove gaps_from(next, longer) == gaps_from(next, masses)
 }
 
 spec fn are_blocks_of(blocks: [Block], masses: [Mass]) -> Bool {
@@ -95,9 +78,6 @@ proof fn blocks_rise_too(blocks: [Block], masses: [Mass]) {
 
   prove every at in 1..masses.size {
     blocks[at - 1].y() * blocks[at].x() <= blocks[at].y() * blocks[at - 1].x()
-  } by {
-    prove (masses[at].amount - masses[at - 1].amount) * (masses[at].weight * masses[at - 1].weight)
-      >= 0
   }
 }
 
@@ -111,9 +91,6 @@ internal proof fn gaps_are_bounded(masses: [Mass]) {
     gaps_are_bounded(earlier)
     gaps_from_are_bounded(last, earlier)
     gaps_after_push(earlier, last)
-    prove earlier + [last] == masses
-    prove weight_of(masses) == weight_of(earlier) + last.weight
-    prove total_of(masses) == total_of(earlier) + last.amount * last.weight
   }
 }
 

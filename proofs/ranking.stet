@@ -71,7 +71,6 @@ proof fn clearance_at_an_end(corner: Corner, from: Corner, to: Corner) {
   }
 
   positive_factor(corner.y() - from.y(), to.x() - from.x())
-  positive_factor(corner.y() - to.y(), to.x() - from.x())
 }
 
 proof fn leads_are_gaps(a: Corner, b: Corner, c: Corner, e: Corner, d: Int) {
@@ -92,13 +91,6 @@ proof fn leads_are_gaps(a: Corner, b: Corner, c: Corner, e: Corner, d: Int) {
   positive_factor(clearance(e, a, b), others)
 }
 
-proof fn mean_has_a_sign_of_its_ends(mean: Int, left: Int, right: Int, before: Int, after: Int) {
-  require before >= 0, after >= 0, before + after > 0
-  require mean * (before + after) == left * after + right * before
-
-  claim mean == 0 or sign_of(mean) == sign_of(left) or sign_of(mean) == sign_of(right)
-}
-
 // The gap is linear along a stretch, so it can't have a sign that neither end has.
 proof fn no_lead_hides_inside(a: Corner, b: Corner, c: Corner, e: Corner, n: Int, d: Int) {
   require d > 0, max(a.x(), c.x()) < min(b.x(), e.x())
@@ -110,13 +102,6 @@ proof fn no_lead_hides_inside(a: Corner, b: Corner, c: Corner, e: Corner, n: Int
   to = min(b.x(), e.x()) * d
   leads_are_gaps(a, b, c, e, d)
   gap_is_linear(a, b, c, e, from, n, to, d)
-  mean_has_a_sign_of_its_ends(
-    gap(a, b, c, e, n, d),
-    gap(a, b, c, e, from, d),
-    gap(a, b, c, e, to, d),
-    n - from,
-    to - n,
-  )
 }
 
 proof fn gap_is_linear(
@@ -143,8 +128,6 @@ proof fn scaling_keeps_paths(scaled: [Corner], curve: Curve, other: Curve) {
   require is_scaled(scaled, curve, other)
 
   claim is_path(scaled) and scaled[scaled.size - 1].x() == curve.weight() * other.weight()
-
-  prove other.weight() > 0
 }
 
 proof fn scaling_keeps_segments(
@@ -166,12 +149,6 @@ proof fn scaling_keeps_segments(
   }
 
   prove other.weight() > 0
-
-  positive_factor(n, other.weight())
-  if 0 <= at < scaled.size - 1 {
-    positive_factor(n - curve.corners[at].x() * d, other.weight())
-    positive_factor(n - curve.corners[at + 1].x() * d, other.weight())
-  }
 }
 
 proof fn scaling_keeps_sides(a: Curve, b: Curve, first: [Corner], second: [Corner], place: Place) {
@@ -197,7 +174,6 @@ proof fn scaling_keeps_sides(a: Curve, b: Curve, first: [Corner], second: [Corne
     plain = own * (width(b.corners, j) * b.total()) - others * (width(a.corners, i) * a.total())
     prove gap(first[i], first[i + 1], second[j], second[j + 1], n, place.d)
       == plain * (a.weight() * b.weight())
-    prove a.weight() > 0 and b.weight() > 0
     positive_factor(plain, a.weight() * b.weight())
   }
 }
@@ -216,9 +192,6 @@ proof fn every_side_is_a_lead(
   claim has_lead(stretches, scaled_side(first, second, i, j, n, d))
 
   if is_on_segment(first, i, n, d) and is_on_segment(second, j, n, d) {
-    positive_factor(second[j + 1].x() - first[i].x(), d)
-    positive_factor(first[i + 1].x() - second[j].x(), d)
-    prove overlap(first, second, i, j)
     no_lead_hides_inside(first[i], first[i + 1], second[j], second[j + 1], n, d)
   }
 }
@@ -239,13 +212,14 @@ proof fn every_lead_is_a_side(
   n = min(first[i + 1].x(), second[j + 1].x())
   prove a.weight() > 0 and b.weight() > 0
   d = a.weight() * b.weight()
+
+  // Both scaled curves are still paths.
   scaling_keeps_paths(first, a, b)
   scaling_keeps_paths(second, b, a)
   leads_are_gaps(first[i], first[i + 1], second[j], second[j + 1], d)
   prove is_on_segment(first, i, n * d, d) and is_on_segment(second, j, n * d, d)
   place = Place { n, d, first: i, second: j }
   scaling_keeps_sides(a, b, first, second, place)
-  prove a.side_at(b, place) == stretch.lead
 }
 
 proof fn leads_decide(a: Curve, b: Curve, first: [Corner], second: [Corner], stretches: [Stretch]) {
@@ -258,6 +232,7 @@ proof fn leads_decide(a: Curve, b: Curve, first: [Corner], second: [Corner], str
   claim a.is_ever_above(b) == any stretch in stretches { stretch.lead > 0 }
   claim a.is_ever_below(b) == any stretch in stretches { stretch.lead < 0 }
 
+  // Both scaled curves are still paths.
   scaling_keeps_paths(first, a, b)
   scaling_keeps_paths(second, b, a)
   prove every place: Place { has_lead(stretches, a.side_at(b, place)) } by {
@@ -316,7 +291,6 @@ proof fn side_of_shares(a: Curve, b: Curve, place: Place, own: Fraction, others:
 
   i = place.first
   j = place.second
-  prove width(a.corners, i) > 0 and width(b.corners, j) > 0
   equal_ratios_compare_alike(
     own.top(),
     own.bottom(),
@@ -345,9 +319,4 @@ proof fn equal_ratios_compare_alike(
   require q > 0, s > 0, u > 0, v > 0, d > 0, p * u * d == h * q, r * v * d == k * s
 
   claim sign_of(h * v - k * u) == sign_of(p * s - r * q)
-
-  prove (h * v - k * u) * (q * s) == (p * s - r * q) * (u * v * d)
-
-  positive_factor(h * v - k * u, q * s)
-  positive_factor(p * s - r * q, u * v * d)
 }
