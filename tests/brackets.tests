@@ -165,3 +165,22 @@ test "a Theil index has no upper bound only where it could be any size" {
   expect some_have_nothing.mean_log_deviation() is none
   expect some_have_nothing.theil().high is some(high) and is_close(high, plain_theil([0, 10, 30]))
 }
+
+type Count = Int where it >= 1
+type Total = Int where it >= 0
+
+test "counts and totals of any size give bounds that are in order" (pairs: List<(Count, Total)>) {
+  most = Int.max_value()
+  var listed = (pairs + [(1, most), (most, 1)]).map(((count, total)) => Bracket { count, total })
+  listed.sort_with((a, b) => i128(a.total) * b.count < i128(b.total) * a.count)
+  listed[listed.size - 1].high = most
+  brackets = Brackets(listed)
+  expect is_within(brackets.most_equal.gini(), brackets.gini())
+  expect is_within(
+    brackets.most_equal.top_share(Fraction(1, 3)),
+    brackets.top_share(Fraction(1, 3)),
+  )
+  expect brackets.theil().high is some(high)
+    and 0.0 <= brackets.theil().low <= high < F64.infinity()
+  if brackets.mean_log_deviation() is some(bounds) { expect 0.0 < bounds.low < F64.infinity() }
+}
