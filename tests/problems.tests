@@ -1,0 +1,102 @@
+// Which data is refused, for what reason, and in what words.
+
+import inequality { Bracket, Brackets, FloatRow, Population, Problem, Row }
+
+fn text(problem: Problem) -> Text { "{problem}" }
+
+test text {
+  :no_holders            => "there's nobody to measure: no item has a weight or a count above 0"
+  :nothing_held          => "every amount is 0, so there are no shares"
+  :negative(3)           => "the item at index 3 has a negative number"
+  :not_finite(4)         => "the item at index 4 has an infinity or a NaN"
+  :impossible_bracket(5) => "no amounts fit the count, total and edges of the bracket at index 5"
+  :out_of_order(6)       => "the bracket at index 6 is below an earlier one, or overlaps it"
+}
+
+test "a row whose weight is 0 is still checked" {
+  expect Population([Row { amount: 1 }, Row { amount: -1, weight: 0 }]) fails :negative(1)
+
+  good = FloatRow { amount: 1.0 }
+  weightless = FloatRow { amount: 1.0, weight: each(0.0, -0.0) }
+  expect Population.of_floats([good, weightless]) succeeds
+  expect Population.of_floats([good, FloatRow { ..weightless, amount: -1.0 }]) fails :negative(1)
+
+  amount = each(F64.nan(), F64.infinity(), -F64.infinity())
+  expect Population.of_floats([good, FloatRow { ..weightless, amount }]) fails :not_finite(1)
+}
+
+test "a negative number anywhere in a bracket is refused as negative" {
+  bad = each(
+    Bracket { count: -1, total: 5 },
+    Bracket { count: 1, total: -5 },
+    Bracket { count: 1, total: 5, low: -1 },
+    Bracket { count: 1, total: 5, high: -1 },
+    Bracket { count: 0, total: 0, low: -1 },
+    Bracket { count: 0, total: 0, high: -1 },
+  )
+
+  expect Brackets([Bracket { count: 1, total: 1 }, bad]) fails :negative(1)
+}
+
+// Whether some amounts fit all the brackets at once. Each bracket in turn gives all its holders its
+// mean, which leaves the most room for the next. Amounts are in halves, as no count is above 2.
+fn can_be_filled(brackets: [Bracket]) -> Bool {
+  var reached = 0
+  for bracket in brackets {
+    if bracket.low is some(low) {
+      if 2 * low < reached { return false }
+      reached = 2 * low
+    }
+
+    if bracket.count > 0 {
+      if 2 * bracket.total < reached * bracket.count { return false }
+      reached = 2 * bracket.total / bracket.count
+    } else if bracket.total > 0 {
+      return false
+    }
+
+    if bracket.high is some(high) {
+      if 2 * high < reached { return false }
+      reached = 2 * high
+    }
+  }
+
+  true
+}
+
+fn plain_problem(brackets: [Bracket]) -> Problem? {
+  if brackets.find_where(bracket => not can_be_filled([bracket])) is some(at) {
+    return :impossible_bracket(at)
+  }
+
+  for at in 0..brackets.size {
+    if not can_be_filled(brackets[..at + 1]) { return :out_of_order(at) }
+  }
+
+  if brackets.all(bracket => bracket.count == 0) { return :no_holders }
+  if brackets.all(bracket => bracket.total == 0) { return :nothing_held }
+  none
+}
+
+fn problem_of(brackets: [Bracket]) -> Problem? {
+  _ = Brackets(brackets) catch problem { return problem }
+  none
+}
+
+test "every small pair of brackets is refused only if no data fits, and for the right reason" {
+  edges: List<Int?> = [none, 0, 1, 2]
+  var small = List<Bracket>()
+  for count in 0..=2 {
+    for total in 0..=3 {
+      for low in edges {
+        for high in edges { small.push(Bracket { count, total, low, high }) }
+      }
+    }
+  }
+
+  for first in small {
+    for second in small {
+      expect problem_of([first, second]) == plain_problem([first, second])
+    }
+  }
+}
