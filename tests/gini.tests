@@ -1,5 +1,5 @@
 import inequality { Fraction, Population, Row }
-import ./model { Sample, all_gaps, people }
+import ./model { Sample, all_gaps, people, plain_points }
 
 fn gini(amounts: [Int]) -> Text { "{Population.of_amounts(amounts).curve.gini()}" }
 
@@ -12,6 +12,10 @@ expect gini([0, 0, 0, 9]) == "3/4"
 test "a curve bends only where the amount changes" {
   points = Population.of_amounts([3, 0, 1, 3, 1]).curve.points()
   expect points.map(p => "{p.holders} {p.share}") == ["0 0", "1/5 0", "3/5 1/4", "1 1"]
+}
+
+test "a curve has the points that its people call for" (sample: Sample) {
+  expect sample.curve().points() == plain_points(people(sample.rows()))
 }
 
 test "the Gini index is the mean gap over twice the mean" (sample: Sample) {

@@ -1,5 +1,7 @@
 import inequality { FloatRow, Fraction, Population, Row, Split }
-import ./model { Label, Sample, all_gaps, is_close, mean, people, plain_log_deviation, plain_theil }
+import ./model {
+  Label, Sample, all_gaps, is_close, mean, people, plain_log_deviation, plain_points, plain_theil,
+}
 
 fn split_of(a: [Int], b: [Int]) -> Split {
   rows = b.map(amount => Row { amount, group: "b" }) + a.map(amount => Row { amount, group: "a" })
@@ -34,6 +36,27 @@ test "rows of floats keep their labels, and a label with no weight is left out" 
 
   groups = population.split().groups
   expect groups.map(g => "{g.label}: {g.holders} {g.share}") == [": 2/3 1/2", "a: 1/3 1/2"]
+}
+
+test "labels are compared exactly, and listed in order of their bytes" {
+  // The last two are one letter with an accent, spelled in two ways.
+  labels: List<Text> = ["", " north", "North", "north", "north ", "ze\u{301}", "z\u{e9}"]
+  rows = labels.reversed().map(group => Row { amount: 1, group })
+  expect Population(rows).split().groups.map(g => g.label) == labels
+
+  float_rows = labels.reversed().map(group => FloatRow { amount: 1.0, group })
+  expect Population.of_floats(float_rows).split().groups.map(g => g.label) == labels
+}
+
+test "a group's curve is that of its own rows" (sample: Sample) {
+  groups = Population(sample.rows()).split().groups
+  for label in Label.all {
+    amounts = people(sample.rows().filter(row => row.group == label.name))
+    expect groups.count(g => g.label == label.name) == min(amounts.size, 1)
+    group = groups.first_where(g => g.label == label.name) else continue
+    expect (group.curve is none) == (amounts.sum() == 0)
+    if group.curve is some(curve) { expect curve.points() == plain_points(amounts) }
+  }
 }
 
 // Lists the amounts of each group that has any people.

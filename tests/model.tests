@@ -1,7 +1,8 @@
 // Small generated populations, and the textbook definitions to judge them by. The definitions work
-// on a plain list with one amount for each person, and call nothing of the package's.
+// on a plain list with one amount for each person, and call nothing of the package's but
+// `Fraction`.
 
-import inequality { Curve, Population, Row }
+import inequality { Curve, Fraction, Point, Population, Row }
 
 // With so few values, ties, zeros and curves that touch are common.
 pub type Amount = Int where 0 <= it <= 12
@@ -22,6 +23,20 @@ pub fn Sample.curve(self) -> Curve { Population(@rows()).curve }
 // Lists each person's amount, the lowest first.
 pub fn people(rows: [Row]) -> List<Int> {
   rows.flat_map(row => List.filled(row.weight, row.amount)).sorted()
+}
+
+// Returns the two ends of the curve, and a point wherever the next person has more.
+pub fn plain_points(amounts: [Int]) -> List<Point> {
+  var points = List<Point>()
+  for at in 0..=amounts.size {
+    if 0 < at < amounts.size and amounts[at - 1] == amounts[at] { continue }
+    points.push(Point {
+      holders: Fraction(at, amounts.size),
+      share: Fraction(amounts[..at].sum(), amounts.sum()),
+    })
+  }
+
+  points
 }
 
 // Adds up the gap between two amounts, over all ordered pairs.
