@@ -1,6 +1,7 @@
 import inequality { Bounds, Bracket, Brackets, Fraction, Population, TheilBounds }
 import ./model {
-  Amount, Sample, all_gaps, held_by_slices, is_close, people, plain_log_deviation, plain_theil,
+  Amount, Sample, Weight, all_gaps, held_by_slices, is_close, people, plain_log_deviation,
+  plain_points, plain_theil,
 }
 
 fn gini(brackets: [Bracket]) -> Text {
@@ -152,6 +153,79 @@ test "people at the edges reach the other bounds" (counts: List<(Amount, Amount)
   taken = Int(cut) % amounts.size
   least = brackets.bottom_share(Fraction(taken, amounts.size)).low
   expect least == Fraction(amounts[..taken].sum(), amounts.sum())
+}
+
+// Brackets whose edges are 3 apart, in which everyone has the same amount, and those people.
+fn at_the_means(members: [(Weight, Step)], has_edges: Bool) -> (Brackets, List<Int>) {
+  var brackets = List<Bracket>(), amounts = List<Int>()
+  for at, (count, step) in members {
+    amount = 3 * at + step
+    bracket = Bracket { count, total: count * amount }
+    brackets.push(
+      if has_edges { Bracket { ..bracket, low: 3 * at, high: 3 * at + 3 } } else { bracket }
+    )
+    amounts.append(List.filled(count, amount))
+  }
+
+  (Brackets(brackets), amounts)
+}
+
+type Step = Int where 0 <= it <= 3
+
+test "people at the means reach the most equal bounds" (
+  members: List<(Weight, Step)>,
+  has_edges: Bool,
+) {
+  (brackets, amounts) = at_the_means(members + [(1, 1)], has_edges)
+  expect brackets.most_equal.points() == plain_points(amounts)
+  expect brackets.gini().low == Fraction(all_gaps(amounts), 2 * amounts.size * amounts.sum())
+  expect is_close(brackets.theil().low, plain_theil(amounts))
+  expect is_close(
+    brackets.mean_log_deviation()?.low else F64.infinity(),
+    plain_log_deviation(amounts),
+  )
+
+  for taken in 0..=amounts.size {
+    holders = Fraction(taken, amounts.size)
+    expect brackets.bottom_share(holders).high == Fraction(amounts[..taken].sum(), amounts.sum())
+    expect brackets.top_share(holders).low
+      == Fraction(amounts.last_items(taken).sum(), amounts.sum())
+  }
+}
+
+// Half of the holders have a fifth of the total, so T is (ln(2/5) + 4 ln(8/5)) / 5, and L is
+// ln(5/4).
+test "the lower Theil bounds of a table are as worked out by hand" {
+  expect is_close(Brackets(closed).theil().low, 0.19274475702175743)
+  expect Brackets(closed).mean_log_deviation() is some(bounds)
+    and is_close(bounds.low, 0.22314355131420976)
+}
+
+// Amounts from 1 to 3, 4 to 6 and so on, as tables of whole numbers are often written.
+type Third = Int where 1 <= it <= 3
+
+test "the bounds hold for a closed table with gaps between its brackets" (
+  members: List<List<Third>>,
+) {
+  var listed = List<Bracket>(), amounts = List<Int>()
+  for at, steps in members.first_items(6) + [[2]] {
+    inside = steps.first_items(4).map(step => 3 * at + step)
+    listed.push(Bracket {
+      count: inside.size,
+      total: inside.sum(),
+      low: 3 * at + 1,
+      high: 3 * at + 3,
+    })
+
+    amounts.append(inside.sorted())
+  }
+
+  brackets = Brackets(listed)
+  expect is_within(Fraction(all_gaps(amounts), 2 * amounts.size * amounts.sum()), brackets.gini())
+  expect brackets.theil().high is not none
+    and is_about_within(plain_theil(amounts), brackets.theil())
+  expect brackets.mean_log_deviation()?.high is not none
+  expect is_about_within(plain_log_deviation(amounts), brackets.mean_log_deviation())
 }
 
 test "a Theil index has no upper bound only where it could be any size" {
