@@ -15,7 +15,8 @@ internal fn divergence(a: Integer, b: Integer, whole: Integer) -> F64 {
     return quotient(b, whole) * divergence_near_one(quotient(gap, b))
   }
 
-  quotient(a, whole) * log_of_ratio(a, b) - quotient(gap, whole)
+  // Shares near the smallest float have so few digits that this can round to just below 0.
+  max(quotient(a, whole) * log_of_ratio(a, b) - quotient(gap, whole), 0.0)
 }
 
 // Returns (1 + d) ln(1 + d) - d by its series, since that subtraction would cancel most digits.

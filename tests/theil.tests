@@ -1,5 +1,5 @@
-import inequality { Curve, FloatRow, Population }
-import ./model { Sample, is_close, people, plain_log_deviation, plain_theil }
+import inequality { Curve, FloatRow, Population, TheilParts }
+import ./model { Label, Sample, is_close, people, plain_log_deviation, plain_theil }
 
 fn curve_of(amounts: [Int]) -> Curve { Population.of_amounts(amounts).curve }
 
@@ -41,8 +41,15 @@ test "both indexes follow their definitions" (sample: Sample) {
   expect is_close(curve.mean_log_deviation() else F64.infinity(), plain_log_deviation(amounts))
 }
 
-test "any floats are refused, or give finite indexes" (numbers: List<(F64, F64)>) {
-  rows = numbers.map(((amount, weight)) => FloatRow { amount: amount.abs(), weight: weight.abs() })
+test "any floats are refused, or give finite indexes that their parts add up to" (
+  numbers: List<(F64, F64, Label)>,
+) {
+  rows = numbers.map(((amount, weight, label)) => FloatRow {
+    amount: amount.abs(),
+    weight: weight.abs(),
+    group: label.name,
+  })
+
   population = Population.of_floats(rows) catch _ {
     expect rows.any(row => not row.amount.is_finite() or not row.weight.is_finite())
       or rows.all(row => row.amount == 0.0 or row.weight == 0.0)
@@ -50,6 +57,38 @@ test "any floats are refused, or give finite indexes" (numbers: List<(F64, F64)>
     return
   }
 
+  split = population.split()
   expect 0.0 <= population.curve.theil() < F64.infinity()
-  if population.curve.mean_log_deviation() is some(index) { expect 0.0 <= index < F64.infinity() }
+  expect adds_up_to(split.theil, population.curve.theil())
+  if population.curve.mean_log_deviation() is some(index) {
+    expect 0.0 <= index < F64.infinity()
+    expect split.mean_log_deviation is some(parts) and adds_up_to(parts, index)
+  }
+}
+
+// Below 1e-300, floats begin to run out of digits.
+fn adds_up_to(parts: TheilParts, index: F64) -> Bool {
+  parts.within >= 0.0
+    and parts.between >= 0.0
+    and (parts.within + parts.between - index).abs() <= index * 1e-13 + 1e-300
+}
+
+// The rare holder's share is a few times the smallest float, so each step of its term rounds
+// coarsely.
+test "no index or part is negative when a share is almost too small for a float" {
+  for weight in 1..20 {
+    for amount in 1..20 {
+      population = Population.of_floats([
+        FloatRow { amount: 10.0, weight: F64(weight), group: "common" },
+        FloatRow { amount: F64(amount), weight: 5e-323, group: "rare" },
+      ])
+
+      expect population.curve.theil() >= 0.0
+      expect population.curve.mean_log_deviation() is some(index) and index >= 0.0
+
+      split = population.split()
+      expect split.theil.between >= 0.0
+      expect split.mean_log_deviation is some(parts) and parts.between >= 0.0
+    }
+  }
 }
