@@ -1,12 +1,13 @@
 // Lorenz curves. A curve is kept as running sums in whole numbers, and is only divided into shares
 // when a caller asks for one, so nothing is rounded on the way.
 
-part meaning, ranking, proofs/area, proofs/ranking
+part meaning, ranking, proofs/area, proofs/ranking, proofs/rows
 
 import big { Integer }
 import math
 import ./entropy { divergence }
 import ./fraction { Fraction }
+import ./textbook { Mass, all_gaps, is_rising, total_of, weight_of }
 
 // Some holders who each have the same amount: their weight, and what they hold together.
 internal data Block { weight: Integer, total: Integer }

@@ -14,6 +14,13 @@ pub spec fn Curve.total(self) -> Int {
   if @corners.last() is some(end) { end.y() } else { 0 }
 }
 
+// Whether the curve has the weight, the total and the area that these masses should give it.
+pub spec fn describes(lorenz: Curve, masses: [Mass]) -> Bool {
+  lorenz.weight() == weight_of(masses)
+    and lorenz.total() == total_of(masses)
+    and 2 * lorenz.area() == all_gaps(masses)
+}
+
 // Whether the corners start at (0, 0) and always move right.
 spec fn is_path(corners: [Corner]) -> Bool {
   corners.size >= 2 and corners[0].x() == 0 and corners[0].y() == 0 and every j in 0..corners.size {

@@ -1,11 +1,10 @@
 // Populations whose amounts are all known.
 
-part proofs/population
-
 import big { Integer }
-import ./curve { Block, Curve }
+import ./curve { Block, Curve, describes }
 import ./groups { Split }
 import ./problem { Problem }
+import ./textbook { Mass, has_weight, is_rising, total_of }
 
 // An amount that each of `weight` holders has. A row whose weight is 0 counts for nothing.
 pub data Row { amount: Int, weight: Int = 1, group: Text = "" }
@@ -38,7 +37,7 @@ pub fn Population.new(rows: [Row]) -> Population fails Problem {
     })
   }
 
-  proof weightless_is_ignored(masses_of(rows))
+  proof textbook.weightless_is_ignored(masses_of(rows))
   Population.of_holders(holders)
 }
 
@@ -86,10 +85,10 @@ fn Population.of_holders(take holders: List<Holder>) -> Population fails Problem
   if holders.is_empty() { fail :no_holders }
   holders.sort_with((a, b) => a.amount.compare(b.amount) < 0)
   blocks = holders.map(holder => holder.block())
-  proof order_is_ignored(held_masses(holders), held_masses(old holders))
+  proof textbook.order_is_ignored(held_masses(holders), held_masses(old holders))
   prove is_rising(held_masses(holders))
-  proof rises_are_gaps(blocks, held_masses(holders))
-  proof blocks_rise_too(blocks, held_masses(holders))
+  proof curve.rises_are_gaps(blocks, held_masses(holders))
+  proof curve.blocks_rise_too(blocks, held_masses(holders))
   Population { holders, curve: Curve.of_blocks(blocks) else fail :nothing_held }
 }
 
@@ -102,28 +101,10 @@ pub fn Population.split(self) -> Split {
 
 fn Holder.block(self) -> Block { Block { weight: @weight, total: @amount.mul(@weight) } }
 
-// The claims above are written in terms of these definitions, which are never compiled.
-
-pub spec data Mass { amount: Int, weight: Int }
-
+// The rows, in the terms that the claims use.
 pub spec fn masses_of(rows: [Row]) -> [Mass] {
   rows.map(row => Mass { amount: row.amount, weight: row.weight })
 }
 
-pub spec fn weight_of(masses: [Mass]) -> Int { masses.sum(mass => mass.weight) }
-pub spec fn total_of(masses: [Mass]) -> Int { masses.sum(mass => mass.amount * mass.weight) }
-
-// The gap between two amounts, times both weights, added up over all ordered pairs.
-pub spec fn all_gaps(masses: [Mass]) -> Int { masses.sum(one => gaps_from(one, masses)) }
-pub spec fn gaps_from(one: Mass, masses: [Mass]) -> Int { masses.sum(other => gap(one, other)) }
-
-pub spec fn gap(a: Mass, b: Mass) -> Int {
-  a.weight * b.weight * max(a.amount - b.amount, b.amount - a.amount)
-}
-
-// Whether a curve has the weight, the total and the area that these masses should give it.
-pub spec fn describes(lorenz: Curve, masses: [Mass]) -> Bool {
-  lorenz.weight() == weight_of(masses)
-    and lorenz.total() == total_of(masses)
-    and 2 * lorenz.area() == all_gaps(masses)
-}
+spec fn held_masses(holders: [Holder]) -> [Mass] { holders.map(holder => holder.mass()) }
+spec fn Holder.mass(self) -> Mass { Mass { amount: @amount.value(), weight: @weight.value() } }

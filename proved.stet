@@ -3,7 +3,8 @@
 
 import ./curve { Curve }
 import ./fraction { Fraction }
-import ./population { Population, Row, all_gaps, masses_of, total_of, weight_of }
+import ./population { Population, Row, masses_of }
+import ./textbook { all_gaps, total_of, weight_of }
 
 // The Gini index is the mean gap between two holders, divided by twice the mean amount.
 pub fn gini_of(rows: [Row]) -> Fraction {
@@ -23,7 +24,7 @@ pub fn gini_is_a_share(rows: [Row]) -> Bool {
   claim if succeeds { result }
 
   gini = gini_of(rows)
-  proof population.gaps_are_bounded(masses_of(rows))
+  proof textbook.gaps_are_bounded(masses_of(rows))
   gini.is_share()
 }
 
@@ -38,7 +39,7 @@ pub fn gini_ignores_the_unit(rows: [Row], scaled: [Row], factor: Int) -> Bool {
 
   before = gini_of(rows)
   after = gini_of(scaled)
-  proof population.sums_scale(masses_of(rows), masses_of(scaled), factor)
+  proof textbook.sums_scale(masses_of(rows), masses_of(scaled), factor)
   spec gaps = all_gaps(masses_of(rows))
   spec unit = 2 * weight_of(masses_of(rows)) * total_of(masses_of(rows))
   prove after.top() * unit == gaps * after.bottom()

@@ -1,24 +1,21 @@
-// Why the area under a curve of sorted holders gives the gaps between the rows, in any order.
+// Facts about the definitions alone.
 
-part of population
+part of textbook
 
-spec fn Holder.mass(self) -> Mass { Mass { amount: @amount.value(), weight: @weight.value() } }
-spec fn held_masses(holders: [Holder]) -> [Mass] { holders.map(holder => holder.mass()) }
-
-spec fn has_weight(mass: Mass) -> Bool { mass.weight != 0 }
+internal spec fn has_weight(mass: Mass) -> Bool { mass.weight != 0 }
 
 // Whether two lists have the same sums, which is all that the Gini index depends on.
-spec fn are_alike(a: [Mass], b: [Mass]) -> Bool {
+internal spec fn are_alike(a: [Mass], b: [Mass]) -> Bool {
   all_gaps(a) == all_gaps(b) and weight_of(a) == weight_of(b) and total_of(a) == total_of(b)
 }
 
-proof fn order_is_ignored(a: [Mass], b: [Mass]) {
+internal proof fn order_is_ignored(a: [Mass], b: [Mass]) {
   require is_permutation(a, b)
 
   claim are_alike(a, b)
 }
 
-proof fn weightless_is_ignored(masses: [Mass]) {
+internal proof fn weightless_is_ignored(masses: [Mass]) {
   claim are_alike(masses.filter(has_weight), masses)
 
   kept = masses.filter(has_weight)
@@ -27,7 +24,7 @@ proof fn weightless_is_ignored(masses: [Mass]) {
   prove every one in masses { has_weight(one) or gaps_from(one, masses) == 0 }
 }
 
-proof fn gaps_from_the_top(top: Mass, masses: [Mass]) {
+internal proof fn gaps_from_the_top(top: Mass, masses: [Mass]) {
   require every mass in masses { mass.amount <= top.amount }
 
   claim gaps_from(top, masses) == top.weight * (top.amount * weight_of(masses) - total_of(masses))
@@ -35,7 +32,7 @@ proof fn gaps_from_the_top(top: Mass, masses: [Mass]) {
   if masses.size > 0 { gaps_from_the_top(top, masses[..masses.size - 1]) }
 }
 
-proof fn gaps_after_push(masses: [Mass], next: Mass) {
+internal proof fn gaps_after_push(masses: [Mass], next: Mass) {
   claim all_gaps(masses + [next]) == all_gaps(masses) + 2 * gaps_from(next, masses)
 
   longer = masses + [next]
@@ -43,41 +40,9 @@ proof fn gaps_after_push(masses: [Mass], next: Mass) {
   prove masses.sum(one => gaps_from(one, longer)) == all_gaps(masses) + gaps_from(next, masses)
 }
 
-spec fn are_blocks_of(blocks: [Block], masses: [Mass]) -> Bool {
-  blocks.size == masses.size and every at, mass in masses {
-    blocks[at].x() == mass.weight and blocks[at].y() == mass.amount * mass.weight
-  }
-}
-
-spec fn is_rising(masses: [Mass]) -> Bool {
+internal spec fn is_rising(masses: [Mass]) -> Bool {
   every j in 0..masses.size {
     every i in 0..j { masses[i].amount <= masses[j].amount }
-  }
-}
-
-proof fn rises_are_gaps(blocks: [Block], masses: [Mass]) {
-  require are_blocks_of(blocks, masses), is_rising(masses)
-
-  claim 2 * curve.rises(blocks) == all_gaps(masses)
-  claim blocks.sum(block => block.x()) == weight_of(masses)
-  claim blocks.sum(block => block.y()) == total_of(masses)
-
-  if masses.size > 0 {
-    last = masses.size - 1
-    rises_are_gaps(blocks[..last], masses[..last])
-    gaps_from_the_top(masses[last], masses[..last])
-    gaps_after_push(masses[..last], masses[last])
-    prove masses[..last] + [masses[last]] == masses
-  }
-}
-
-proof fn blocks_rise_too(blocks: [Block], masses: [Mass]) {
-  require are_blocks_of(blocks, masses), is_rising(masses), every mass in masses { mass.weight > 0 }
-
-  claim curve.are_in_order(blocks)
-
-  prove every at in 1..masses.size {
-    blocks[at - 1].y() * blocks[at].x() <= blocks[at].y() * blocks[at - 1].x()
   }
 }
 
