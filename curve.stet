@@ -7,7 +7,9 @@ import big { Integer }
 import math
 import ./entropy { divergence }
 import ./fraction { Fraction }
-import ./textbook { Mass, all_gaps, is_rising, total_of, weight_of }
+import ./textbook {
+  Level, Mass, all_gaps, are_alike, is_rising, total_below, total_of, weight_below, weight_of,
+}
 
 // Some holders who each have the same amount: their weight, and what they hold together.
 internal data Block { weight: Integer, total: Integer }
@@ -28,13 +30,9 @@ internal fn Curve.of_blocks(blocks: [Block]) -> Curve? {
   require blocks.all(block => block.weight.sign() > 0 and block.total.sign() >= 0)
 
   claim (result is none) == (blocks.sum(block => block.y()) == 0)
-  claim if result is some(curve) {
-    curve.weight() == blocks.sum(block => block.x())
-      and curve.total() == blocks.sum(block => block.y())
-  }
+  claim if result is some(curve) { curve.is_made_of(blocks) }
 
-  claim if result is some(curve) and are_in_order(blocks) { curve.area() == rises(blocks) }
-
+  spec var start = 0  // Where the run that's being added up began.
   var corners = List<Corner>()
   var reached = Corner { weight: Integer.from_int(0), total: Integer.from_int(0) }
   for at, block in blocks {
@@ -52,6 +50,13 @@ internal fn Curve.of_blocks(blocks: [Block]) -> Curve? {
       has_slope(corners[corners.size - 1], reached, blocks[at - 1])
     }
 
+    invariant every i in 1..corners.size { spans_a_run(corners[i - 1], corners[i], blocks) }
+    invariant if at > 0 {
+      0 <= start < at and corners[corners.size - 1].is_sum_of(blocks[..start])
+    }
+
+    invariant is_bend(blocks, start) and every i in start + 1..at { not is_bend(blocks, i) }
+
     next = Corner {
       weight: reached.weight.add(block.weight),
       total: reached.total.add(block.total),
@@ -61,6 +66,11 @@ internal fn Curve.of_blocks(blocks: [Block]) -> Curve? {
 
     // The curve only bends where the amount changes.
     if at == 0 or blocks[at - 1].is_poorer_than(block) {
+      proof if at > 0 {
+        run_is_spanned(corners[corners.size - 1], reached, blocks, start, at)
+      }
+
+      spec start = at
       corners.push(reached)
     } else {
       prove if are_in_order(blocks) { has_slope(corners[corners.size - 1], reached, block) } by {
@@ -72,6 +82,7 @@ internal fn Curve.of_blocks(blocks: [Block]) -> Curve? {
   }
 
   if reached.total.is_zero() { return none }
+  proof run_is_spanned(corners[corners.size - 1], reached, blocks, start, blocks.size)
   corners.push(reached)
   Curve { corners }
 }

@@ -14,11 +14,26 @@ pub spec fn Curve.total(self) -> Int {
   if @corners.last() is some(end) { end.y() } else { 0 }
 }
 
-// Whether the curve has the weight, the total and the area that these masses should give it.
+// Whether this is the Lorenz curve of the masses. Each segment takes in all who have one amount,
+// and since a curve always moves right, that leaves no choice of corners.
 pub spec fn describes(lorenz: Curve, masses: [Mass]) -> Bool {
   lorenz.weight() == weight_of(masses)
     and lorenz.total() == total_of(masses)
     and 2 * lorenz.area() == all_gaps(masses)
+    and every at in 1..lorenz.corners.size {
+      spans_an_amount(lorenz.corners[at - 1], lorenz.corners[at], masses)
+    }
+}
+
+spec fn spans_an_amount(from: Corner, to: Corner, masses: [Mass]) -> Bool {
+  any level: Level {
+    from.is_below(level.amount, masses) and to.is_below(level.amount + 1, masses)
+  }
+}
+
+// Whether the corner counts just those who have less than an amount.
+spec fn Corner.is_below(self, amount: Int, masses: [Mass]) -> Bool {
+  @x() == weight_below(masses, amount) and @y() == total_below(masses, amount)
 }
 
 // Whether the corners start at (0, 0) and always move right.
@@ -116,4 +131,39 @@ internal spec fn rises(blocks: [Block]) -> Int {
   rises(earlier)
     + earlier.sum(block => block.x()) * last.y()
     - last.x() * earlier.sum(block => block.y())
+}
+
+// Whether the curve adds up the blocks, with one segment for each run that has the same amount.
+internal spec fn Curve.is_made_of(self, blocks: [Block]) -> Bool {
+  @weight() == blocks.sum(block => block.x())
+    and @total() == blocks.sum(block => block.y())
+    and (not are_in_order(blocks) or @area() == rises(blocks))
+    and every at in 1..@corners.size { spans_a_run(@corners[at - 1], @corners[at], blocks) }
+}
+
+spec fn spans_a_run(from: Corner, to: Corner, blocks: [Block]) -> Bool {
+  opaque
+
+  any start in 0..blocks.size {
+    any end in start + 1..blocks.size + 1 {
+      is_run(blocks, start, end) and from.is_sum_of(blocks[..start]) and to.is_sum_of(blocks[..end])
+    }
+  }
+}
+
+spec fn is_run(blocks: [Block], start: Int, end: Int) -> Bool {
+  is_bend(blocks, start)
+    and is_bend(blocks, end)
+    and every at in start + 1..end { not is_bend(blocks, at) }
+}
+
+// Whether a run ends just before the block at `at`, or starts with it.
+spec fn is_bend(blocks: [Block], at: Int) -> Bool {
+  at <= 0
+    or at >= blocks.size
+    or blocks[at - 1].y() * blocks[at].x() < blocks[at].y() * blocks[at - 1].x()
+}
+
+spec fn Corner.is_sum_of(self, blocks: [Block]) -> Bool {
+  @x() == blocks.sum(block => block.x()) and @y() == blocks.sum(block => block.y())
 }

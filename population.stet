@@ -38,7 +38,10 @@ pub fn Population.new(rows: [Row]) -> Population fails Problem {
   }
 
   proof textbook.weightless_is_ignored(masses_of(rows))
-  Population.of_holders(holders)
+  spec counted = held_masses(holders)
+  population = Population.of_holders(holders)
+  proof curve.alike_share_a_curve(population.curve, counted, masses_of(rows))
+  population
 }
 
 // Takes one amount for each holder.
@@ -87,9 +90,11 @@ fn Population.of_holders(take holders: List<Holder>) -> Population fails Problem
   blocks = holders.map(holder => holder.block())
   proof textbook.order_is_ignored(held_masses(holders), held_masses(old holders))
   prove is_rising(held_masses(holders))
-  proof curve.rises_are_gaps(blocks, held_masses(holders))
-  proof curve.blocks_rise_too(blocks, held_masses(holders))
-  Population { holders, curve: Curve.of_blocks(blocks) else fail :nothing_held }
+  proof curve.sums_of_blocks(blocks, held_masses(holders))
+  lorenz = Curve.of_blocks(blocks) else fail :nothing_held
+  proof curve.blocks_describe(lorenz, blocks, held_masses(holders))
+  proof curve.alike_share_a_curve(lorenz, held_masses(holders), held_masses(old holders))
+  Population { holders, curve: lorenz }
 }
 
 // Says how much of each index lies within the groups, and how much between them.

@@ -16,3 +16,15 @@ pub spec fn gaps_from(one: Mass, masses: [Mass]) -> Int { masses.sum(other => ga
 pub spec fn gap(a: Mass, b: Mass) -> Int {
   a.weight * b.weight * max(a.amount - b.amount, b.amount - a.amount)
 }
+
+// The weight of everyone who has less than an amount, and what they hold together.
+pub spec fn weight_below(masses: [Mass], amount: Int) -> Int {
+  masses.sum(mass => if mass.amount < amount { mass.weight } else { 0 })
+}
+
+pub spec fn total_below(masses: [Mass], amount: Int) -> Int {
+  masses.sum(mass => if mass.amount < amount { mass.amount * mass.weight } else { 0 })
+}
+
+// An amount of any size, for an `any` or an `every` to range over.
+pub spec data Level { amount: Int }

@@ -4,9 +4,15 @@ part of textbook
 
 internal spec fn has_weight(mass: Mass) -> Bool { mass.weight != 0 }
 
-// Whether two lists have the same sums, which is all that the Gini index depends on.
+// Whether two lists have the same sums, which is all that a curve depends on.
 internal spec fn are_alike(a: [Mass], b: [Mass]) -> Bool {
-  all_gaps(a) == all_gaps(b) and weight_of(a) == weight_of(b) and total_of(a) == total_of(b)
+  all_gaps(a) == all_gaps(b)
+    and weight_of(a) == weight_of(b)
+    and total_of(a) == total_of(b)
+    and every level: Level {
+      weight_below(a, level.amount) == weight_below(b, level.amount)
+        and total_below(a, level.amount) == total_below(b, level.amount)
+    }
 }
 
 internal proof fn order_is_ignored(a: [Mass], b: [Mass]) {
@@ -105,5 +111,18 @@ proof fn gaps_from_scale(one: Mass, larger: Mass, masses: [Mass], scaled: [Mass]
     last = masses.size - 1
     gaps_from_scale(one, larger, masses[..last], scaled[..last], factor)
     prove gap(larger, scaled[last]) == gap(one, masses[last]) * factor
+  }
+}
+
+// Those below an amount are the first `count`.
+internal proof fn below_is_a_prefix(masses: [Mass], count: Int, amount: Int) {
+  require 0 <= count <= masses.size
+  require every at, mass in masses { (mass.amount < amount) == (at < count) }
+
+  claim weight_below(masses, amount) == weight_of(masses[..count])
+  claim total_below(masses, amount) == total_of(masses[..count])
+
+  if masses.size > 0 {
+    below_is_a_prefix(masses[..masses.size - 1], min(count, masses.size - 1), amount)
   }
 }
