@@ -1,14 +1,15 @@
 // Lorenz curves. A curve is kept as running sums in whole numbers, and is only divided into shares
 // when a caller asks for one, so nothing is rounded on the way.
 
-part meaning, ranking, proofs/area, proofs/ranking, proofs/rows
+part meaning, ranking, proofs/area, proofs/ranking, proofs/rows, proofs/shares
 
 import big { Integer }
 import math
 import ./entropy { divergence }
 import ./fraction { Fraction }
 import ./textbook {
-  Level, Mass, all_gaps, are_alike, is_rising, total_below, total_of, weight_below, weight_of,
+  Cut, Cuts, Level, Mass, all_gaps, are_alike, are_valid, held_under, is_ahead, is_bottom_share,
+  is_cut, is_ever_ahead, is_rising, total_below, total_of, weight_below, weight_of,
 }
 
 // Some holders who each have the same amount: their weight, and what they hold together.
@@ -103,9 +104,17 @@ internal fn Block.is_poorer_than(self, other: Block) -> Bool {
 
 // Returns the points where the curve bends, with (0, 0) first and (1, 1) last. It's straight
 // between them.
-pub fn Curve.points(self) -> List<Point> { @corners.map(corner => corner.as_point(@end())) }
+pub fn Curve.points(self) -> List<Point> {
+  claim @has_points(result)
+
+  var points = List<Point>()
+  for corner in @corners { points.push(corner.as_point(@end())) }
+  points
+}
 
 fn Corner.as_point(self, end: Corner) -> Point {
+  claim result.is_at(@x(), @y(), end.x(), end.y())
+
   Point { holders: Fraction.of_big(@weight, end.weight), share: Fraction.of_big(@total, end.total) }
 }
 
@@ -153,6 +162,14 @@ fn Curve.segment_at(self, cut: Integer, slices: Integer) -> Size {
 // Returns the share of the total that the top `holders` of the population have.
 pub fn Curve.top_share(self, holders: Fraction) -> Fraction {
   require holders.is_share()
+
+  // It's what the others don't have.
+  claim @has_share(
+    holders.bottom() - holders.top(),
+    holders.bottom(),
+    result.bottom() - result.top(),
+    result.bottom(),
+  )
 
   @bottom_share(holders.rest()).rest()
 }

@@ -36,6 +36,49 @@ spec fn Corner.is_below(self, amount: Int, masses: [Mass]) -> Bool {
   @x() == weight_below(masses, amount) and @y() == total_below(masses, amount)
 }
 
+// Whether the point is at a weight and a total, as shares of a whole weight and a whole total.
+pub spec fn Point.is_at(
+  self,
+  weight: Int,
+  total: Int,
+  whole_weight: Int,
+  whole_total: Int,
+) -> Bool {
+  @holders.is_ratio(weight, whole_weight) and @share.is_ratio(total, whole_total)
+}
+
+// Whether the point counts just those who have less than an amount.
+spec fn Point.is_below(self, amount: Int, masses: [Mass]) -> Bool {
+  @is_at(
+    weight_below(masses, amount),
+    total_below(masses, amount),
+    weight_of(masses),
+    total_of(masses),
+  )
+}
+
+pub spec fn Curve.has_points(self, points: [Point]) -> Bool {
+  points.size == @corners.size and every at, corner in @corners {
+    points[at].is_at(corner.x(), corner.y(), @weight(), @total())
+  }
+}
+
+// Whether the points go from (0, 0) to (1, 1), and each step takes in all who have one amount.
+pub spec fn are_lorenz_points(points: [Point], masses: [Mass]) -> Bool {
+  points.size >= 2
+    and points[0].is_at(0, 0, 1, 1)
+    and points[points.size - 1].is_at(1, 1, 1, 1)
+    and every at in 1..points.size { is_step(points[at - 1], points[at], masses) }
+}
+
+spec fn is_step(from: Point, to: Point, masses: [Mass]) -> Bool {
+  any level: Level {
+    from.is_below(level.amount, masses)
+      and to.is_below(level.amount + 1, masses)
+      and weight_below(masses, level.amount) < weight_below(masses, level.amount + 1)
+  }
+}
+
 // Whether the corners start at (0, 0) and always move right.
 spec fn is_path(corners: [Corner]) -> Bool {
   corners.size >= 2 and corners[0].x() == 0 and corners[0].y() == 0 and every j in 0..corners.size {

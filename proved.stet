@@ -1,10 +1,10 @@
 // Laws about several calls, in terms of only what a user can call. A function that returns a Bool
 // returns true if its law held. Nothing imports this file.
 
-import ./curve { Curve }
+import ./curve { Curve, Point, Ranking, are_lorenz_points }
 import ./fraction { Fraction }
 import ./population { Population, Row, masses_of }
-import ./textbook { all_gaps, total_of, weight_of }
+import ./textbook { all_gaps, is_bottom_share, is_ever_ahead, total_of, weight_of }
 
 // The Gini index is the mean gap between two holders, divided by twice the mean amount.
 pub fn gini_of(rows: [Row]) -> Fraction {
@@ -45,6 +45,86 @@ pub fn gini_ignores_the_unit(rows: [Row], scaled: [Row], factor: Int) -> Bool {
   prove after.top() * unit == gaps * after.bottom()
   prove (before.top() * after.bottom() - after.top() * before.bottom()) * unit == 0
   before.compare(after) == 0
+}
+
+// A curve has a point for each amount that anyone has, and no others but the origin.
+pub fn points_of(rows: [Row]) -> List<Point> {
+  claim if succeeds { are_lorenz_points(result, masses_of(rows)) }
+
+  lorenz = Population(rows).curve
+  points = lorenz.points()
+  proof curve.points_fit_rows(lorenz, points, masses_of(rows))
+  points
+}
+
+// A bottom share is what that fraction of the rows' holders have, taking the poorest first.
+pub fn bottom_share_of(rows: [Row], holders: Fraction) -> Fraction {
+  require holders.is_share()
+
+  claim if succeeds {
+    is_bottom_share(masses_of(rows), holders.top(), holders.bottom(), result.top(), result.bottom())
+  }
+
+  lorenz = Population(rows).curve
+  share = lorenz.bottom_share(holders)
+  proof curve.share_fits_rows(
+    lorenz,
+    masses_of(rows),
+    holders.top(),
+    holders.bottom(),
+    share.top(),
+    share.bottom(),
+  )
+  share
+}
+
+// A top share is what the rest of the holders don't have.
+pub fn top_share_of(rows: [Row], holders: Fraction) -> Fraction {
+  require holders.is_share()
+
+  spec rest = holders.bottom() - holders.top()
+
+  claim if succeeds {
+    is_bottom_share(
+      masses_of(rows),
+      rest,
+      holders.bottom(),
+      result.bottom() - result.top(),
+      result.bottom(),
+    )
+  }
+
+  lorenz = Population(rows).curve
+  share = lorenz.top_share(holders)
+  proof curve.share_fits_rows(
+    lorenz,
+    masses_of(rows),
+    rest,
+    holders.bottom(),
+    share.bottom() - share.top(),
+    share.bottom(),
+  )
+  share
+}
+
+// A ranking says whether any bottom fraction of the rows has a larger share, or a smaller one.
+pub fn ranking_of(rows: [Row], other_rows: [Row]) -> Ranking {
+  spec is_ever_higher = is_ever_ahead(masses_of(rows), masses_of(other_rows))
+  spec is_ever_lower = is_ever_ahead(masses_of(other_rows), masses_of(rows))
+
+  claim if succeeds {
+    match result {
+      :same => not is_ever_higher and not is_ever_lower
+      :more_equal => is_ever_higher and not is_ever_lower
+      :less_equal => is_ever_lower and not is_ever_higher
+      :crossing(_) => is_ever_higher and is_ever_lower
+    }
+  }
+
+  own = Population(rows).curve
+  others = Population(other_rows).curve
+  proof curve.sides_fit_rows(own, others, masses_of(rows), masses_of(other_rows))
+  own.rank(others)
 }
 
 // No bottom fraction of a population that's called more equal has a smaller share.

@@ -28,3 +28,46 @@ pub spec fn total_below(masses: [Mass], amount: Int) -> Int {
 
 // An amount of any size, for an `any` or an `every` to range over.
 pub spec data Level { amount: Int }
+
+// The bottom n / d of a population, and the amount of the holder whom that cuts through.
+pub spec data Cut { n: Int, d: Int, amount: Int }
+
+// Whether the cut takes all who have less than its amount, and nobody who has more.
+pub spec fn is_cut(masses: [Mass], cut: Cut) -> Bool {
+  cut.d > 0
+    and weight_below(masses, cut.amount) * cut.d
+      <= cut.n * weight_of(masses)
+      <= weight_below(masses, cut.amount + 1) * cut.d
+}
+
+// What those under the cut hold, times d.
+pub spec fn held_under(masses: [Mass], cut: Cut) -> Int {
+  total_below(masses, cut.amount) * cut.d
+    + cut.amount * (cut.n * weight_of(masses) - weight_below(masses, cut.amount) * cut.d)
+}
+
+// Whether the bottom n / d of the population has top / bottom of the total.
+pub spec fn is_bottom_share(masses: [Mass], n: Int, d: Int, top: Int, bottom: Int) -> Bool {
+  any cut: Cut {
+    cut.n == n
+      and cut.d == d
+      and is_cut(masses, cut)
+      and top * (total_of(masses) * d) == held_under(masses, cut) * bottom
+  }
+}
+
+// The bottom n / d of two populations, and the amount at that cut in each.
+pub spec data Cuts { n: Int, d: Int, own: Int, others: Int }
+
+// Whether some bottom fraction of `a` has a larger share than the same fraction of `b`.
+pub spec fn is_ever_ahead(a: [Mass], b: [Mass]) -> Bool {
+  any cuts: Cuts { is_ahead(a, b, cuts) }
+}
+
+pub spec fn is_ahead(a: [Mass], b: [Mass], cuts: Cuts) -> Bool {
+  own = Cut { n: cuts.n, d: cuts.d, amount: cuts.own }
+  others = Cut { n: cuts.n, d: cuts.d, amount: cuts.others }
+  is_cut(a, own)
+    and is_cut(b, others)
+    and held_under(a, own) * total_of(b) > held_under(b, others) * total_of(a)
+}

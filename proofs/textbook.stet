@@ -126,3 +126,54 @@ internal proof fn below_is_a_prefix(masses: [Mass], count: Int, amount: Int) {
     below_is_a_prefix(masses[..masses.size - 1], min(count, masses.size - 1), amount)
   }
 }
+
+internal spec fn are_valid(masses: [Mass]) -> Bool {
+  every mass in masses { mass.weight >= 0 and mass.amount >= 0 }
+}
+
+// What it would take to raise everyone to an amount.
+internal spec fn shortfall(masses: [Mass], amount: Int) -> Int {
+  amount * weight_below(masses, amount) - total_below(masses, amount)
+}
+
+internal proof fn one_amount_between(masses: [Mass], amount: Int) {
+  claim total_below(masses, amount + 1) - total_below(masses, amount)
+    == amount * (weight_below(masses, amount + 1) - weight_below(masses, amount))
+
+  if masses.size > 0 { one_amount_between(masses[..masses.size - 1], amount) }
+}
+
+// Raising just those below `limit` to an amount never takes more than raising all who need it.
+proof fn shortfall_is_largest(masses: [Mass], amount: Int, limit: Int) {
+  require are_valid(masses)
+
+  claim shortfall(masses, amount)
+    >= amount * weight_below(masses, limit) - total_below(masses, limit)
+
+  if masses.size > 0 {
+    shortfall_is_largest(masses[..masses.size - 1], amount, limit)
+  }
+}
+
+internal proof fn below_is_bounded(masses: [Mass], amount: Int) {
+  require are_valid(masses)
+
+  claim 0 <= weight_below(masses, amount) <= weight_of(masses)
+}
+
+// With any other amount in its place, the formula for what's under a cut gives no more. So where
+// several amounts fit a cut, they all give one share.
+internal proof fn cut_holds_most(masses: [Mass], cut: Cut, amount: Int) {
+  require are_valid(masses), is_cut(masses, cut)
+
+  claim held_under(masses, Cut { ..cut, amount }) <= held_under(masses, cut)
+
+  one_amount_between(masses, cut.amount)
+  limit = if amount > cut.amount { cut.amount + 1 } else { cut.amount }
+  shortfall_is_largest(masses, amount, limit)
+  left = cut.n * weight_of(masses) - weight_below(masses, limit) * cut.d
+  prove held_under(masses, cut) == total_below(masses, limit) * cut.d + cut.amount * left
+  prove held_under(masses, Cut { ..cut, amount })
+    <= total_below(masses, limit) * cut.d + amount * left
+  prove (amount - cut.amount) * left <= 0
+}

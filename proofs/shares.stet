@@ -1,0 +1,203 @@
+// Why the points, shares and rankings that are read off a curve are right for its rows.
+
+part of curve
+
+internal proof fn points_fit_rows(lorenz: Curve, points: [Point], masses: [Mass]) {
+  require describes(lorenz, masses), lorenz.has_points(points)
+
+  claim are_lorenz_points(points, masses)
+
+  prove lorenz.weight() > 0
+  prove every at in 1..points.size { is_step(points[at - 1], points[at], masses) } by {
+    step_fits_rows(lorenz.corners[at - 1], lorenz.corners[at], points[at - 1], points[at], masses)
+  }
+}
+
+proof fn step_fits_rows(from: Corner, to: Corner, a: Point, b: Point, masses: [Mass]) {
+  require spans_an_amount(from, to, masses), from.x() < to.x()
+  require a.is_at(from.x(), from.y(), weight_of(masses), total_of(masses))
+  require b.is_at(to.x(), to.y(), weight_of(masses), total_of(masses))
+
+  claim is_step(a, b, masses)
+}
+
+// Returns the amount of the holders on a segment.
+spec fn amount_on(from: Corner, to: Corner) -> Int {
+  if from.x() < to.x() { (to.y() - from.y()) / (to.x() - from.x()) } else { 0 }
+}
+
+proof fn amount_is_the_slope(from: Corner, to: Corner, masses: [Mass]) {
+  require spans_an_amount(from, to, masses), from.x() < to.x()
+
+  claim from.is_below(amount_on(from, to), masses) and to.is_below(amount_on(from, to) + 1, masses)
+
+  prove every level: Level {
+    if from.is_below(level.amount, masses) and to.is_below(level.amount + 1, masses) {
+      amount_on(from, to) == level.amount
+    }
+  } by {
+    textbook.one_amount_between(masses, level.amount)
+    prove to.y() - from.y() == level.amount * (to.x() - from.x())
+  }
+}
+
+spec fn Curve.cut_on(self, at: Int, n: Int, d: Int) -> Cut {
+  Cut {
+    n,
+    d,
+    amount: if 0 <= at < @corners.size - 1 { amount_on(@corners[at], @corners[at + 1]) } else { 0 },
+  }
+}
+
+proof fn segment_is_a_cut(lorenz: Curve, masses: [Mass], at: Int, n: Int, d: Int) {
+  require describes(lorenz, masses), is_on_segment(lorenz.corners, at, n * lorenz.weight(), d)
+
+  claim is_cut(masses, lorenz.cut_on(at, n, d))
+  claim line_height(lorenz.corners[at], lorenz.corners[at + 1], n * lorenz.weight(), d)
+    == held_under(masses, lorenz.cut_on(at, n, d)) * width(lorenz.corners, at)
+
+  amount_is_the_slope(lorenz.corners[at], lorenz.corners[at + 1], masses)
+  textbook.one_amount_between(masses, lorenz.cut_on(at, n, d).amount)
+}
+
+internal proof fn share_fits_rows(
+  lorenz: Curve,
+  masses: [Mass],
+  n: Int,
+  d: Int,
+  top: Int,
+  bottom: Int,
+) {
+  require describes(lorenz, masses), lorenz.has_share(n, d, top, bottom)
+
+  claim is_bottom_share(masses, n, d, top, bottom)
+
+  prove every at in 0..lorenz.corners.size {
+    if lorenz.has_share_on(at, n, d, top, bottom) { is_bottom_share(masses, n, d, top, bottom) }
+  } by {
+    segment_is_a_cut(lorenz, masses, at, n, d)
+    cut = lorenz.cut_on(at, n, d)
+    positive_factor(
+      top * (total_of(masses) * d) - held_under(masses, cut) * bottom,
+      width(lorenz.corners, at),
+    )
+    prove top * (total_of(masses) * d) == held_under(masses, cut) * bottom
+  }
+}
+
+// Returns the segment that n / d is on.
+spec fn segment_of(corners: [Corner], n: Int, d: Int) -> Int {
+  claim if corners.size >= 2
+      and d > 0
+      and corners[0].x() == 0
+      and 0 <= n <= corners[corners.size - 1].x() * d {
+    is_on_segment(corners, result, n, d)
+  }
+
+  if corners.size <= 2 { return 0 }
+  if corners[corners.size - 2].x() * d < n {
+    corners.size - 2
+  } else {
+    segment_of(corners[..corners.size - 1], n, d)
+  }
+}
+
+proof fn cut_is_on_a_segment(lorenz: Curve, masses: [Mass], cut: Cut) {
+  require describes(lorenz, masses), are_valid(masses), is_cut(masses, cut)
+
+  spec at = segment_of(lorenz.corners, cut.n * lorenz.weight(), cut.d)
+
+  claim is_on_segment(lorenz.corners, at, cut.n * lorenz.weight(), cut.d)
+  claim held_under(masses, lorenz.cut_on(at, cut.n, cut.d)) == held_under(masses, cut)
+
+  textbook.below_is_bounded(masses, cut.amount)
+  textbook.below_is_bounded(masses, cut.amount + 1)
+  prove 0 <= cut.n * lorenz.weight() <= lorenz.weight() * cut.d
+  segment_is_a_cut(lorenz, masses, at, cut.n, cut.d)
+  found = lorenz.cut_on(at, cut.n, cut.d)
+  textbook.cut_holds_most(masses, cut, found.amount)
+  textbook.cut_holds_most(masses, found, cut.amount)
+}
+
+spec fn Place.is_on(self, a: Curve, b: Curve) -> Bool {
+  is_on_segment(a.corners, @first, @n * a.weight(), @d)
+    and is_on_segment(b.corners, @second, @n * b.weight(), @d)
+}
+
+proof fn side_fits_rows(a: Curve, b: Curve, own: [Mass], others: [Mass], place: Place) {
+  require describes(a, own), describes(b, others), place.is_on(a, b)
+
+  spec first = a.cut_on(place.first, place.n, place.d)
+  spec second = b.cut_on(place.second, place.n, place.d)
+
+  claim is_cut(own, first) and is_cut(others, second)
+  claim a.side_at(b, place) == sign_of(
+    held_under(own, first) * total_of(others) - held_under(others, second) * total_of(own)
+  )
+
+  segment_is_a_cut(a, own, place.first, place.n, place.d)
+  segment_is_a_cut(b, others, place.second, place.n, place.d)
+  positive_factor(
+    held_under(own, first) * total_of(others) - held_under(others, second) * total_of(own),
+    width(a.corners, place.first) * width(b.corners, place.second),
+  )
+}
+
+proof fn above_is_ahead(a: Curve, b: Curve, own: [Mass], others: [Mass]) {
+  require describes(a, own), describes(b, others), are_valid(own), are_valid(others)
+
+  claim a.is_ever_above(b) == is_ever_ahead(own, others)
+
+  prove every place: Place {
+    if a.side_at(b, place) > 0 { is_ever_ahead(own, others) }
+  } by {
+    side_fits_rows(a, b, own, others, place)
+    prove is_ahead(own, others, Cuts {
+      n: place.n,
+      d: place.d,
+      own: a.cut_on(place.first, place.n, place.d).amount,
+      others: b.cut_on(place.second, place.n, place.d).amount,
+    })
+  }
+
+  prove every cuts: Cuts {
+    if is_ahead(own, others, cuts) { a.is_ever_above(b) }
+  } by {
+    cut_is_on_a_segment(a, own, Cut { n: cuts.n, d: cuts.d, amount: cuts.own })
+    cut_is_on_a_segment(b, others, Cut { n: cuts.n, d: cuts.d, amount: cuts.others })
+    place = Place {
+      n: cuts.n,
+      d: cuts.d,
+      first: segment_of(a.corners, cuts.n * a.weight(), cuts.d),
+      second: segment_of(b.corners, cuts.n * b.weight(), cuts.d),
+    }
+
+    side_fits_rows(a, b, own, others, place)
+    prove a.side_at(b, place) > 0
+  }
+}
+
+proof fn below_is_the_other_above(a: Curve, b: Curve) {
+  claim if a.is_ever_below(b) { b.is_ever_above(a) }
+  claim if a.is_ever_above(b) { b.is_ever_below(a) }
+
+  prove every place: Place {
+    (a.side_at(b, place) >= 0 or b.is_ever_above(a))
+      and (a.side_at(b, place) <= 0 or b.is_ever_below(a))
+  } by {
+    prove b.side_at(a, Place { ..place, first: place.second, second: place.first })
+      == -a.side_at(b, place)
+  }
+}
+
+internal proof fn sides_fit_rows(a: Curve, b: Curve, own: [Mass], others: [Mass]) {
+  require describes(a, own), describes(b, others), are_valid(own), are_valid(others)
+
+  claim a.is_ever_above(b) == is_ever_ahead(own, others)
+  claim a.is_ever_below(b) == is_ever_ahead(others, own)
+
+  above_is_ahead(a, b, own, others)
+  above_is_ahead(b, a, others, own)
+  below_is_the_other_above(a, b)
+  below_is_the_other_above(b, a)
+}
