@@ -1,7 +1,7 @@
 // Lorenz curves. A curve is kept as running sums in whole numbers, and is only divided into shares
 // when a caller asks for one, so nothing is rounded on the way.
 
-part meaning, ranking, proofs/area, proofs/ranking, proofs/rows, proofs/shares
+part meaning, ranking, proofs/area, proofs/meetings, proofs/ranking, proofs/rows, proofs/shares
 
 import big { Integer }
 import math

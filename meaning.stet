@@ -112,6 +112,14 @@ spec fn Curve.has_share_on(self, at: Int, n: Int, d: Int, top: Int, bottom: Int)
   top * ((to.x() - from.x()) * d * @total()) == line_height(from, to, n * @weight(), d) * bottom
 }
 
+pub spec fn Curve.passes_through(self, point: Point) -> Bool {
+  @has_share(point.holders.top(), point.holders.bottom(), point.share.top(), point.share.bottom())
+}
+
+pub spec fn Crossing.is_on(self, lorenz: Curve) -> Bool {
+  lorenz.passes_through(@from) and lorenz.passes_through(@to)
+}
+
 // The bottom n / d of two populations, and the segment of each one's curve that it's on.
 pub spec data Place { n: Int, d: Int, first: Int, second: Int }
 

@@ -31,18 +31,26 @@ pub fn Curve.rank(self, other: Curve) -> Ranking {
   claim (result is :more_equal) == (@is_ever_above(other) and not @is_ever_below(other))
   claim (result is :less_equal) == (@is_ever_below(other) and not @is_ever_above(other))
   claim (result is :crossing(_)) == (@is_ever_above(other) and @is_ever_below(other))
+  claim if result is :crossing(crossings) {
+    every crossing in crossings { crossing.is_on(self) and crossing.is_on(other) }
+  }
 
   first = @scaled_to_match(other)
   second = other.scaled_to_match(self)
   stretches = stretches_of(first, second)
   proof leads_decide(self, other, first, second, stretches)
+  proof scaling_matches(self, other, first, second)
   is_ever_higher = stretches.any(stretch => stretch.lead > 0)
   is_ever_lower = stretches.any(stretch => stretch.lead < 0)
   match (is_ever_higher, is_ever_lower) {
     (false, false) => :same
     (true, false) => :more_equal
     (false, true) => :less_equal
-    (true, true) => :crossing(crossings_of(first, second, stretches))
+    (true, true) => {
+      crossings = crossings_of(first, second, stretches)
+      proof crossings_are_on_both(self, other, first, second, crossings)
+      :crossing(crossings)
+    }
   }
 }
 
@@ -64,6 +72,7 @@ fn stretches_of(first: [Corner], second: [Corner]) -> List<Stretch> {
   proved require first[first.size - 1].x() == second[second.size - 1].x()
 
   claim every stretch in result { stretch.is_right(first, second) }
+  claim are_joined(result, first, second)
   claim every p in 0..first.size {
     every q in 0..second.size { has_leads(result, first, second, p, q) }
   }
@@ -72,7 +81,8 @@ fn stretches_of(first: [Corner], second: [Corner]) -> List<Stretch> {
   while i + 1 < first.size and j + 1 < second.size {
     invariant (i + 1 == first.size and j + 1 == second.size)
       or (overlap(first, second, i, j)
-        and has_lead(stretches, first_lead(first[i], first[i + 1], second[j], second[j + 1])))
+        and Stretch { first: i, second: j, lead: 0 }.follows(stretches, first, second))
+    invariant are_joined(stretches, first, second)
     invariant every p in 0..first.size {
       every q in 0..second.size {
         (p >= i and q >= j) or has_leads(stretches, first, second, p, q)
@@ -104,9 +114,19 @@ fn stretches_of(first: [Corner], second: [Corner]) -> List<Stretch> {
 }
 
 fn crossings_of(first: [Corner], second: [Corner], stretches: [Stretch]) -> List<Crossing> {
+  proved require are_matched(first, second), are_joined(stretches, first, second)
+  proved require every stretch in stretches { stretch.is_right(first, second) }
+
+  claim every crossing in result {
+    crossing.from.is_shared(first, second) and crossing.to.is_shared(first, second)
+  }
+
   var crossings = List<Crossing>()
   var last_apart: Size? = none
   for at, stretch in stretches {
+    invariant if last_apart is some(before) { before < at and stretches[before].lead != 0 }
+    invariant every k in (last_apart else -1) + 1..at { stretches[k].lead == 0 }
+
     if stretch.lead == 0 { continue }
     if last_apart is some(before) and stretches[before].lead != stretch.lead {
       was_higher = stretch.lead < 0
@@ -128,6 +148,11 @@ fn crossings_of(first: [Corner], second: [Corner], stretches: [Stretch]) -> List
 
 // Returns the point inside a stretch where the curves change sides.
 fn Stretch.intersection(self, first: [Corner], second: [Corner]) -> Point {
+  proved require are_matched(first, second), @is_right(first, second)
+  proved require @lead != 0, @start_lead(first, second) == -@lead
+
+  claim @has_meeting(result, first, second)
+
   from = first[@first]
   to = first[@first + 1]
 
@@ -135,15 +160,34 @@ fn Stretch.intersection(self, first: [Corner], second: [Corner]) -> Point {
   before = from.height_over(second[@second], second[@second + 1]).abs()
   after = to.height_over(second[@second], second[@second + 1]).abs()
   cut = to.times(before).plus(from.times(after))
-  cut.as_point(first[first.size - 1].times(before.add(after)))
+  point = cut.as_point(first[first.size - 1].times(before.add(after)))
+  proof cut_is_a_meeting(
+    self,
+    first,
+    second,
+    before.value(),
+    after.value(),
+    cut.x(),
+    cut.y(),
+    point,
+  )
+  point
 }
 
 // Returns the end of a stretch whose lead is 0, which is on both curves.
 fn Stretch.shared_end(self, first: [Corner], second: [Corner]) -> Point {
+  proved require are_matched(first, second), @is_right(first, second), @lead == 0
+
+  claim @has_meeting(result, first, second)
+  claim result.holders.is_ratio(@end(first, second), first[first.size - 1].x())
+
   a = first[@first + 1]
   b = second[@second + 1]
   end = first[first.size - 1]
-  if a.weight.compare(b.weight) <= 0 { a.as_point(end) } else { b.as_point(end) }
+  corner = if a.weight.compare(b.weight) <= 0 { a } else { b }
+  point = corner.as_point(end)
+  proof corner_is_a_meeting(self, first, second, corner, point)
+  point
 }
 
 fn Corner.times(self, factor: Integer) -> Corner {
