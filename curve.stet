@@ -1,7 +1,15 @@
 // Lorenz curves. A curve is kept as running sums in whole numbers, and is only divided into shares
 // when a caller asks for one, so nothing is rounded on the way.
 
-part meaning, ranking, proofs/area, proofs/meetings, proofs/ranking, proofs/rows, proofs/shares
+part meaning
+part ranking
+part proofs/area
+part proofs/crossings
+part proofs/meetings
+part proofs/pieces
+part proofs/ranking
+part proofs/rows
+part proofs/shares
 
 import big { Integer }
 import math

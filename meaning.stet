@@ -123,6 +123,11 @@ pub spec fn Crossing.is_on(self, lorenz: Curve) -> Bool {
 // The bottom n / d of two populations, and the segment of each one's curve that it's on.
 pub spec data Place { n: Int, d: Int, first: Int, second: Int }
 
+spec fn Place.is_on(self, a: Curve, b: Curve) -> Bool {
+  is_on_segment(a.corners, @first, @n * a.weight(), @d)
+    and is_on_segment(b.corners, @second, @n * b.weight(), @d)
+}
+
 // Whether this curve is above the other anywhere, at a corner or between corners.
 pub spec fn Curve.is_ever_above(self, other: Curve) -> Bool {
   any place: Place { @side_at(other, place) > 0 }
@@ -145,6 +150,90 @@ spec fn Curve.side_at(self, other: Curve, place: Place) -> Int {
   own_unit = width(@corners, place.first) * @total()
   other_unit = width(other.corners, place.second) * other.total()
   sign_of(own * other_unit - others * own_unit)
+}
+
+// The bottom n / d of a population.
+spec data Spot { n: Int, d: Int }
+
+spec fn Place.spot(self) -> Spot { Spot { n: @n, d: @d } }
+spec fn Point.spot(self) -> Spot { Spot { n: @holders.top(), d: @holders.bottom() } }
+
+// This is -1, 0 or 1, as `a` is to the left of `b`, at it or to its right.
+spec fn order(a: Spot, b: Spot) -> Int {
+  opaque
+
+  claim -1 <= result <= 1
+
+  sign_of(a.n * b.d - b.n * a.d)
+}
+
+// The side that a crossing says the first curve is on, near it.
+spec fn Crossing.side_at(self, spot: Spot) -> Int {
+  side = if @was_higher { 1 } else { -1 }
+  if order(spot, @from.spot()) < 0 {
+    side
+  } else if order(spot, @to.spot()) <= 0 {
+    0
+  } else {
+    -side
+  }
+}
+
+// Whether the curves are apart just before the crossing, together all along it, and apart the other
+// way just after it.
+pub spec fn Curve.changes_sides_at(self, other: Curve, crossing: Crossing) -> Bool {
+  order(crossing.from.spot(), crossing.to.spot()) <= 0 and any before: Place {
+    any after: Place { @crosses_between(other, crossing, before, after) }
+  }
+}
+
+spec fn Curve.crosses_between(
+  self,
+  other: Curve,
+  crossing: Crossing,
+  before: Place,
+  after: Place,
+) -> Bool {
+  before.is_on(self, other)
+    and after.is_on(self, other)
+    and crossing.is_between(before.spot(), after.spot())
+    and every place: Place {
+      if place.is_on(self, other)
+          and order(before.spot(), place.spot()) <= 0
+          and order(place.spot(), after.spot()) <= 0 {
+        @side_at(other, place) == crossing.side_at(place.spot())
+      }
+    }
+}
+
+spec fn Crossing.is_between(self, left: Spot, right: Spot) -> Bool {
+  order(left, @from.spot()) < 0 and order(@to.spot(), right) < 0
+}
+
+// Whether there's a crossing between any two places where the curves are on opposite sides.
+pub spec fn Curve.only_crosses_at(self, other: Curve, crossings: [Crossing]) -> Bool {
+  every left: Place {
+    every right: Place {
+      if @is_swapped(other, left, right) { has_one_between(crossings, left.spot(), right.spot()) }
+    }
+  }
+}
+
+spec fn Curve.is_swapped(self, other: Curve, left: Place, right: Place) -> Bool {
+  order(left.spot(), right.spot()) < 0
+    and @side_at(other, left) != 0
+    and @side_at(other, right) == -@side_at(other, left)
+}
+
+spec fn has_one_between(crossings: [Crossing], left: Spot, right: Spot) -> Bool {
+  any crossing in crossings { crossing.is_between(left, right) }
+}
+
+// Whether each crossing ends before the next one begins, so that none is listed twice.
+pub spec fn are_left_to_right(crossings: [Crossing]) -> Bool {
+  every at in 1..crossings.size {
+    order(crossings[at - 1].to.spot(), crossings[at].from.spot()) < 0
+  }
 }
 
 spec fn width(corners: [Corner], at: Int) -> Int {

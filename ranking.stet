@@ -35,6 +35,14 @@ pub fn Curve.rank(self, other: Curve) -> Ranking {
     every crossing in crossings { crossing.is_on(self) and crossing.is_on(other) }
   }
 
+  // The list has the places where the curves change sides, each of them once, and nothing else.
+  claim if result is :crossing(crossings) {
+    crossings.size > 0
+      and are_left_to_right(crossings)
+      and @only_crosses_at(other, crossings)
+      and every crossing in crossings { @changes_sides_at(other, crossing) }
+  }
+
   first = @scaled_to_match(other)
   second = other.scaled_to_match(self)
   stretches = stretches_of(first, second)
@@ -49,6 +57,7 @@ pub fn Curve.rank(self, other: Curve) -> Ranking {
     (true, true) => {
       crossings = crossings_of(first, second, stretches)
       proof crossings_are_on_both(self, other, first, second, crossings)
+      proof crossings_are_exact(self, other, first, second, stretches, crossings)
       :crossing(crossings)
     }
   }
@@ -74,6 +83,10 @@ fn stretches_of(first: [Corner], second: [Corner]) -> List<Stretch> {
   claim every stretch in result { stretch.is_right(first, second) }
   claim are_joined(result, first, second)
   claim every p in 0..first.size {
+    every q in 0..second.size { has_stretch(result, first, second, p, q) }
+  }
+
+  claim every p in 0..first.size {
     every q in 0..second.size { has_leads(result, first, second, p, q) }
   }
 
@@ -83,6 +96,12 @@ fn stretches_of(first: [Corner], second: [Corner]) -> List<Stretch> {
       or (overlap(first, second, i, j)
         and Stretch { first: i, second: j, lead: 0 }.follows(stretches, first, second))
     invariant are_joined(stretches, first, second)
+    invariant every p in 0..first.size {
+      every q in 0..second.size {
+        (p >= i and q >= j) or has_stretch(stretches, first, second, p, q)
+      }
+    }
+
     invariant every p in 0..first.size {
       every q in 0..second.size {
         (p >= i and q >= j) or has_leads(stretches, first, second, p, q)
@@ -99,6 +118,7 @@ fn stretches_of(first: [Corner], second: [Corner]) -> List<Stretch> {
     prove lead == last_lead(first[i], first[i + 1], second[j], second[j + 1])
     stretches.push(Stretch { first: i, second: j, lead })
     prove has_leads(stretches, first, second, i, j)
+    prove has_stretch(stretches, first, second, i, j)
     prove if order == 0 and j + 2 < second.size {
       sign_of(clearance(first[i + 1], second[j + 1], second[j + 2])) == lead
     } by {
@@ -121,11 +141,13 @@ fn crossings_of(first: [Corner], second: [Corner], stretches: [Stretch]) -> List
     crossing.from.is_shared(first, second) and crossing.to.is_shared(first, second)
   }
 
+  claim mark_the_turns(result, stretches, first, second, stretches.size)
+
   var crossings = List<Crossing>()
   var last_apart: Size? = none
   for at, stretch in stretches {
-    invariant if last_apart is some(before) { before < at and stretches[before].lead != 0 }
-    invariant every k in (last_apart else -1) + 1..at { stretches[k].lead == 0 }
+    invariant (last_apart else -1) == last_apart_before(stretches, at)
+    invariant mark_the_turns(crossings, stretches, first, second, at)
 
     if stretch.lead == 0 { continue }
     if last_apart is some(before) and stretches[before].lead != stretch.lead {
@@ -138,6 +160,8 @@ fn crossings_of(first: [Corner], second: [Corner], stretches: [Stretch]) -> List
         to = stretches[at - 1].shared_end(first, second)
         crossings.push(Crossing { from, to, was_higher })
       }
+
+      prove crossings[crossings.size - 1].marks(stretches, first, second, at)
     }
 
     last_apart = at

@@ -119,11 +119,6 @@ proof fn cut_is_on_a_segment(lorenz: Curve, masses: [Mass], cut: Cut) {
   textbook.cut_holds_most(masses, found, cut.amount)
 }
 
-spec fn Place.is_on(self, a: Curve, b: Curve) -> Bool {
-  is_on_segment(a.corners, @first, @n * a.weight(), @d)
-    and is_on_segment(b.corners, @second, @n * b.weight(), @d)
-}
-
 proof fn side_fits_rows(a: Curve, b: Curve, own: [Mass], others: [Mass], place: Place) {
   require describes(a, own), describes(b, others), place.is_on(a, b)
 
