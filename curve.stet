@@ -16,8 +16,8 @@ import math
 import ./entropy { divergence }
 import ./fraction { Fraction }
 import ./textbook {
-  Cut, Cuts, Level, Mass, all_gaps, are_alike, are_valid, held_under, is_ahead, is_bottom_share,
-  is_cut, is_ever_ahead, is_rising, total_below, total_of, weight_below, weight_of,
+  Cut, Cuts, Level, Mass, all_gaps, all_have_weight, are_alike, are_valid, held_under, is_ahead,
+  is_bottom_share, is_cut, is_ever_ahead, is_rising, total_below, total_of, weight_below, weight_of,
 }
 
 // Some holders who each have the same amount: their weight, and what they hold together.
@@ -97,6 +97,9 @@ internal fn Curve.of_blocks(blocks: [Block]) -> Curve? {
 }
 
 internal fn Block.sum(blocks: [Block]) -> Block {
+  claim result.x() == blocks.sum(block => block.x())
+    and result.y() == blocks.sum(block => block.y())
+
   var weight = Integer.from_int(0), total = Integer.from_int(0)
   for block in blocks {
     weight = weight.add(block.weight)

@@ -1,8 +1,11 @@
 // Splitting a population's inequality among its groups.
 
+part proofs/groups
+
 import math
-import ./curve { Block, Curve }
+import ./curve { Block, Curve, are_blocks_of, describes }
 import ./fraction { Fraction }
+import ./textbook { Mass, all_have_weight, in_group, is_rising, total_of, weight_of }
 
 // The holders who have one label.
 pub data Group {
@@ -45,22 +48,38 @@ pub data Split {
 }
 
 // `members` has the blocks that make up `whole`, by label, and in order of amount for each label.
-internal fn split(whole: Curve, members: Map<Text, List<Block>>) -> Split {
+internal fn split(
+  whole: Curve,
+  members: Map<Text, List<Block>>,
+  masses: ProofOnly<[Mass]>,
+) -> Split {
+  proved require describes(whole, masses), is_rising(masses), all_have_weight(masses)
+  proved require are_members(members, masses)
+
+  claim is_split_of(result, masses)
+
   end = whole.as_block()
+  labels = members.keys().sorted()
+  prove are_labels_of(labels, masses)
   var groups = List<Group>(), means = List<Block>()
-  for label, blocks in members {
+  for at, label in labels {
+    invariant labels_of(groups) == labels[..at]
+    invariant every group in groups { is_group_of(group, masses) }
+
+    blocks = members[label]
     sum = Block.sum(blocks)
-    groups.push(Group {
+    group = Group {
       label,
       holders: Fraction.of_big(sum.weight, end.weight),
       share: Fraction.of_big(sum.total, end.total),
       curve: Curve.of_blocks(blocks),
-    })
+    }
 
+    proof blocks_make_a_group(group, blocks, masses)
+    groups.push(group)
     means.push(sum)
   }
 
-  groups.sort_with((a, b) => a.label < b.label)
   means.sort_with((a, b) => a.is_poorer_than(b))
   leveled = Curve.of_blocks(means) else panic("the groups hold what the population does")
   Split {
@@ -96,4 +115,30 @@ fn log_deviation_parts(groups: [Group], leveled: Curve) -> TheilParts? {
   }
 
   TheilParts { within: within.value(), between: try leveled.mean_log_deviation() }
+}
+
+// The claims above are written in terms of these definitions, which are never compiled.
+
+pub spec fn is_split_of(found: Split, masses: [Mass]) -> Bool {
+  are_labels_of(labels_of(found.groups), masses)
+    and every group in found.groups { is_group_of(group, masses) }
+}
+
+spec fn labels_of(groups: [Group]) -> [Text] { groups.map(group => group.label) }
+
+// Whether no label is repeated, and no holder's is missing.
+spec fn are_labels_of(labels: [Text], masses: [Mass]) -> Bool {
+  labels.all_distinct(label => label)
+    and every mass in masses { mass.weight == 0 or labels.has(mass.group) }
+}
+
+// Whether the group has some holders, and the shares and the curve of those with its label.
+spec fn is_group_of(group: Group, masses: [Mass]) -> Bool {
+  opaque
+
+  own = in_group(masses, group.label)
+  weight_of(own) > 0
+    and group.holders.is_ratio(weight_of(own), weight_of(masses))
+    and group.share.is_ratio(total_of(own), total_of(masses))
+    and if group.curve is some(lorenz) { describes(lorenz, own) } else { total_of(own) == 0 }
 }

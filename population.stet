@@ -1,10 +1,12 @@
 // Populations whose amounts are all known.
 
 import big { Integer }
-import ./curve { Block, Curve, describes }
-import ./groups { Split }
+import ./curve { Block, Curve, are_blocks_of, describes }
+import ./groups { Split, is_split_of }
 import ./problem { Problem }
-import ./textbook { Mass, has_weight, is_rising, total_of }
+import ./textbook {
+  Mass, all_have_weight, are_kept_from, has_weight, in_group, is_rising, total_of,
+}
 
 // An amount that each of `weight` holders has. A row whose weight is 0 counts for nothing.
 pub data Row { amount: Int, weight: Int = 1, group: Text = "" }
@@ -17,12 +19,15 @@ data Holder { amount: Integer, weight: Integer, group: Text }
 
 // The holders are in order of amount.
 pub type Population { holders: List<Holder>, pub readonly curve: Curve }
+  claim is_rising(@masses()) and all_have_weight(@masses())
+  claim describes(@curve, @masses())
 
 // Takes the rows in any order.
 pub fn Population.new(rows: [Row]) -> Population fails Problem {
   claim fails
     == (rows.any(row => row.amount < 0 or row.weight < 0) or total_of(masses_of(rows)) == 0)
   claim if succeeds { describes(result.curve, masses_of(rows)) }
+  claim if succeeds { are_kept_from(result.masses(), masses_of(rows)) }
 
   var holders = List<Holder>()
   for at, row in rows {
@@ -37,10 +42,10 @@ pub fn Population.new(rows: [Row]) -> Population fails Problem {
     })
   }
 
-  proof textbook.weightless_is_ignored(masses_of(rows))
-  spec counted = held_masses(holders)
+  proof textbook.kept_are_alike(held_masses(holders), masses_of(rows))
   population = Population.of_holders(holders)
-  proof curve.alike_share_a_curve(population.curve, counted, masses_of(rows))
+  proof textbook.kept_are_alike(population.masses(), masses_of(rows))
+  proof curve.alike_share_a_curve(population.curve, population.masses(), masses_of(rows))
   population
 }
 
@@ -83,33 +88,49 @@ fn Population.of_holders(take holders: List<Holder>) -> Population fails Problem
   require holders.all(holder => holder.weight.sign() > 0)
 
   claim fails == (total_of(held_masses(old holders)) == 0)
-  claim if succeeds { describes(result.curve, held_masses(old holders)) }
+  claim if succeeds { is_permutation(result.masses(), held_masses(old holders)) }
 
   if holders.is_empty() { fail :no_holders }
   holders.sort_with((a, b) => a.amount.compare(b.amount) < 0)
   blocks = holders.map(holder => holder.block())
-  proof textbook.order_is_ignored(held_masses(holders), held_masses(old holders))
+  prove is_permutation(held_masses(holders), held_masses(old holders))
   prove is_rising(held_masses(holders))
   proof curve.sums_of_blocks(blocks, held_masses(holders))
   lorenz = Curve.of_blocks(blocks) else fail :nothing_held
   proof curve.blocks_describe(lorenz, blocks, held_masses(holders))
-  proof curve.alike_share_a_curve(lorenz, held_masses(holders), held_masses(old holders))
   Population { holders, curve: lorenz }
 }
 
 // Says how much of each index lies within the groups, and how much between them.
 pub fn Population.split(self) -> Split {
+  claim is_split_of(result, @masses())
+
   var members = Map<Text, List<Block>>()
-  for holder in @holders { members.get_or_insert(holder.group, []).push(holder.block()) }
-  groups.split(@curve, members)
+  for at, holder in @holders {
+    invariant groups.are_members(members, @masses()[..at])
+
+    spec before = members
+    block = holder.block()
+    spec added = block
+    members.get_or_insert(holder.group, []).push(block)
+    prove @masses()[..at + 1] == @masses()[..at] + [holder.mass()]
+    proof groups.one_more_member(before, members, @masses()[..at], holder.mass(), added)
+  }
+
+  groups.split(@curve, members, proof_only(@masses()))
 }
 
 fn Holder.block(self) -> Block { Block { weight: @weight, total: @amount.mul(@weight) } }
 
 // The rows, in the terms that the claims use.
 pub spec fn masses_of(rows: [Row]) -> [Mass] {
-  rows.map(row => Mass { amount: row.amount, weight: row.weight })
+  rows.map(row => Mass { amount: row.amount, weight: row.weight, group: row.group })
 }
 
+internal spec fn Population.masses(self) -> [Mass] { held_masses(@holders) }
+
 spec fn held_masses(holders: [Holder]) -> [Mass] { holders.map(holder => holder.mass()) }
-spec fn Holder.mass(self) -> Mass { Mass { amount: @amount.value(), weight: @weight.value() } }
+
+spec fn Holder.mass(self) -> Mass {
+  Mass { amount: @amount.value(), weight: @weight.value(), group: @group }
+}

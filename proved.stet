@@ -3,6 +3,7 @@
 
 import ./curve { Curve, Point, Ranking, are_lorenz_points }
 import ./fraction { Fraction }
+import ./groups { Split, is_split_of }
 import ./population { Population, Row, masses_of }
 import ./textbook { all_gaps, is_bottom_share, is_ever_ahead, total_of, weight_of }
 
@@ -142,4 +143,14 @@ pub fn more_equal_is_nowhere_lower(a: Curve, b: Curve, holders: Fraction) -> Boo
     :less_equal => own.compare(others) <= 0
     :crossing(_) => true
   }
+}
+
+// A split has one group for each label that has any weight, with that label's shares and curve.
+pub fn split_of(rows: [Row]) -> Split {
+  claim if succeeds { is_split_of(result, masses_of(rows)) }
+
+  whole = Population(rows)
+  split = whole.split()
+  proof groups.kept_split_alike(split, whole.masses(), masses_of(rows))
+  split
 }

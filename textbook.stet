@@ -3,8 +3,12 @@
 
 part proofs/textbook
 
-// An amount that each of `weight` holders has.
-pub spec data Mass { amount: Int, weight: Int }
+// An amount that each of `weight` holders has, and their label.
+pub spec data Mass { amount: Int, weight: Int, group: Text }
+
+pub spec fn in_group(masses: [Mass], label: Text) -> [Mass] {
+  masses.filter(mass => mass.group == label)
+}
 
 pub spec fn weight_of(masses: [Mass]) -> Int { masses.sum(mass => mass.weight) }
 pub spec fn total_of(masses: [Mass]) -> Int { masses.sum(mass => mass.amount * mass.weight) }

@@ -24,7 +24,7 @@ proof fn rises_are_gaps(blocks: [Block], masses: [Mass]) {
 }
 
 proof fn blocks_rise_too(blocks: [Block], masses: [Mass]) {
-  require are_blocks_of(blocks, masses), is_rising(masses), every mass in masses { mass.weight > 0 }
+  require are_blocks_of(blocks, masses), is_rising(masses), all_have_weight(masses)
 
   claim are_in_order(blocks)
 
@@ -41,7 +41,7 @@ proof fn run_is_spanned(from: Corner, to: Corner, blocks: [Block], start: Int, e
 }
 
 proof fn bends_are_steps(blocks: [Block], masses: [Mass], at: Int) {
-  require are_blocks_of(blocks, masses), every mass in masses { mass.weight > 0 }
+  require are_blocks_of(blocks, masses), all_have_weight(masses)
 
   claim if 0 < at < masses.size {
     is_bend(blocks, at) == (masses[at - 1].amount < masses[at].amount)
@@ -56,7 +56,7 @@ proof fn bends_are_steps(blocks: [Block], masses: [Mass], at: Int) {
 }
 
 proof fn run_is_level(blocks: [Block], masses: [Mass], start: Int, last: Int) {
-  require are_blocks_of(blocks, masses), every mass in masses { mass.weight > 0 }
+  require are_blocks_of(blocks, masses), all_have_weight(masses)
   require 0 <= start <= last < masses.size,
     every at in start + 1..last + 1 { not is_bend(blocks, at) }
 
@@ -87,7 +87,7 @@ proof fn run_is_an_amount(
   start: Int,
   end: Int,
 ) {
-  require are_blocks_of(blocks, masses), is_rising(masses), every mass in masses { mass.weight > 0 }
+  require are_blocks_of(blocks, masses), is_rising(masses), all_have_weight(masses)
   require 0 <= start < end <= blocks.size, is_run(blocks, start, end)
   require from.is_sum_of(blocks[..start]), to.is_sum_of(blocks[..end])
 
@@ -105,7 +105,7 @@ proof fn run_is_an_amount(
 }
 
 proof fn runs_are_amounts(from: Corner, to: Corner, blocks: [Block], masses: [Mass]) {
-  require are_blocks_of(blocks, masses), is_rising(masses), every mass in masses { mass.weight > 0 }
+  require are_blocks_of(blocks, masses), is_rising(masses), all_have_weight(masses)
   require spans_a_run(from, to, blocks)
 
   claim spans_an_amount(from, to, masses)
@@ -124,7 +124,7 @@ proof fn runs_are_amounts(from: Corner, to: Corner, blocks: [Block], masses: [Ma
 }
 
 internal proof fn blocks_describe(lorenz: Curve, blocks: [Block], masses: [Mass]) {
-  require are_blocks_of(blocks, masses), is_rising(masses), every mass in masses { mass.weight > 0 }
+  require are_blocks_of(blocks, masses), is_rising(masses), all_have_weight(masses)
   require lorenz.is_made_of(blocks)
 
   claim describes(lorenz, masses)

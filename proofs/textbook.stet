@@ -15,13 +15,13 @@ internal spec fn are_alike(a: [Mass], b: [Mass]) -> Bool {
     }
 }
 
-internal proof fn order_is_ignored(a: [Mass], b: [Mass]) {
+proof fn order_is_ignored(a: [Mass], b: [Mass]) {
   require is_permutation(a, b)
 
   claim are_alike(a, b)
 }
 
-internal proof fn weightless_is_ignored(masses: [Mass]) {
+proof fn weightless_is_ignored(masses: [Mass]) {
   claim are_alike(masses.filter(has_weight), masses)
 
   kept = masses.filter(has_weight)
@@ -176,4 +176,43 @@ internal proof fn cut_holds_most(masses: [Mass], cut: Cut, amount: Int) {
   prove held_under(masses, Cut { ..cut, amount })
     <= total_below(masses, limit) * cut.d + amount * left
   prove (amount - cut.amount) * left <= 0
+}
+
+// Whether `kept` has the masses that have some weight, in any order.
+internal spec fn are_kept_from(kept: [Mass], masses: [Mass]) -> Bool {
+  is_permutation(kept, masses.filter(has_weight))
+}
+
+internal proof fn kept_are_alike(kept: [Mass], masses: [Mass]) {
+  require are_kept_from(kept, masses)
+
+  claim are_alike(kept, masses)
+
+  order_is_ignored(kept, masses.filter(has_weight))
+  weightless_is_ignored(masses)
+}
+
+internal proof fn groups_are_kept(kept: [Mass], masses: [Mass], label: Text) {
+  require are_kept_from(kept, masses)
+
+  claim are_alike(in_group(kept, label), in_group(masses, label))
+
+  permutation_filter(kept, masses.filter(has_weight), mass => mass.group == label)
+  kept_are_alike(in_group(kept, label), in_group(masses, label))
+}
+
+internal spec fn all_have_weight(masses: [Mass]) -> Bool {
+  every mass in masses { mass.weight > 0 }
+}
+
+internal proof fn groups_rise_too(masses: [Mass], label: Text) {
+  require is_rising(masses)
+
+  claim is_rising(in_group(masses, label))
+
+  if masses.last() is some(last) {
+    earlier = masses[..masses.size - 1]
+    groups_rise_too(earlier, label)
+    prove every mass in in_group(earlier, label) { mass.amount <= last.amount }
+  }
 }

@@ -1,0 +1,78 @@
+// Why each group of a split is the one that its rows call for.
+
+part of groups
+
+// Whether `members` has the blocks of the masses, by label.
+internal spec fn are_members(members: Map<Text, List<Block>>, masses: [Mass]) -> Bool {
+  (every label, blocks in members {
+    blocks.size > 0 and are_blocks_of(blocks, in_group(masses, label))
+  }) and every mass in masses { members.has(mass.group) }
+}
+
+internal proof fn one_more_member(
+  before: Map<Text, List<Block>>,
+  after: Map<Text, List<Block>>,
+  masses: [Mass],
+  mass: Mass,
+  block: Block,
+) {
+  require are_members(before, masses), are_blocks_of([block], [mass])
+  require after.get(mass.group) is some(blocks)
+    and identical(
+      blocks[..],
+      if before.get(mass.group) is some(earlier) { earlier + [block] } else { [block] },
+    )
+  require every label: Text {
+    label == mass.group or identical(after.get(label), before.get(label))
+  }
+
+  claim are_members(after, masses + [mass])
+
+  prove before.has(mass.group) or in_group(masses, mass.group).size == 0
+  prove every label, blocks in after {
+    blocks.size > 0 and are_blocks_of(blocks, in_group(masses + [mass], label))
+  } by {
+    prove in_group(masses + [mass], label)
+      == if label == mass.group {
+        in_group(masses, label) + [mass]
+      } else {
+        in_group(masses, label)
+      }
+  }
+}
+
+proof fn blocks_make_a_group(group: Group, blocks: [Block], masses: [Mass]) {
+  require is_rising(masses), all_have_weight(masses)
+  require blocks.size > 0, are_blocks_of(blocks, in_group(masses, group.label))
+  require group.holders.is_ratio(blocks.sum(block => block.x()), weight_of(masses))
+  require group.share.is_ratio(blocks.sum(block => block.y()), total_of(masses))
+  require if group.curve is some(lorenz) {
+    lorenz.is_made_of(blocks)
+  } else {
+    blocks.sum(block => block.y()) == 0
+  }
+
+  claim is_group_of(group, masses)
+
+  own = in_group(masses, group.label)
+  curve.sums_of_blocks(blocks, own)
+  textbook.groups_rise_too(masses, group.label)
+  prove all_have_weight(own) and weight_of(own) > 0
+  if group.curve is some(lorenz) { curve.blocks_describe(lorenz, blocks, own) }
+}
+
+internal proof fn kept_split_alike(found: Split, kept: [Mass], masses: [Mass]) {
+  require is_split_of(found, kept), textbook.are_kept_from(kept, masses)
+
+  claim is_split_of(found, masses)
+
+  textbook.kept_are_alike(kept, masses)
+  prove every mass in masses { mass.weight == 0 or kept.has(mass) }
+  prove every group in found.groups { is_group_of(group, masses) } by {
+    prove is_group_of(group, kept)
+    textbook.groups_are_kept(kept, masses, group.label)
+    if group.curve is some(lorenz) {
+      curve.alike_share_a_curve(lorenz, in_group(kept, group.label), in_group(masses, group.label))
+    }
+  }
+}
