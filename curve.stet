@@ -5,6 +5,7 @@ part meaning
 part ranking
 part proofs/area
 part proofs/crossings
+part proofs/means
 part proofs/meetings
 part proofs/pieces
 part proofs/ranking
@@ -16,8 +17,9 @@ import math
 import ./entropy { divergence }
 import ./fraction { Fraction }
 import ./textbook {
-  Cut, Cuts, Level, Mass, all_gaps, all_have_weight, are_alike, are_valid, held_under, is_ahead,
-  is_bottom_share, is_cut, is_ever_ahead, is_rising, total_below, total_of, weight_below, weight_of,
+  Cut, Cuts, Level, Mass, Sums, all_gaps, all_have_weight, are_alike, are_valid, held_under,
+  is_ahead, is_bottom_share, is_cut, is_ever_ahead, is_rising, mean_gaps, mean_gaps_from,
+  total_below, total_of, weight_below, weight_of,
 }
 
 // Some holders who each have the same amount: their weight, and what they hold together.
@@ -109,7 +111,36 @@ internal fn Block.sum(blocks: [Block]) -> Block {
   Block { weight, total }
 }
 
-internal fn Block.is_poorer_than(self, other: Block) -> Bool {
+// Two means that differ do so by at least 1 / (weight * weight), so they still differ when they're
+// multiplied by that and rounded down. Sorting by the result needs no arithmetic to compare.
+internal fn sorted_by_mean(blocks: [Block]) -> List<Block> {
+  proved require every block in blocks { block.x() > 0 }
+
+  claim is_permutation(result, blocks) and means_rise(result)
+
+  weight = Block.sum(blocks).weight
+  scale = weight.mul(weight)
+  var keyed = List<Keyed>()
+  for at, block in blocks {
+    invariant keyed.map(item => item.block) == blocks[..at]
+    invariant every item in keyed { item.has_key(weight.value()) }
+
+    division =
+      block.total.mul(scale).div_rem_floor(block.weight) else panic("a block has some weight")
+    prove block.x() <= weight.value()
+    keyed.push(Keyed { key: division.quotient, block })
+  }
+
+  spec unsorted = keyed
+  keyed.sort_with((a, b) => a.key.compare(b.key) < 0)
+  proof keys_sort_the_means(keyed, weight.value())
+  proof permutation_map(keyed, unsorted, item => item.block)
+  keyed.map(item => item.block)
+}
+
+data Keyed { key: Integer, block: Block }
+
+fn Block.is_poorer_than(self, other: Block) -> Bool {
   @total.mul(other.weight).compare(other.total.mul(@weight)) < 0
 }
 

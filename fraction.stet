@@ -1,5 +1,7 @@
 // Exact fractions of any size, in which the package gives its shares and Gini indexes.
 
+part proofs/fraction
+
 import big { Integer }
 
 // A fraction is always in lowest terms, so `==` compares values.

@@ -1,11 +1,14 @@
 // Splitting a population's inequality among its groups.
 
-part proofs/groups
+part proofs/groups, proofs/parts
 
 import math
-import ./curve { Block, Curve, are_blocks_of, describes }
+import ./curve { Block, Curve, are_blocks_of, block_sums, describes, sorted_by_mean }
 import ./fraction { Fraction }
-import ./textbook { Mass, all_have_weight, in_group, is_rising, total_of, weight_of }
+import ./textbook {
+  Mass, Sums, all_gaps, all_have_weight, are_valid, by_label, gaps_between, gaps_within, in_group,
+  is_rising, mean_gaps, sums_of, total_of, weight_of,
+}
 
 // The holders who have one label.
 pub data Group {
@@ -53,7 +56,10 @@ internal fn split(
   members: Map<Text, List<Block>>,
   masses: ProofOnly<[Mass]>,
 ) -> Split {
-  proved require describes(whole, masses), is_rising(masses), all_have_weight(masses)
+  proved require describes(whole, masses),
+    is_rising(masses),
+    all_have_weight(masses),
+    are_valid(masses)
   proved require are_members(members, masses)
 
   claim is_split_of(result, masses)
@@ -65,6 +71,8 @@ internal fn split(
   for at, label in labels {
     invariant labels_of(groups) == labels[..at]
     invariant every group in groups { is_group_of(group, masses) }
+    invariant block_sums(means) == sums_of(by_label(masses, labels[..at]))
+    invariant every mean in means { mean.x() > 0 }
 
     blocks = members[label]
     sum = Block.sum(blocks)
@@ -76,14 +84,22 @@ internal fn split(
     }
 
     proof blocks_make_a_group(group, blocks, masses)
+    proof curve.sums_of_blocks(blocks, in_group(masses, label))
+    proof one_more_mean(means, sum, masses, labels[..at], label)
+    prove labels[..at + 1] == labels[..at] + [label]
     groups.push(group)
     means.push(sum)
   }
 
-  means.sort_with((a, b) => a.is_poorer_than(b))
-  leveled = Curve.of_blocks(means) else panic("the groups hold what the population does")
+  rising = sorted_by_mean(means)
+  leveled = Curve.of_blocks(rising) else panic("the groups hold what the population does")
+  prove every group in groups { is_share_of(group, whole) } by { unfold is_group_of(group, masses) }
+  gini = gini_parts(whole, groups, leveled)
+  proof leveled_has_the_mean_gaps(leveled, rising, means, masses, labels)
+  proof areas_are_gaps_within(groups, masses)
+  proof parts_are_right(gini, whole, groups, leveled, masses)
   Split {
-    gini: gini_parts(whole, groups, leveled),
+    gini,
     theil: theil_parts(groups, leveled),
     mean_log_deviation: log_deviation_parts(groups, leveled),
     groups,
@@ -92,14 +108,56 @@ internal fn split(
 
 // In these three, `leveled` is the curve if everyone had their group's mean.
 fn gini_parts(whole: Curve, groups: [Group], leveled: Curve) -> GiniParts {
+  proved require every group in groups { is_share_of(group, whole) }
+
+  claim are_areas(result, whole, groups, leveled)
+
   var within = Fraction(0)
-  for group in groups {
-    curve = group.curve else continue
-    within = within.add(curve.gini().mul(group.holders).mul(group.share))
+  for at, group in groups {
+    invariant within.is_ratio(areas_of(groups[..at]), whole.weight() * whole.total())
+
+    lorenz = group.curve else continue
+    own = lorenz.gini()
+    by_holders = own.mul(group.holders)
+    term = by_holders.mul(group.share)
+    proof term_is_an_area(own, by_holders, term, group, lorenz, whole)
+    sum = within.add(term)
+    proof fraction.sum_over_one_bottom(
+      within,
+      term,
+      sum,
+      areas_of(groups[..at]),
+      lorenz.area(),
+      whole.weight() * whole.total(),
+    )
+    within = sum
   }
 
   between = leveled.gini()
-  GiniParts { overlap: whole.gini().sub(within).sub(between), within, between }
+  all = whole.gini()
+  across = all.sub(within)
+  overlap = across.sub(between)
+  spec unit = whole.weight() * whole.total()
+  proof fraction.difference_over_one_bottom(
+    all,
+    within,
+    across,
+    whole.area(),
+    areas_of(groups),
+    unit,
+  )
+  proof if leveled.weight() * leveled.total() == unit {
+    fraction.difference_over_one_bottom(
+      across,
+      between,
+      overlap,
+      whole.area() - areas_of(groups),
+      leveled.area(),
+      unit,
+    )
+  }
+
+  GiniParts { within, between, overlap }
 }
 
 fn theil_parts(groups: [Group], leveled: Curve) -> TheilParts {
@@ -122,6 +180,18 @@ fn log_deviation_parts(groups: [Group], leveled: Curve) -> TheilParts? {
 pub spec fn is_split_of(found: Split, masses: [Mass]) -> Bool {
   are_labels_of(labels_of(found.groups), masses)
     and every group in found.groups { is_group_of(group, masses) }
+    and are_parts_of(found.gini, masses, by_label(masses, labels_of(found.groups)))
+}
+
+// Whether each part is what its definition says, and isn't negative.
+spec fn are_parts_of(parts: GiniParts, masses: [Mass], groups: [[Mass]]) -> Bool {
+  unit = 2 * weight_of(masses) * total_of(masses)
+  parts.within.is_ratio(gaps_within(groups), unit)
+    and parts.between.is_ratio(gaps_between(groups), unit)
+    and parts.overlap.is_ratio(all_gaps(masses) - gaps_within(groups) - gaps_between(groups), unit)
+    and parts.within.top() >= 0
+    and parts.between.top() >= 0
+    and parts.overlap.top() >= 0
 }
 
 spec fn labels_of(groups: [Group]) -> [Text] { groups.map(group => group.label) }

@@ -5,7 +5,7 @@ import ./curve { Block, Curve, are_blocks_of, describes }
 import ./groups { Split, is_split_of }
 import ./problem { Problem }
 import ./textbook {
-  Mass, all_have_weight, are_kept_from, has_weight, in_group, is_rising, total_of,
+  Mass, all_have_weight, are_kept_from, are_valid, has_weight, in_group, is_rising, total_of,
 }
 
 // An amount that each of `weight` holders has. A row whose weight is 0 counts for nothing.
@@ -19,7 +19,7 @@ data Holder { amount: Integer, weight: Integer, group: Text }
 
 // The holders are in order of amount.
 pub type Population { holders: List<Holder>, pub readonly curve: Curve }
-  claim is_rising(@masses()) and all_have_weight(@masses())
+  claim is_rising(@masses()) and all_have_weight(@masses()) and are_valid(@masses())
   claim describes(@curve, @masses())
 
 // Takes the rows in any order.
@@ -85,7 +85,7 @@ fn in_common_unit(numbers: [F64]) -> List<Integer> {
 }
 
 fn Population.of_holders(take holders: List<Holder>) -> Population fails Problem {
-  require holders.all(holder => holder.weight.sign() > 0)
+  require holders.all(holder => holder.weight.sign() > 0 and holder.amount.sign() >= 0)
 
   claim fails == (total_of(held_masses(old holders)) == 0)
   claim if succeeds { is_permutation(result.masses(), held_masses(old holders)) }

@@ -146,6 +146,7 @@ pub fn more_equal_is_nowhere_lower(a: Curve, b: Curve, holders: Fraction) -> Boo
 }
 
 // A split has one group for each label that has any weight, with that label's shares and curve.
+// The Gini parts follow their definitions, and none is negative.
 pub fn split_of(rows: [Row]) -> Split {
   claim if succeeds { is_split_of(result, masses_of(rows)) }
 
@@ -153,4 +154,17 @@ pub fn split_of(rows: [Row]) -> Split {
   split = whole.split()
   proof groups.kept_split_alike(split, whole.masses(), masses_of(rows))
   split
+}
+
+// The three parts add up to exactly the population's Gini index.
+pub fn gini_parts_add_up(whole: Population) -> Bool {
+  claim result
+
+  split = whole.split()
+  parts = split.gini
+  gini = whole.curve.gini()
+  apart = parts.within.add(parts.between)
+  sum = apart.add(parts.overlap)
+  proof groups.parts_add_up(split, apart, sum, gini, whole.curve, whole.masses())
+  sum.compare(gini) == 0
 }

@@ -1,13 +1,17 @@
 // The textbook definitions that the claims judge the code by. They take rows in any order, and know
 // nothing of curves. None of this is compiled.
 
-part proofs/textbook
+part proofs/gaps, proofs/textbook
 
 // An amount that each of `weight` holders has, and their label.
 pub spec data Mass { amount: Int, weight: Int, group: Text }
 
 pub spec fn in_group(masses: [Mass], label: Text) -> [Mass] {
   masses.filter(mass => mass.group == label)
+}
+
+pub spec fn by_label(masses: [Mass], labels: [Text]) -> [[Mass]] {
+  labels.map(label => in_group(masses, label))
 }
 
 pub spec fn weight_of(masses: [Mass]) -> Int { masses.sum(mass => mass.weight) }
@@ -19,6 +23,29 @@ pub spec fn gaps_from(one: Mass, masses: [Mass]) -> Int { masses.sum(other => ga
 
 pub spec fn gap(a: Mass, b: Mass) -> Int {
   a.weight * b.weight * max(a.amount - b.amount, b.amount - a.amount)
+}
+
+// The gaps between members of the same group.
+pub spec fn gaps_within(groups: [[Mass]]) -> Int { groups.sum(group => all_gaps(group)) }
+
+// What `all_gaps` would be if everyone had their group's mean.
+pub spec fn gaps_between(groups: [[Mass]]) -> Int { mean_gaps(sums_of(groups)) }
+
+pub spec data Sums { weight: Int, total: Int }
+
+pub spec fn sums_of(groups: [[Mass]]) -> [Sums] {
+  groups.map(group => Sums { weight: weight_of(group), total: total_of(group) })
+}
+
+pub spec fn mean_gaps(sums: [Sums]) -> Int { sums.sum(one => mean_gaps_from(one, sums)) }
+
+pub spec fn mean_gaps_from(one: Sums, sums: [Sums]) -> Int {
+  sums.sum(other => mean_gap(one, other))
+}
+
+// The gap between two means, times both weights.
+pub spec fn mean_gap(a: Sums, b: Sums) -> Int {
+  max(a.total * b.weight - b.total * a.weight, b.total * a.weight - a.total * b.weight)
 }
 
 // The weight of everyone who has less than an amount, and what they hold together.

@@ -67,6 +67,7 @@ internal proof fn kept_split_alike(found: Split, kept: [Mass], masses: [Mass]) {
   claim is_split_of(found, masses)
 
   textbook.kept_are_alike(kept, masses)
+  kept_have_the_same_parts(kept, masses, labels_of(found.groups))
   prove every mass in masses { mass.weight == 0 or kept.has(mass) }
   prove every group in found.groups { is_group_of(group, masses) } by {
     prove is_group_of(group, kept)
