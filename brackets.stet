@@ -3,12 +3,18 @@
 // Inequality is least if everyone in a bracket has its mean, and greatest if everyone is at one of
 // its two edges. Every bound here comes from one of those two cases.
 
+part filling, proofs/equal
+
 import big { Integer }
 import math
 import ./curve { Block, Curve }
 import ./entropy { divergence }
 import ./fraction { Fraction }
 import ./problem { Problem }
+import ./textbook {
+  Cut, Mass, all_gaps, are_all_valid, are_apart, are_valid, gaps_within, held_under, is_cut,
+  is_under, joined, total_of, weight_of,
+}
 
 // `count` holders, in any unit, who have `total` between them. Each has from `low` to `high`,
 // including both. An edge that's left out is taken from the brackets beside this one.
@@ -30,10 +36,18 @@ pub type Brackets {
   // The curve if everyone had their bracket's mean. The true curve is nowhere above it.
   pub readonly most_equal: Curve,
   extremes: List<Extremes>,
+  blocks: ProofOnly<List<Block>>,
 }
+  claim @most_equal.is_made_of(@blocks)
 
 // Takes the brackets in order, the lowest first. They may share an edge, but not overlap.
 pub fn Brackets.new(brackets: [Bracket]) -> Brackets fails Problem {
+  claim if succeeds {
+    every filling: Filling {
+      if fits(filling, brackets) { result.admits(occupied(filling)) }
+    }
+  }
+
   for at, bracket in brackets { bracket.check(at) }
   floors = floors_of(brackets)
   ceilings = ceilings_of(brackets)
@@ -50,7 +64,14 @@ pub fn Brackets.new(brackets: [Bracket]) -> Brackets fails Problem {
     }
   }
 
-  Brackets { most_equal, extremes }
+  prove are_blocks_of(blocks, brackets.filter(has_holders))
+  prove every filling: Filling {
+    if fits(filling, brackets) { are_sums_of(blocks, occupied(filling)) }
+  } by {
+    blocks_are_sums(blocks, brackets, filling)
+  }
+
+  Brackets { most_equal, extremes, blocks: proof_only(blocks) }
 }
 
 // Fails if no data could fit the bracket, since any bounds would then be made up.
@@ -137,11 +158,23 @@ fn Part.of(count: Fraction, total: Fraction, whole: Block) -> Part {
 // Returns bounds on the Gini index. These are Gastwirth's, and if all the edges between brackets
 // are given, no tighter ones hold.
 pub fn Brackets.gini(self) -> Bounds {
+  claim every filling: Filling {
+    if @admits(filling) {
+      result.low.is_at_most(gini_top(filling), gini_bottom(filling))
+    }
+  }
+
   low = @most_equal.gini()
   var high = low
   for each in @extremes {
     high =
       high.add(each.poor.holders.mul(each.rich.share).sub(each.rich.holders.mul(each.poor.share)))
+  }
+
+  prove every filling: Filling {
+    if @admits(filling) { low.is_at_most(gini_top(filling), gini_bottom(filling)) }
+  } by {
+    means_give_the_least_gini(self, filling, low)
   }
 
   Bounds { low, high }
@@ -151,7 +184,11 @@ pub fn Brackets.gini(self) -> Bounds {
 pub fn Brackets.bottom_share(self, holders: Fraction) -> Bounds {
   require holders.is_share()
 
-  Bounds { low: @least_bottom_share(holders), high: @most_equal.bottom_share(holders) }
+  claim @is_never_less(result.high, holders.top(), holders.bottom())
+
+  high = @most_equal.bottom_share(holders)
+  proof means_give_the_most(self, holders, high)
+  Bounds { low: @least_bottom_share(holders), high }
 }
 
 // Returns bounds on the share of the total that the top `holders` of the population have.

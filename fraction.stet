@@ -16,6 +16,15 @@ pub spec fn Fraction.is_ratio(self, top: Int, bottom: Int) -> Bool {
   @top() * bottom == top * @bottom()
 }
 
+// These two need a `bottom` that's above 0.
+pub spec fn Fraction.is_at_most(self, top: Int, bottom: Int) -> Bool {
+  bottom > 0 and @top() * bottom <= top * @bottom()
+}
+
+pub spec fn Fraction.is_at_least(self, top: Int, bottom: Int) -> Bool {
+  bottom > 0 and @top() * bottom >= top * @bottom()
+}
+
 pub Fraction is Equal
 
 pub Fraction is Shown {
@@ -26,6 +35,8 @@ pub Fraction is Shown {
 
 pub fn Fraction.new(numerator: Int, denominator: Int = 1) -> Fraction {
   require denominator != 0
+
+  claim result.is_ratio(numerator, denominator)
 
   Fraction.of_big(Integer.from_int(numerator), Integer.from_int(denominator))
 }

@@ -1,11 +1,14 @@
 // Laws about several calls, in terms of only what a user can call. A function that returns a Bool
 // returns true if its law held. Nothing imports this file.
 
+import ./brackets {
+  Bounds, Bracket, Brackets, Filling, cuts_at, fits, gini_bottom, gini_top, share_bottom, share_top,
+}
 import ./curve { Curve, Point, Ranking, are_lorenz_points }
 import ./fraction { Fraction }
 import ./groups { Split, is_split_of }
 import ./population { Population, Row, masses_of }
-import ./textbook { all_gaps, is_bottom_share, is_ever_ahead, total_of, weight_of }
+import ./textbook { Cut, all_gaps, is_bottom_share, is_ever_ahead, joined, total_of, weight_of }
 
 // The Gini index is the mean gap between two holders, divided by twice the mean amount.
 pub fn gini_of(rows: [Row]) -> Fraction {
@@ -167,4 +170,48 @@ pub fn gini_parts_add_up(whole: Population) -> Bool {
   sum = apart.add(parts.overlap)
   proof groups.parts_add_up(split, apart, sum, gini, whole.curve, whole.masses())
   sum.compare(gini) == 0
+}
+
+// The Gini index of any data that fits the brackets is within their bounds.
+pub fn gini_bounds_of(listed: [Bracket]) -> Bounds {
+  claim if succeeds {
+    every filling: Filling {
+      if fits(filling, listed) {
+        result.low.is_at_most(gini_top(filling), gini_bottom(filling))
+      }
+    }
+  }
+
+  bounds = Brackets(listed).gini()
+  prove every filling: Filling {
+    joined(brackets.occupied(filling).groups) == joined(filling.groups)
+  } by {
+    brackets.empty_groups_add_nothing(filling.groups)
+  }
+
+  bounds
+}
+
+// So is what any bottom fraction of that data has.
+pub fn bottom_share_bounds_of(listed: [Bracket], holders: Fraction) -> Bounds {
+  require holders.is_share()
+
+  claim if succeeds {
+    every filling: Filling {
+      every cut: Cut {
+        if fits(filling, listed) and cuts_at(cut, filling, holders.top(), holders.bottom()) {
+          result.high.is_at_least(share_top(filling, cut), share_bottom(filling, cut))
+        }
+      }
+    }
+  }
+
+  bounds = Brackets(listed).bottom_share(holders)
+  prove every filling: Filling {
+    joined(brackets.occupied(filling).groups) == joined(filling.groups)
+  } by {
+    brackets.empty_groups_add_nothing(filling.groups)
+  }
+
+  bounds
 }

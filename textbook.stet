@@ -1,7 +1,7 @@
 // The textbook definitions that the claims judge the code by. They take rows in any order, and know
 // nothing of curves. None of this is compiled.
 
-part proofs/gaps, proofs/textbook
+part proofs/apart, proofs/gaps, proofs/textbook
 
 // An amount that each of `weight` holders has, and their label.
 pub spec data Mass { amount: Int, weight: Int, group: Text }
@@ -12,6 +12,24 @@ pub spec fn in_group(masses: [Mass], label: Text) -> [Mass] {
 
 pub spec fn by_label(masses: [Mass], labels: [Text]) -> [[Mass]] {
   labels.map(label => in_group(masses, label))
+}
+
+pub spec fn joined(groups: [[Mass]]) -> [Mass] {
+  last = groups.last() else return []
+  joined(groups[..groups.size - 1]) + last
+}
+
+// Whether nobody in a group has more than anyone in a later one.
+pub spec fn are_apart(groups: [[Mass]]) -> Bool {
+  every j in 0..groups.size {
+    every i in 0..j { is_under(groups[i], groups[j]) }
+  }
+}
+
+pub spec fn is_under(lower: [Mass], upper: [Mass]) -> Bool {
+  every a in lower {
+    every b in upper { a.amount <= b.amount }
+  }
 }
 
 pub spec fn weight_of(masses: [Mass]) -> Int { masses.sum(mass => mass.weight) }

@@ -2,15 +2,10 @@
 
 part of textbook
 
-internal spec fn joined(groups: [[Mass]]) -> [Mass] {
-  last = groups.last() else return []
-  joined(groups[..groups.size - 1]) + last
-}
-
 // The gaps between a member of `a` and a member of `b`.
-spec fn gaps_across(a: [Mass], b: [Mass]) -> Int { a.sum(one => gaps_from(one, b)) }
+internal spec fn gaps_across(a: [Mass], b: [Mass]) -> Int { a.sum(one => gaps_from(one, b)) }
 
-proof fn gaps_of_both(a: [Mass], b: [Mass]) {
+internal proof fn gaps_of_both(a: [Mass], b: [Mass]) {
   claim all_gaps(a + b) == all_gaps(a) + all_gaps(b) + 2 * gaps_across(b, a)
 
   if b.last() is some(last) {

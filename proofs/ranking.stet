@@ -52,7 +52,7 @@ spec fn Stretch.is_right(self, first: [Corner], second: [Corner]) -> Bool {
     and @lead == last_lead(first[@first], first[@first + 1], second[@second], second[@second + 1])
 }
 
-proof fn positive_factor(n: Int, factor: Int) {
+internal proof fn positive_factor(n: Int, factor: Int) {
   require factor > 0
 
   claim sign_of(n * factor) == sign_of(n)

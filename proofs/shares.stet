@@ -196,3 +196,96 @@ internal proof fn sides_fit_rows(a: Curve, b: Curve, own: [Mass], others: [Mass]
   below_is_the_other_above(a, b)
   below_is_the_other_above(b, a)
 }
+
+// A line that's under the end of every block is under the whole curve. At a weight x, the line's
+// height is (slope * x - drop) / unit.
+internal spec fn is_line_under(
+  blocks: [Block],
+  count: Int,
+  slope: Int,
+  drop: Int,
+  unit: Int,
+) -> Bool {
+  0 <= count <= blocks.size
+    and slope * blocks[..count].sum(block => block.x()) - drop
+      <= blocks[..count].sum(block => block.y()) * unit
+}
+
+internal proof fn line_stays_under(
+  lorenz: Curve,
+  blocks: [Block],
+  slope: Int,
+  drop: Int,
+  unit: Int,
+  n: Int,
+  d: Int,
+  top: Int,
+  bottom: Int,
+) {
+  require lorenz.is_made_of(blocks), lorenz.has_share(n, d, top, bottom)
+  require every count in 0..blocks.size + 1 { is_line_under(blocks, count, slope, drop, unit) }
+
+  spec holds = (slope * n * lorenz.weight() - drop * d) * bottom <= top * d * lorenz.total() * unit
+
+  claim holds
+
+  prove every at in 0..lorenz.corners.size {
+    if lorenz.has_share_on(at, n, d, top, bottom) { holds }
+  } by {
+    from = lorenz.corners[at]
+    to = lorenz.corners[at + 1]
+    cut = n * lorenz.weight()
+    prove spans_a_run(from, to, blocks)
+    line_is_under_a_run(from, to, blocks, slope, drop, unit)
+    line_is_under_a_segment(from, to, slope, drop, unit, cut, d)
+    prove (slope * cut - drop * d) * (to.x() - from.x()) * bottom
+      <= line_height(from, to, cut, d) * unit * bottom
+    positive_factor(
+      top * d * lorenz.total() * unit - (slope * cut - drop * d) * bottom,
+      to.x() - from.x(),
+    )
+  }
+}
+
+proof fn line_is_under_a_run(
+  from: Corner,
+  to: Corner,
+  blocks: [Block],
+  slope: Int,
+  drop: Int,
+  unit: Int,
+) {
+  require spans_a_run(from, to, blocks)
+  require every count in 0..blocks.size + 1 { is_line_under(blocks, count, slope, drop, unit) }
+
+  spec holds = slope * from.x() - drop <= from.y() * unit and slope * to.x() - drop <= to.y() * unit
+
+  claim holds
+
+  prove every start in 0..blocks.size {
+    every end in start + 1..blocks.size + 1 {
+      if from.is_sum_of(blocks[..start]) and to.is_sum_of(blocks[..end]) { holds }
+    }
+  } by {
+    prove is_line_under(blocks, start, slope, drop, unit)
+      and is_line_under(blocks, end, slope, drop, unit)
+  }
+}
+
+proof fn line_is_under_a_segment(
+  from: Corner,
+  to: Corner,
+  slope: Int,
+  drop: Int,
+  unit: Int,
+  n: Int,
+  d: Int,
+) {
+  require slope * from.x() - drop <= from.y() * unit, slope * to.x() - drop <= to.y() * unit
+  require from.x() * d <= n <= to.x() * d
+
+  claim (slope * n - drop * d) * (to.x() - from.x()) <= line_height(from, to, n, d) * unit
+
+  prove (from.y() * unit - slope * from.x() + drop) * (to.x() * d - n) >= 0
+  prove (to.y() * unit - slope * to.x() + drop) * (n - from.x() * d) >= 0
+}

@@ -1,0 +1,65 @@
+// What it means for data to fit some brackets, in the terms that the claims use. None of this is
+// compiled.
+
+part of brackets
+
+// The holders in each bracket. A bracket's count stands for `per_count` times that weight, and its
+// edges for `per_amount` times that amount, so weights and amounts can be any fractions.
+pub spec data Filling { groups: [[Mass]], per_count: Int, per_amount: Int }
+
+pub spec fn fits(filling: Filling, brackets: [Bracket]) -> Bool {
+  groups = filling.groups
+  filling.per_count > 0
+    and filling.per_amount > 0
+    and groups.size == brackets.size
+    and are_apart(groups)
+    and (every at, bracket in brackets {
+      has_sums(groups[at], bracket.count, bracket.total, filling)
+    })
+    and every at, group in groups {
+      every mass in group {
+        keeps_to_edges(mass.amount, at, brackets, filling.per_amount)
+      }
+    }
+}
+
+spec fn has_sums(group: [Mass], count: Int, total: Int, filling: Filling) -> Bool {
+  (every mass in group { mass.weight > 0 and mass.amount >= 0 })
+    and weight_of(group) == count * filling.per_count
+    and total_of(group) == total * filling.per_count * filling.per_amount
+}
+
+// Whether an amount in the bracket `at` is on the right side of every edge, and not just its own.
+spec fn keeps_to_edges(amount: Int, at: Int, brackets: [Bracket], per_amount: Int) -> Bool {
+  every other, bracket in brackets {
+    (if bracket.low is some(low) {
+      if other <= at { low * per_amount <= amount } else { amount <= low * per_amount }
+    } else {
+      true
+    })
+      and (if bracket.high is some(high) {
+        if other < at { high * per_amount <= amount } else { amount <= high * per_amount }
+      } else {
+        true
+      })
+  }
+}
+
+// The two sides of the fraction that's the Gini index of the data.
+pub spec fn gini_top(filling: Filling) -> Int { all_gaps(joined(filling.groups)) }
+
+pub spec fn gini_bottom(filling: Filling) -> Int {
+  2 * weight_of(joined(filling.groups)) * total_of(joined(filling.groups))
+}
+
+// The same for the share that's under a cut.
+pub spec fn share_top(filling: Filling, cut: Cut) -> Int { held_under(joined(filling.groups), cut) }
+
+pub spec fn share_bottom(filling: Filling, cut: Cut) -> Int {
+  total_of(joined(filling.groups)) * cut.d
+}
+
+// Whether the cut takes the bottom n / d of the data.
+pub spec fn cuts_at(cut: Cut, filling: Filling, n: Int, d: Int) -> Bool {
+  cut.n == n and cut.d == d and is_cut(joined(filling.groups), cut)
+}

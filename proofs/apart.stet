@@ -1,0 +1,79 @@
+// Facts about groups whose amounts don't overlap, as those of brackets don't.
+
+part of textbook
+
+internal spec fn are_all_valid(groups: [[Mass]]) -> Bool {
+  every group in groups { are_valid(group) }
+}
+
+internal proof fn joining_keeps_valid(groups: [[Mass]]) {
+  require are_all_valid(groups)
+
+  claim are_valid(joined(groups))
+
+  if groups.size > 0 { joining_keeps_valid(groups[..groups.size - 1]) }
+}
+
+internal proof fn joining_in_two(groups: [[Mass]], count: Int) {
+  require 0 <= count <= groups.size
+
+  claim joined(groups) == joined(groups[..count]) + joined(groups[count..])
+
+  if count < groups.size {
+    joining_in_two(groups[..groups.size - 1], count)
+    prove groups[count..][..groups.size - count - 1] == groups[..groups.size - 1][count..]
+  }
+}
+
+internal proof fn joining_keeps_under(groups: [[Mass]], upper: [Mass]) {
+  require every group in groups { is_under(group, upper) }
+
+  claim is_under(joined(groups), upper)
+
+  if groups.size > 0 { joining_keeps_under(groups[..groups.size - 1], upper) }
+}
+
+internal proof fn gaps_across_a_divide(lower: [Mass], upper: [Mass]) {
+  require is_under(lower, upper)
+
+  claim gaps_across(upper, lower)
+    == weight_of(lower) * total_of(upper) - weight_of(upper) * total_of(lower)
+
+  if upper.last() is some(last) {
+    gaps_across_a_divide(lower, upper[..upper.size - 1])
+    gaps_from_the_top(last, lower)
+  }
+}
+
+internal proof fn means_rise_across_a_divide(lower: [Mass], upper: [Mass]) {
+  require is_under(lower, upper), are_valid(lower), are_valid(upper)
+
+  claim total_of(lower) * weight_of(upper) <= total_of(upper) * weight_of(lower)
+
+  gaps_across_a_divide(lower, upper)
+  gaps_across_cover_the_means(upper, lower)
+}
+
+proof fn shortfall_covers_all(masses: [Mass], amount: Int) {
+  require are_valid(masses)
+
+  claim shortfall(masses, amount) >= max(amount * weight_of(masses) - total_of(masses), 0)
+
+  if masses.size > 0 { shortfall_covers_all(masses[..masses.size - 1], amount) }
+}
+
+internal proof fn shortfall_covers_a_prefix(groups: [[Mass]], count: Int, amount: Int) {
+  require are_all_valid(groups), 0 <= count <= groups.size
+
+  claim shortfall(joined(groups), amount)
+    >= amount * weight_of(joined(groups[..count])) - total_of(joined(groups[..count]))
+
+  lower = joined(groups[..count])
+  upper = joined(groups[count..])
+  joining_in_two(groups, count)
+  joining_keeps_valid(groups[..count])
+  joining_keeps_valid(groups[count..])
+  shortfall_covers_all(lower, amount)
+  shortfall_covers_all(upper, amount)
+  prove shortfall(lower + upper, amount) == shortfall(lower, amount) + shortfall(upper, amount)
+}
