@@ -3,7 +3,7 @@
 // Inequality is least if everyone in a bracket has its mean, and greatest if everyone is at one of
 // its two edges. Every bound here comes from one of those two cases.
 
-part filling, proofs/equal
+part filling, proofs/equal, proofs/limits, proofs/unequal
 
 import big { Integer }
 import math
@@ -12,8 +12,8 @@ import ./entropy { divergence }
 import ./fraction { Fraction }
 import ./problem { Problem }
 import ./textbook {
-  Cut, Mass, all_gaps, are_all_valid, are_apart, are_valid, gaps_within, held_under, is_cut,
-  is_under, joined, total_of, weight_of,
+  Cut, Mass, Pair, Sums, all_gaps, are_all_valid, are_apart, are_valid, gaps_within, held_under,
+  is_cut, is_under, joined, total_of, weight_of,
 }
 
 // `count` holders, in any unit, who have `total` between them. Each has from `low` to `high`,
@@ -30,7 +30,7 @@ pub data TheilBounds { low: F64, high: F64? }
 data Part { holders: Fraction, share: Fraction }
 
 // A bracket at its most unequal, with its holders at the two edges.
-data Extremes { poor: Part, rich: Part }
+data Extremes { poor: Part, rich: Part, pair: ProofOnly<Pair> }
 
 pub type Brackets {
   // The curve if everyone had their bracket's mean. The true curve is nowhere above it.
@@ -39,6 +39,7 @@ pub type Brackets {
   blocks: ProofOnly<List<Block>>,
 }
   claim @most_equal.is_made_of(@blocks)
+  claim are_extremes_of(@extremes, @blocks, @most_equal.weight(), @most_equal.total())
 
 // Takes the brackets in order, the lowest first. They may share an edge, but not overlap.
 pub fn Brackets.new(brackets: [Bracket]) -> Brackets fails Problem {
@@ -59,8 +60,14 @@ pub fn Brackets.new(brackets: [Bracket]) -> Brackets fails Problem {
   whole = most_equal.as_block()
   var extremes = List<Extremes>()
   for at, bracket in brackets {
+    invariant are_extremes_in(extremes, brackets, at, whole.x(), whole.y())
+
     if bracket.count > 0 {
-      extremes.push(bracket.extremes(floors[at], ceilings[at], whole))
+      next = bracket.extremes(floors[at], ceilings[at], whole)
+      proof one_more_is_at_its_edges(extremes, next, brackets, at, floors[at], ceilings[at], whole)
+      extremes.push(next)
+    } else {
+      proof an_empty_one_is_skipped(extremes, brackets, at, whole)
     }
   }
 
@@ -71,6 +78,7 @@ pub fn Brackets.new(brackets: [Bracket]) -> Brackets fails Problem {
     blocks_are_sums(blocks, brackets, filling)
   }
 
+  proof extremes_are_complete(extremes, blocks, brackets, whole)
   Brackets { most_equal, extremes, blocks: proof_only(blocks) }
 }
 
@@ -89,6 +97,8 @@ fn Bracket.check(self, at: Int) fails Problem {
 
 // Returns the low edge, the mean and the high edge, leaving out any that the bracket doesn't have.
 fn Bracket.marks(self) -> List<Fraction> {
+  claim every mark in result { @has_mark(mark) }
+
   var marks = List<Fraction>()
   if @low is some(low) { marks.push(Fraction(low)) }
   if @count > 0 { marks.push(Fraction(@total, @count)) }
@@ -99,10 +109,19 @@ fn Bracket.marks(self) -> List<Fraction> {
 // Returns the least that a holder in each bracket can have. With no low edge, that's the last mark
 // below the bracket. It fails if the marks ever go down, since the bounds assume no overlap.
 fn floors_of(brackets: [Bracket]) -> List<Fraction> fails Problem {
+  claim if succeeds {
+    result.size == brackets.size and every at, floor in result { is_floor(floor, brackets, at) }
+  }
+
   var floors = List<Fraction>(), reached = Fraction(0)
   for at, bracket in brackets {
+    invariant floors.size == at and every k, floor in floors { is_floor(floor, brackets, k) }
+    invariant is_mark_before(reached, brackets, at)
+
     floors.push(if bracket.low is some(low) { Fraction(low) } else { reached })
     for mark in bracket.marks() {
+      invariant is_mark_before(reached, brackets, at + 1)
+
       if mark.compare(reached) < 0 { fail :out_of_order(at) }
       reached = mark
     }
@@ -114,9 +133,16 @@ fn floors_of(brackets: [Bracket]) -> List<Fraction> fails Problem {
 // Returns the most that a holder in each bracket can have. With no high edge, that's the first mark
 // above the bracket, or none if there's no such mark.
 fn ceilings_of(brackets: [Bracket]) -> List<Fraction?> {
+  claim result.size == brackets.size
+    and every at, ceiling in result { is_ceiling(ceiling, brackets, at) }
+
   var ceilings = List<Fraction?>()
   var above: Fraction? = none
-  for _, bracket in reverse brackets {
+  for at, bracket in reverse brackets {
+    invariant ceilings.size == brackets.size - at
+    invariant every k, ceiling in ceilings { is_ceiling(ceiling, brackets, brackets.size - 1 - k) }
+    invariant if above is some(mark) { is_mark_from(mark, brackets, at) }
+
     ceilings.push(if bracket.high is some(high) { Fraction(high) } else { above })
     if bracket.marks().first() is some(mark) { above = mark }
   }
@@ -131,24 +157,39 @@ fn Bracket.block(self) -> Block {
 // With no ceiling, ever fewer holders can have all that's above the floor. The rich part is then
 // the limit of that: a share of the total, with no share of the population.
 fn Bracket.extremes(self, floor: Fraction, ceiling: Fraction?, whole: Block) -> Extremes {
+  claim result.shows(whole.x(), whole.y()) and result.pair.adds_up_to(@count, @total)
+  claim is_at_edges(result.pair, floor, ceiling)
+
   count = Fraction(@count)
   total = Fraction(@total)
-  excess = total.sub(count.mul(floor))
+  least = count.mul(floor)
+  excess = total.sub(least)
+  proof excess_is_right(self, floor, count, total, least, excess)
   rich_count = if ceiling is some(top) and top != floor {
-    excess.div(top.sub(floor))
+    span = top.sub(floor)
+    at_top = excess.div(span)
+    proof rich_count_is_right(self, floor, top, excess, span, at_top)
+    at_top
   } else {
     Fraction(0)
   }
 
   poor_count = count.sub(rich_count)
   poor_total = poor_count.mul(floor)
-  Extremes {
-    poor: Part.of(poor_count, poor_total, whole),
-    rich: Part.of(rich_count, total.sub(poor_total), whole),
-  }
+  rich_total = total.sub(poor_total)
+  poor = Part.of(poor_count, poor_total, whole)
+  rich = Part.of(rich_count, rich_total, whole)
+  spec pair = @pair(floor, rich_count)
+  proof pair_has_the_sums(self, floor, rich_count, count, total, poor_count, poor_total, rich_total)
+  proof pair_is_at_edges(self, floor, ceiling, rich_count)
+  proof part_shows_its_sums(poor, poor_count, poor_total, pair.poor, pair.scale, whole)
+  proof part_shows_its_sums(rich, rich_count, rich_total, pair.rich, pair.scale, whole)
+  Extremes { poor, rich, pair: proof_only(pair) }
 }
 
 fn Part.of(count: Fraction, total: Fraction, whole: Block) -> Part {
+  claim result.is_share_of(count, total, whole)
+
   Part {
     holders: count.div(Fraction.whole(whole.weight)),
     share: total.div(Fraction.whole(whole.total)),
@@ -159,25 +200,35 @@ fn Part.of(count: Fraction, total: Fraction, whole: Block) -> Part {
 // are given, no tighter ones hold.
 pub fn Brackets.gini(self) -> Bounds {
   claim every filling: Filling {
-    if @admits(filling) {
-      result.low.is_at_most(gini_top(filling), gini_bottom(filling))
-    }
+    if @admits(filling) { result.has(gini_top(filling), gini_bottom(filling)) }
   }
 
   low = @most_equal.gini()
+  proof means_give_the_least_gini(self, low)
   var high = low
-  for each in @extremes {
-    high =
-      high.add(each.poor.holders.mul(each.rich.share).sub(each.rich.holders.mul(each.poor.share)))
-  }
+  for at, each in @extremes {
+    invariant @has_room_for(high, at)
 
-  prove every filling: Filling {
-    if @admits(filling) { low.is_at_most(gini_top(filling), gini_bottom(filling)) }
-  } by {
-    means_give_the_least_gini(self, filling, low)
+    within = each.gini(proof_only(@most_equal))
+    wider = high.add(within)
+    proof edges_give_the_most_gini(self, at, high, within, wider)
+    high = wider
   }
 
   Bounds { low, high }
+}
+
+// Returns what the gap between a bracket's edges adds to the Gini index of a `whole`.
+fn Extremes.gini(self, whole: ProofOnly<Curve>) -> Fraction {
+  proved require @shows(whole.weight(), whole.total())
+
+  claim result.is_ratio(@pair.gap(), @pair.scale * whole.weight() * (@pair.scale * whole.total()))
+
+  larger = @poor.holders.mul(@rich.share)
+  smaller = @rich.holders.mul(@poor.share)
+  gap = larger.sub(smaller)
+  proof gap_of_parts(self, whole.weight(), whole.total(), larger, smaller, gap)
+  gap
 }
 
 // Returns bounds on the share of the total that the bottom `holders` of the population have.

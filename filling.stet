@@ -63,3 +63,8 @@ pub spec fn share_bottom(filling: Filling, cut: Cut) -> Int {
 pub spec fn cuts_at(cut: Cut, filling: Filling, n: Int, d: Int) -> Bool {
   cut.n == n and cut.d == d and is_cut(joined(filling.groups), cut)
 }
+
+// Whether top / bottom is within the bounds.
+pub spec fn Bounds.has(self, top: Int, bottom: Int) -> Bool {
+  @low.is_at_most(top, bottom) and @high.is_at_least(top, bottom)
+}

@@ -176,9 +176,7 @@ pub fn gini_parts_add_up(whole: Population) -> Bool {
 pub fn gini_bounds_of(listed: [Bracket]) -> Bounds {
   claim if succeeds {
     every filling: Filling {
-      if fits(filling, listed) {
-        result.low.is_at_most(gini_top(filling), gini_bottom(filling))
-      }
+      if fits(filling, listed) { result.has(gini_top(filling), gini_bottom(filling)) }
     }
   }
 

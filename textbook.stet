@@ -1,7 +1,7 @@
 // The textbook definitions that the claims judge the code by. They take rows in any order, and know
 // nothing of curves. None of this is compiled.
 
-part proofs/apart, proofs/gaps, proofs/textbook
+part proofs/apart, proofs/edges, proofs/gaps, proofs/textbook
 
 // An amount that each of `weight` holders has, and their label.
 pub spec data Mass { amount: Int, weight: Int, group: Text }

@@ -77,3 +77,19 @@ internal proof fn shortfall_covers_a_prefix(groups: [[Mass]], count: Int, amount
   shortfall_covers_all(upper, amount)
   prove shortfall(lower + upper, amount) == shortfall(lower, amount) + shortfall(upper, amount)
 }
+
+internal proof fn mean_is_under(masses: [Mass], amount: Int) {
+  require every mass in masses { mass.weight >= 0 and mass.amount <= amount }
+
+  claim total_of(masses) <= amount * weight_of(masses)
+
+  if masses.size > 0 { mean_is_under(masses[..masses.size - 1], amount) }
+}
+
+internal proof fn mean_is_over(masses: [Mass], amount: Int) {
+  require every mass in masses { mass.weight >= 0 and mass.amount >= amount }
+
+  claim total_of(masses) >= amount * weight_of(masses)
+
+  if masses.size > 0 { mean_is_over(masses[..masses.size - 1], amount) }
+}

@@ -11,7 +11,9 @@ internal spec fn occupied(filling: Filling) -> Filling {
 }
 
 // Whether this could be the data, without its empty brackets.
-internal spec fn Brackets.admits(self, filling: Filling) -> Bool { are_sums_of(@blocks, filling) }
+internal spec fn Brackets.admits(self, filling: Filling) -> Bool {
+  are_sums_of(@blocks, filling) and straddle(@extremes, filling.groups, filling)
+}
 
 spec fn are_blocks_of(blocks: [Block], brackets: [Bracket]) -> Bool {
   blocks.size == brackets.size and every at, bracket in brackets {
@@ -164,7 +166,7 @@ proof fn sums_are_in_order(blocks: [Block], filling: Filling) {
   }
 }
 
-proof fn means_give_the_least_gini(bounded: Brackets, filling: Filling, low: Fraction) {
+proof fn gini_of_the_means(bounded: Brackets, filling: Filling, low: Fraction) {
   spec lorenz = bounded.most_equal
 
   require are_sums_of(bounded.blocks, filling),
@@ -181,6 +183,25 @@ proof fn means_give_the_least_gini(bounded: Brackets, filling: Filling, low: Fra
   prove gini_bottom(filling) == 2 * (lorenz.weight() * lorenz.total()) * filling.per_gap()
   prove gini_bottom(filling) > 0
   prove low.is_ratio(gini_top(filling) - gaps_within(filling.groups), gini_bottom(filling))
+}
+
+proof fn means_give_the_least_gini(bounded: Brackets, low: Fraction) {
+  spec lorenz = bounded.most_equal
+
+  require low.is_ratio(lorenz.area(), lorenz.weight() * lorenz.total())
+
+  claim bounded.has_room_for(low, 0)
+  claim every filling: Filling {
+    if bounded.admits(filling) { low.is_at_most(gini_top(filling), gini_bottom(filling)) }
+  }
+
+  prove every filling: Filling {
+    if bounded.admits(filling) {
+      low.is_at_most(gini_top(filling), gini_bottom(filling)) and is_room_for(low, filling, 0)
+    }
+  } by {
+    gini_of_the_means(bounded, filling, low)
+  }
 }
 
 // Whether this share is never less than what the bottom n / d of the data have.

@@ -2,6 +2,22 @@
 
 part of fraction
 
+internal spec fn Fraction.is_sum(self, a: Fraction, b: Fraction) -> Bool {
+  @is_ratio(a.top() * b.bottom() + b.top() * a.bottom(), a.bottom() * b.bottom())
+}
+
+internal spec fn Fraction.is_difference(self, a: Fraction, b: Fraction) -> Bool {
+  @is_ratio(a.top() * b.bottom() - b.top() * a.bottom(), a.bottom() * b.bottom())
+}
+
+internal spec fn Fraction.is_product(self, a: Fraction, b: Fraction) -> Bool {
+  @is_ratio(a.top() * b.top(), a.bottom() * b.bottom())
+}
+
+internal spec fn Fraction.is_quotient(self, a: Fraction, b: Fraction) -> Bool {
+  @is_ratio(a.top() * b.bottom(), a.bottom() * b.top())
+}
+
 internal proof fn sum_over_one_bottom(
   a: Fraction,
   b: Fraction,
@@ -10,8 +26,7 @@ internal proof fn sum_over_one_bottom(
   m: Int,
   d: Int,
 ) {
-  require a.is_ratio(n, d), b.is_ratio(m, d)
-  require sum.is_ratio(a.top() * b.bottom() + b.top() * a.bottom(), a.bottom() * b.bottom())
+  require a.is_ratio(n, d), b.is_ratio(m, d), sum.is_sum(a, b)
 
   claim sum.is_ratio(n + m, d)
 
@@ -26,8 +41,7 @@ internal proof fn difference_over_one_bottom(
   m: Int,
   d: Int,
 ) {
-  require a.is_ratio(n, d), b.is_ratio(m, d)
-  require rest.is_ratio(a.top() * b.bottom() - b.top() * a.bottom(), a.bottom() * b.bottom())
+  require a.is_ratio(n, d), b.is_ratio(m, d), rest.is_difference(a, b)
 
   claim rest.is_ratio(n - m, d)
 
@@ -43,16 +57,66 @@ internal proof fn product_of_ratios(
   m: Int,
   k: Int,
 ) {
-  require a.is_ratio(n, d), b.is_ratio(m, k)
-  require product.is_ratio(a.top() * b.top(), a.bottom() * b.bottom())
+  require a.is_ratio(n, d), b.is_ratio(m, k), product.is_product(a, b)
 
   claim product.is_ratio(n * m, d * k)
 
   prove (product.top() * (d * k) - n * m * product.bottom()) * (a.bottom() * b.bottom()) == 0
 }
 
+internal proof fn quotient_of_ratios(
+  a: Fraction,
+  b: Fraction,
+  quotient: Fraction,
+  n: Int,
+  d: Int,
+  m: Int,
+  k: Int,
+) {
+  require a.is_ratio(n, d), b.is_ratio(m, k), b.top() != 0, quotient.is_quotient(a, b)
+
+  claim quotient.is_ratio(n * k, d * m)
+
+  prove (quotient.top() * (d * m) - n * k * quotient.bottom()) * (a.bottom() * b.top()) == 0
+}
+
+internal proof fn equal_ratios(a: Fraction, n: Int, d: Int, m: Int, k: Int) {
+  require a.is_ratio(n, d), d != 0, n * k == m * d
+
+  claim a.is_ratio(m, k)
+
+  prove (a.top() * k - m * a.bottom()) * d == 0
+}
+
 internal proof fn ratio_has_its_sign(a: Fraction, n: Int, d: Int) {
   require a.is_ratio(n, d), d > 0
 
   claim a.top().sign() == n.sign()
+}
+
+internal proof fn ratio_compares(a: Fraction, n: Int, d: Int, m: Int, k: Int) {
+  require a.is_ratio(n, d), d > 0, k > 0
+
+  claim a.is_at_least(m, k) == (n * k >= m * d) and a.is_at_most(m, k) == (n * k <= m * d)
+
+  prove (a.top() * k - m * a.bottom()) * d == (n * k - m * d) * a.bottom()
+  prove ((a.top() * k - m * a.bottom()) * d).sign() == (a.top() * k - m * a.bottom()).sign()
+  prove ((n * k - m * d) * a.bottom()).sign() == (n * k - m * d).sign()
+}
+
+internal proof fn sum_is_at_least(a: Fraction, b: Fraction, sum: Fraction, n: Int, m: Int, d: Int) {
+  require a.is_at_least(n, d), b.is_at_least(m, d), sum.is_sum(a, b)
+
+  claim sum.is_at_least(n + m, d)
+
+  prove a.top() * d * b.bottom() >= n * a.bottom() * b.bottom()
+  prove b.top() * d * a.bottom() >= m * b.bottom() * a.bottom()
+
+  ratio_compares(
+    sum,
+    a.top() * b.bottom() + b.top() * a.bottom(),
+    a.bottom() * b.bottom(),
+    n + m,
+    d,
+  )
 }

@@ -36,14 +36,7 @@ proof fn term_is_an_area(
   require group.holders.is_ratio(lorenz.weight(), whole.weight()),
     group.share.is_ratio(lorenz.total(), whole.total())
   require own.is_ratio(lorenz.area(), lorenz.weight() * lorenz.total())
-  require by_holders.is_ratio(
-    own.top() * group.holders.top(),
-    own.bottom() * group.holders.bottom(),
-  )
-  require term.is_ratio(
-    by_holders.top() * group.share.top(),
-    by_holders.bottom() * group.share.bottom(),
-  )
+  require by_holders.is_product(own, group.holders), term.is_product(by_holders, group.share)
 
   claim term.is_ratio(lorenz.area(), whole.weight() * whole.total())
 
@@ -190,14 +183,7 @@ internal proof fn parts_add_up(
   require is_split_of(found, masses),
     describes(whole, masses),
     gini.is_ratio(whole.area(), whole.weight() * whole.total())
-  require apart.is_ratio(
-    parts.within.top() * parts.between.bottom() + parts.between.top() * parts.within.bottom(),
-    parts.within.bottom() * parts.between.bottom(),
-  )
-  require sum.is_ratio(
-    apart.top() * parts.overlap.bottom() + parts.overlap.top() * apart.bottom(),
-    apart.bottom() * parts.overlap.bottom(),
-  )
+  require apart.is_sum(parts.within, parts.between), sum.is_sum(apart, parts.overlap)
 
   claim sum.is_ratio(gini.top(), gini.bottom())
 
