@@ -3,7 +3,7 @@
 // Inequality is least if everyone in a bracket has its mean, and greatest if everyone is at one of
 // its two edges. Every bound here comes from one of those two cases.
 
-part filling, proofs/equal, proofs/limits, proofs/unequal
+part filling, proofs/equal, proofs/least, proofs/limits, proofs/unequal
 
 import big { Integer }
 import math
@@ -235,6 +235,7 @@ fn Extremes.gini(self, whole: ProofOnly<Curve>) -> Fraction {
 pub fn Brackets.bottom_share(self, holders: Fraction) -> Bounds {
   require holders.is_share()
 
+  claim @is_never_more(result.low, holders.top(), holders.bottom())
   claim @is_never_less(result.high, holders.top(), holders.bottom())
 
   high = @most_equal.bottom_share(holders)
@@ -246,20 +247,50 @@ pub fn Brackets.bottom_share(self, holders: Fraction) -> Bounds {
 pub fn Brackets.top_share(self, holders: Fraction) -> Bounds {
   require holders.is_share()
 
+  claim every filling: Filling {
+    every cut: Cut {
+      if @admits(filling)
+          and cuts_at(cut, filling, holders.bottom() - holders.top(), holders.bottom()) {
+        result.has(share_bottom(filling, cut) - share_top(filling, cut), share_bottom(filling, cut))
+      }
+    }
+  }
+
   others = @bottom_share(holders.rest())
   Bounds { low: others.high.rest(), high: others.low.rest() }
 }
 
 fn Brackets.least_bottom_share(self, holders: Fraction) -> Fraction {
+  proved require 0 <= holders.top() <= holders.bottom()
+
+  claim @is_never_more(result, holders.top(), holders.bottom())
+
   var left = holders, held = Fraction(0)
-  for each in @extremes {
-    for part in [each.poor, each.rich] {
-      if part.holders.compare(left) > 0 { return held.add(part.share.mul(left).div(part.holders)) }
+  for at, each in @extremes {
+    invariant @has_passed(at, Walk { holders, left, held })
+
+    proof a_bracket_begins(self, at, Walk { holders, left, held })
+    for side, part in [each.poor, each.rich] {
+      invariant @has_passed_parts(at, side, Walk { holders, left, held })
+
+      spec walk = Walk { holders, left, held }
+      if part.holders.compare(left) > 0 {
+        product = part.share.mul(left)
+        inside = product.div(part.holders)
+        share = held.add(inside)
+        proof edges_give_the_least(self, at, side, walk, product, inside, share)
+        return share
+      }
+
       left = left.sub(part.holders)
       held = held.add(part.share)
+      proof a_part_is_passed(self, at, side, walk, Walk { holders, left, held })
     }
+
+    proof a_bracket_ends(self, at, Walk { holders, left, held })
   }
 
+  proof everyone_has_it_all(self, Walk { holders, left, held })
   held
 }
 

@@ -69,6 +69,8 @@ pub fn Fraction.is_share(self) -> Bool {
 
 // Returns 1 minus this fraction.
 internal fn Fraction.rest(self) -> Fraction {
+  claim result.top() == @bottom() - @top() and result.bottom() == @bottom()
+
   Fraction { numerator: @denominator.sub(@numerator), denominator: @denominator }
 }
 

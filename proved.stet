@@ -198,13 +198,41 @@ pub fn bottom_share_bounds_of(listed: [Bracket], holders: Fraction) -> Bounds {
     every filling: Filling {
       every cut: Cut {
         if fits(filling, listed) and cuts_at(cut, filling, holders.top(), holders.bottom()) {
-          result.high.is_at_least(share_top(filling, cut), share_bottom(filling, cut))
+          result.has(share_top(filling, cut), share_bottom(filling, cut))
         }
       }
     }
   }
 
   bounds = Brackets(listed).bottom_share(holders)
+  prove every filling: Filling {
+    joined(brackets.occupied(filling).groups) == joined(filling.groups)
+  } by {
+    brackets.empty_groups_add_nothing(filling.groups)
+  }
+
+  bounds
+}
+
+// And so is what any top fraction has, which is what the rest don't.
+pub fn top_share_bounds_of(listed: [Bracket], holders: Fraction) -> Bounds {
+  require holders.is_share()
+
+  claim if succeeds {
+    every filling: Filling {
+      every cut: Cut {
+        if fits(filling, listed)
+            and cuts_at(cut, filling, holders.bottom() - holders.top(), holders.bottom()) {
+          result.has(
+            share_bottom(filling, cut) - share_top(filling, cut),
+            share_bottom(filling, cut),
+          )
+        }
+      }
+    }
+  }
+
+  bounds = Brackets(listed).top_share(holders)
   prove every filling: Filling {
     joined(brackets.occupied(filling).groups) == joined(filling.groups)
   } by {

@@ -93,3 +93,77 @@ internal proof fn mean_is_over(masses: [Mass], amount: Int) {
 
   if masses.size > 0 { mean_is_over(masses[..masses.size - 1], amount) }
 }
+
+// Returns where a group's lowest amount is, or its highest.
+internal spec fn poorest(group: [Mass]) -> Int {
+  claim if group.size > 0 {
+    0 <= result < group.size and every mass in group { group[result].amount <= mass.amount }
+  }
+
+  if group.size <= 1 { return 0 }
+  earlier = poorest(group[..group.size - 1])
+  if group[earlier].amount <= group[group.size - 1].amount { earlier } else { group.size - 1 }
+}
+
+internal spec fn richest(group: [Mass]) -> Int {
+  claim if group.size > 0 {
+    0 <= result < group.size and every mass in group { group[result].amount >= mass.amount }
+  }
+
+  if group.size <= 1 { return 0 }
+  earlier = richest(group[..group.size - 1])
+  if group[earlier].amount >= group[group.size - 1].amount { earlier } else { group.size - 1 }
+}
+
+// Whether nobody in the first `count` groups has more than an amount, and nobody else has less.
+internal spec fn divides(amount: Int, groups: [[Mass]], count: Int) -> Bool {
+  every at, group in groups {
+    every mass in group {
+      if at < count { mass.amount <= amount } else { mass.amount >= amount }
+    }
+  }
+}
+
+proof fn shortfall_on_one_side(group: [Mass], amount: Int) {
+  claim if every mass in group { mass.amount <= amount } {
+    shortfall(group, amount) == amount * weight_of(group) - total_of(group)
+  }
+
+  claim if every mass in group { mass.amount >= amount } { shortfall(group, amount) == 0 }
+
+  if group.size > 0 { shortfall_on_one_side(group[..group.size - 1], amount) }
+}
+
+proof fn shortfall_at_a_divide(groups: [[Mass]], count: Int, amount: Int) {
+  require 0 <= count <= groups.size, divides(amount, groups, count)
+
+  claim shortfall(joined(groups), amount)
+    == amount * weight_of(joined(groups[..count])) - total_of(joined(groups[..count]))
+
+  if groups.last() is some(last) {
+    earlier = groups[..groups.size - 1]
+    shortfall_at_a_divide(earlier, min(count, earlier.size), amount)
+    shortfall_on_one_side(last, amount)
+    prove shortfall(joined(earlier) + last, amount)
+      == shortfall(joined(earlier), amount) + shortfall(last, amount)
+  }
+}
+
+// A curve is nowhere below its tangent at the end of a group.
+internal proof fn cut_is_over_a_tangent(groups: [[Mass]], count: Int, amount: Int, cut: Cut) {
+  require 0 <= count <= groups.size,
+    divides(amount, groups, count),
+    are_valid(joined(groups)),
+    is_cut(joined(groups), cut)
+
+  spec lower = joined(groups[..count])
+
+  claim held_under(joined(groups), cut)
+    >= total_of(lower) * cut.d
+      + amount * (cut.n * weight_of(joined(groups)) - weight_of(lower) * cut.d)
+
+  shortfall_at_a_divide(groups, count, amount)
+  cut_holds_most(joined(groups), cut, amount)
+  prove held_under(joined(groups), Cut { ..cut, amount })
+    == amount * cut.n * weight_of(joined(groups)) - shortfall(joined(groups), amount) * cut.d
+}
