@@ -1,12 +1,38 @@
 // Exact fractions of any size, in which the package gives its shares and Gini indexes.
 
-part proofs/fraction
+part proofs/fraction, proofs/lowest
 
-import big { Integer }
+import big { Integer, Nat }
 
 // A fraction is always in lowest terms, so `==` compares values.
 pub type Fraction { pub readonly numerator: Integer, pub readonly denominator: Integer }
   claim @bottom() > 0
+  claim if gcd_is_right() { are_coprime(@top(), @bottom()) }
+
+// `Nat.gcd` has no claims, so lowest terms are proved on the condition that it's right: its result
+// is a sum of multiples of its arguments. That the result divides them is checked on every call.
+pub spec fn gcd_is_right() -> Bool {
+  opaque
+
+  every a: Nat {
+    every b: Nat {
+      if a.gcd(b) returns common { is_combination(common.value(), a.value(), b.value()) }
+    }
+  }
+}
+
+// By Bézout's identity, two numbers have no common factor exactly when 1 is such a sum.
+spec fn are_coprime(a: Int, b: Int) -> Bool { is_combination(1, a, b) }
+
+spec data Multipliers { a: Int, b: Int }
+
+spec fn is_combination(sum: Int, a: Int, b: Int) -> Bool {
+  opaque
+
+  any times: Multipliers { times.give(sum, a, b) }
+}
+
+spec fn Multipliers.give(self, sum: Int, a: Int, b: Int) -> Bool { @a * a + @b * b == sum }
 
 pub spec fn Fraction.top(self) -> Int { @numerator.value() }
 pub spec fn Fraction.bottom(self) -> Int { @denominator.value() }
@@ -46,16 +72,35 @@ pub fn Fraction.of_big(numerator: Integer, denominator: Integer) -> Fraction {
 
   claim result.is_ratio(numerator.value(), denominator.value())
 
-  common = gcd(numerator, denominator).mul_int(denominator.sign())
-  Fraction {
-    numerator: divide_exactly(numerator, common),
-    denominator: divide_exactly(denominator, common),
+  greatest = gcd(numerator, denominator)
+  common = greatest.mul_int(denominator.sign())
+  top = divide_exactly(numerator, common)
+  bottom = divide_exactly(denominator, common)
+  proof if gcd_is_right() {
+    signs_are_ignored(
+      greatest.value(),
+      numerator.value(),
+      denominator.value(),
+      common.value(),
+      numerator.value(),
+      denominator.value(),
+    )
+    quotients_are_coprime(
+      common.value(),
+      numerator.value(),
+      denominator.value(),
+      top.value(),
+      bottom.value(),
+    )
   }
+
+  Fraction { numerator: top, denominator: bottom }
 }
 
 internal fn Fraction.whole(take number: Integer) -> Fraction {
   claim result.top() == (old number).value() and result.bottom() == 1
 
+  proof combine(1, number.value(), 1, 0, 1)
   Fraction { numerator: number, denominator: Integer.from_int(1) }
 }
 
@@ -71,6 +116,11 @@ pub fn Fraction.is_share(self) -> Bool {
 internal fn Fraction.rest(self) -> Fraction {
   claim result.top() == @bottom() - @top() and result.bottom() == @bottom()
 
+  proof if gcd_is_right() {
+    signs_are_ignored(1, @top(), @bottom(), 1, -@top(), @bottom())
+    multiples_are_ignored(-@top(), @bottom(), 1)
+  }
+
   Fraction { numerator: @denominator.sub(@numerator), denominator: @denominator }
 }
 
@@ -84,12 +134,25 @@ pub fn Fraction.add(self, other: Fraction) -> Fraction {
   // fast, since each gcd then has one small argument.
   shared = gcd(@denominator, other.denominator)
   own = divide_exactly(@denominator, shared)
-  sum = @numerator.mul(divide_exactly(other.denominator, shared)).add(other.numerator.mul(own))
+  others = divide_exactly(other.denominator, shared)
+  sum = @numerator.mul(others).add(other.numerator.mul(own))
   common = gcd(sum, shared)
-  Fraction {
-    numerator: divide_exactly(sum, common),
-    denominator: own.mul(divide_exactly(other.denominator, common)),
+  top = divide_exactly(sum, common)
+  kept = divide_exactly(shared, common)
+  proof if gcd_is_right() {
+    sum_is_in_lowest_terms(
+      self,
+      other,
+      shared.value(),
+      own.value(),
+      others.value(),
+      common.value(),
+      top.value(),
+      kept.value(),
+    )
   }
+
+  Fraction { numerator: top, denominator: own.mul(others.mul(kept)) }
 }
 
 pub fn Fraction.sub(self, other: Fraction) -> Fraction {
@@ -97,6 +160,10 @@ pub fn Fraction.sub(self, other: Fraction) -> Fraction {
     @top() * other.bottom() - other.top() * @bottom(),
     @bottom() * other.bottom(),
   )
+
+  proof if gcd_is_right() {
+    signs_are_ignored(1, other.top(), other.bottom(), 1, -other.top(), other.bottom())
+  }
 
   @add(Fraction { numerator: other.numerator.neg(), denominator: other.denominator })
 }
@@ -129,8 +196,21 @@ pub fn Fraction.to_float(self) -> F64 {
 
 fn gcd(a: Integer, b: Integer) -> Integer {
   claim result.value() >= 0
+  claim if gcd_is_right() { is_combination(result.value(), a.value(), b.value()) }
 
-  a.magnitude.gcd(b.magnitude).to_integer()
+  common = a.magnitude.gcd(b.magnitude)
+  proof if gcd_is_right() {
+    signs_are_ignored(
+      common.value(),
+      a.magnitude.value(),
+      b.magnitude.value(),
+      common.value(),
+      a.value(),
+      b.value(),
+    )
+  }
+
+  common.to_integer()
 }
 
 fn divide_exactly(multiple: Integer, factor: Integer) -> Integer {

@@ -5,7 +5,7 @@ import ./brackets {
   Bounds, Bracket, Brackets, Filling, cuts_at, fits, gini_bottom, gini_top, share_bottom, share_top,
 }
 import ./curve { Curve, Point, Ranking, are_lorenz_points }
-import ./fraction { Fraction }
+import ./fraction { Fraction, gcd_is_right }
 import ./groups { Split, is_split_of }
 import ./population { Population, Row, masses_of }
 import ./textbook { Cut, all_gaps, is_bottom_share, is_ever_ahead, joined, total_of, weight_of }
@@ -240,4 +240,12 @@ pub fn top_share_bounds_of(listed: [Bracket], holders: Fraction) -> Bounds {
   }
 
   bounds
+}
+
+// Two fractions are `==` exactly when they have the same value, as long as `big`'s gcd is right.
+pub fn equality_is_by_value(a: Fraction, b: Fraction) -> Bool {
+  claim if gcd_is_right() { result }
+
+  proof fraction.equal_values_are_equal(a, b)
+  (a == b) == (a.compare(b) == 0)
 }
