@@ -26,6 +26,14 @@ pub type Population { holders: List<Holder>, pub readonly curve: Curve }
 pub fn Population.new(rows: [Row]) -> Population fails Problem {
   claim fails
     == (rows.any(row => row.amount < 0 or row.weight < 0) or total_of(masses_of(rows)) == 0)
+  claim if rows.find_where(is_negative) is some(at) {
+    fails :negative(found) and found == at
+  } else if rows.all(row => row.weight == 0) {
+    fails :no_holders
+  } else {
+    succeeds or fails :nothing_held
+  }
+
   claim if succeeds { describes(result.curve, masses_of(rows)) }
   claim if succeeds { are_kept_from(result.masses(), masses_of(rows)) }
 
@@ -51,12 +59,29 @@ pub fn Population.new(rows: [Row]) -> Population fails Problem {
 
 // Takes one amount for each holder.
 pub fn Population.of_amounts(amounts: [Int]) -> Population fails Problem {
+  spec rows = amounts.map(amount => Row { amount, weight: 1, group: "" })
+
+  claim fails == (amounts.any(amount => amount < 0) or total_of(masses_of(rows)) == 0)
+  claim if succeeds { describes(result.curve, masses_of(rows)) }
+
   Population.new(amounts.map(amount => Row { amount }))
 }
 
 // Takes each float as the decimal that it prints as, so 0.1 is exactly a tenth. Its binary value
 // would make the curve of 0.1, 0.2 and 0.3 differ from that of 1, 2 and 3.
 pub fn Population.of_floats(rows: [FloatRow]) -> Population fails Problem {
+  // Every row is checked, whatever its weight, and the first bad one is named.
+  claim if rows.find_where(row => not is_finite(row) or row.amount < 0.0 or row.weight < 0.0)
+      is some(at) {
+    if is_finite(rows[at]) {
+      fails :negative(found) and found == at
+    } else {
+      fails :not_finite(found) and found == at
+    }
+  } else {
+    succeeds or fails :no_holders or fails :nothing_held
+  }
+
   for at, row in rows {
     if not row.amount.is_finite() or not row.weight.is_finite() { fail :not_finite(at) }
     if row.amount < 0.0 or row.weight < 0.0 { fail :negative(at) }
@@ -88,6 +113,7 @@ fn Population.of_holders(take holders: List<Holder>) -> Population fails Problem
   require holders.all(holder => holder.weight.sign() > 0 and holder.amount.sign() >= 0)
 
   claim fails == (total_of(held_masses(old holders)) == 0)
+  claim if (old holders).is_empty() { fails :no_holders } else { succeeds or fails :nothing_held }
   claim if succeeds { is_permutation(result.masses(), held_masses(old holders)) }
 
   if holders.is_empty() { fail :no_holders }
@@ -121,6 +147,9 @@ pub fn Population.split(self) -> Split {
 }
 
 fn Holder.block(self) -> Block { Block { weight: @weight, total: @amount.mul(@weight) } }
+
+spec fn is_negative(row: Row) -> Bool { row.amount < 0 or row.weight < 0 }
+spec fn is_finite(row: FloatRow) -> Bool { row.amount.is_finite() and row.weight.is_finite() }
 
 // The rows, in the terms that the claims use.
 pub spec fn masses_of(rows: [Row]) -> [Mass] {
