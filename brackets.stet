@@ -115,13 +115,10 @@ fn floors_of(brackets: [Bracket]) -> List<Fraction> fails Problem {
 
   var floors = List<Fraction>(), reached = Fraction(0)
   for at, bracket in brackets {
-    invariant floors.size == at and every k, floor in floors { is_floor(floor, brackets, k) }
     invariant is_mark_before(reached, brackets, at)
 
     floors.push(if bracket.low is some(low) { Fraction(low) } else { reached })
     for mark in bracket.marks() {
-      invariant is_mark_before(reached, brackets, at + 1)
-
       if mark.compare(reached) < 0 { fail :out_of_order(at) }
       reached = mark
     }
@@ -181,7 +178,6 @@ fn Bracket.extremes(self, floor: Fraction, ceiling: Fraction?, whole: Block) -> 
   rich = Part.of(rich_count, rich_total, whole)
   spec pair = @pair(floor, rich_count)
   proof pair_has_the_sums(self, floor, rich_count, count, total, poor_count, poor_total, rich_total)
-  proof pair_is_at_edges(self, floor, ceiling, rich_count)
   proof part_shows_its_sums(poor, poor_count, poor_total, pair.poor, pair.scale, whole)
   proof part_shows_its_sums(rich, rich_count, rich_total, pair.rich, pair.scale, whole)
   Extremes { poor, rich, pair: proof_only(pair) }
@@ -207,6 +203,7 @@ pub fn Brackets.gini(self) -> Bounds {
   proof means_give_the_least_gini(self, low)
   var high = low
   for at, each in @extremes {
+    // So far, `high` covers the gaps between brackets and those within the earlier ones.
     invariant @has_room_for(high, at)
 
     within = each.gini(proof_only(@most_equal))
@@ -267,6 +264,7 @@ fn Brackets.least_bottom_share(self, holders: Fraction) -> Fraction {
 
   var left = holders, held = Fraction(0)
   for at, each in @extremes {
+    // The earlier brackets' holders have been taken from `left`, and their totals added to `held`.
     invariant @has_passed(at, Walk { holders, left, held })
 
     proof a_bracket_begins(self, at, Walk { holders, left, held })

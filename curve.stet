@@ -77,10 +77,6 @@ internal fn Curve.of_blocks(blocks: [Block]) -> Curve? {
 
     // The curve only bends where the amount changes.
     if at == 0 or blocks[at - 1].is_poorer_than(block) {
-      proof if at > 0 {
-        run_is_spanned(corners[corners.size - 1], reached, blocks, start, at)
-      }
-
       spec start = at
       corners.push(reached)
     } else {
@@ -131,10 +127,8 @@ internal fn sorted_by_mean(blocks: [Block]) -> List<Block> {
     keyed.push(Keyed { key: division.quotient, block })
   }
 
-  spec unsorted = keyed
   keyed.sort_with((a, b) => a.key.compare(b.key) < 0)
   proof keys_sort_the_means(keyed, weight.value())
-  proof permutation_map(keyed, unsorted, item => item.block)
   keyed.map(item => item.block)
 }
 

@@ -139,7 +139,6 @@ pub fn Population.split(self) -> Split {
     block = holder.block()
     spec added = block
     members.get_or_insert(holder.group, []).push(block)
-    prove @masses()[..at + 1] == @masses()[..at] + [holder.mass()]
     proof groups.one_more_member(before, members, @masses()[..at], holder.mass(), added)
   }
 

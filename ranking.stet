@@ -123,7 +123,6 @@ fn stretches_of(first: [Corner], second: [Corner]) -> List<Stretch> {
       sign_of(clearance(first[i + 1], second[j + 1], second[j + 2])) == lead
     } by {
       clearance_at_an_end(first[i + 1], second[j], second[j + 1])
-      clearance_at_an_end(first[i + 1], second[j + 1], second[j + 2])
     }
 
     if order <= 0 { i += 1 }
@@ -147,6 +146,8 @@ fn crossings_of(first: [Corner], second: [Corner], stretches: [Stretch]) -> List
   var last_apart: Size? = none
   for at, stretch in stretches {
     invariant (last_apart else -1) == last_apart_before(stretches, at)
+
+    // There's one crossing for each time that the lead has changed sides so far.
     invariant mark_the_turns(crossings, stretches, first, second, at)
 
     if stretch.lead == 0 { continue }
@@ -160,8 +161,6 @@ fn crossings_of(first: [Corner], second: [Corner], stretches: [Stretch]) -> List
         to = stretches[at - 1].shared_end(first, second)
         crossings.push(Crossing { from, to, was_higher })
       }
-
-      prove crossings[crossings.size - 1].marks(stretches, first, second, at)
     }
 
     last_apart = at

@@ -19,10 +19,7 @@ internal proof fn joining_in_two(groups: [[Mass]], count: Int) {
 
   claim joined(groups) == joined(groups[..count]) + joined(groups[count..])
 
-  if count < groups.size {
-    joining_in_two(groups[..groups.size - 1], count)
-    prove groups[count..][..groups.size - count - 1] == groups[..groups.size - 1][count..]
-  }
+  if count < groups.size { joining_in_two(groups[..groups.size - 1], count) }
 }
 
 internal proof fn joining_keeps_under(groups: [[Mass]], upper: [Mass]) {
@@ -71,11 +68,8 @@ internal proof fn shortfall_covers_a_prefix(groups: [[Mass]], count: Int, amount
   lower = joined(groups[..count])
   upper = joined(groups[count..])
   joining_in_two(groups, count)
-  joining_keeps_valid(groups[..count])
-  joining_keeps_valid(groups[count..])
   shortfall_covers_all(lower, amount)
   shortfall_covers_all(upper, amount)
-  prove shortfall(lower + upper, amount) == shortfall(lower, amount) + shortfall(upper, amount)
 }
 
 internal proof fn mean_is_under(masses: [Mass], amount: Int) {
@@ -164,6 +158,4 @@ internal proof fn cut_is_over_a_tangent(groups: [[Mass]], count: Int, amount: In
 
   shortfall_at_a_divide(groups, count, amount)
   cut_holds_most(joined(groups), cut, amount)
-  prove held_under(joined(groups), Cut { ..cut, amount })
-    == amount * cut.n * weight_of(joined(groups)) - shortfall(joined(groups), amount) * cut.d
 }

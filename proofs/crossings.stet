@@ -137,13 +137,6 @@ proof fn piece_is_the_gap(stretch: Stretch, first: [Corner], second: [Corner], s
 
   prove piece.slope * spot.n + piece.offset * spot.d
     == gap(first[i], first[i + 1], second[j], second[j + 1], n, spot.d)
-  if is_on_segment(first, i, n, spot.d) and is_on_segment(second, j, n, spot.d) {
-    prove first[i].x() * spot.d <= n and second[j].x() * spot.d <= n
-    prove stretch.start(first, second) * spot.d <= n <= stretch.end(first, second) * spot.d
-  }
-
-  prove order(piece.start, spot) == sign_of(stretch.start(first, second) * spot.d - n)
-  prove order(spot, piece.end) == sign_of(n - stretch.end(first, second) * spot.d)
 }
 
 proof fn piece_has_the_leads(stretch: Stretch, first: [Corner], second: [Corner]) {
@@ -195,7 +188,6 @@ proof fn stretches_are_a_chain(stretches: [Stretch], first: [Corner], second: [C
   prove every at in 0..pieces.size {
     is_link(pieces, at) and pieces[at].lead() == stretches[at].lead
   } by {
-    prove stretches[at].follows(stretches[..at], first, second)
     piece_has_the_leads(stretches[at], first, second)
     if at > 0 { piece_has_the_leads(stretches[at - 1], first, second) }
   }
@@ -240,11 +232,8 @@ proof fn mark_fits(
   before = last_apart_before(stretches, at)
   prove is_turn(stretches, at)
   stretches_are_a_chain(stretches, first, second)
-  prove is_change(pieces, before, at)
   meeting_is_a_zero(stretches[before + 1], first, second, crossing.from)
-  if before + 1 == at {
-    meeting_is_a_zero(stretches[at], first, second, crossing.to)
-  } else {
+  if before + 1 == at {} else {
     ends_are_on_pieces(pieces, at)
     piece_has_the_leads(stretches[at - 1], first, second)
     prove order(pieces[at].start, crossing.to.spot()) == 0
@@ -296,7 +285,6 @@ proof fn place_is_on_a_piece(
     stretch => stretch.first == place.first and stretch.second == place.second
   ) is some(k) {
     piece_is_the_gap(stretches[k], first, second, place.spot())
-    prove a.has_side(b, pieces[k], place)
   }
 }
 
@@ -412,7 +400,6 @@ proof fn none_is_missed(
 
   claim has_one_between(crossings, left.spot(), right.spot())
 
-  prove left.is_on(a, b) and right.is_on(a, b)
   prove every k in 0..pieces.size {
     every m in 0..pieces.size {
       if a.has_side(b, pieces[k], left) and a.has_side(b, pieces[m], right) {
@@ -429,11 +416,6 @@ proof fn there_is_a_turn(stretches: [Stretch]) {
     any stretch in stretches { stretch.lead == -1 }
 
   claim turns_before(stretches, stretches.size).size > 0
-
-  if stretches.find_where(stretch => stretch.lead == 1) is some(k)
-      and stretches.find_where(stretch => stretch.lead == -1) is some(m) {
-    no_turn_is_missed(stretches, stretches.size, turn_between(stretches, min(k, m), max(k, m)))
-  }
 }
 
 proof fn neighbors_are_apart(crossings: [Crossing], pieces: [Piece], stretches: [Stretch], k: Int) {
@@ -444,9 +426,6 @@ proof fn neighbors_are_apart(crossings: [Crossing], pieces: [Piece], stretches: 
   turns = turns_before(stretches, stretches.size)
   at = turns[k - 1]
   before = last_apart_before(stretches, turns[k])
-  prove crossings[k - 1].fits(pieces, last_apart_before(stretches, at), at)
-    and crossings[k].fits(pieces, before, turns[k])
-  prove at <= before
   crossing_is_inside(crossings[k - 1], pieces, last_apart_before(stretches, at), at)
   pieces_are_in_order(pieces, at, crossings[k - 1].to.spot(), before + 1, crossings[k].from.spot())
 }
@@ -503,7 +482,6 @@ proof fn crossings_are_exact(
     at = turns[k]
     before = last_apart_before(stretches, at)
     end_is_a_place(a, b, first, second, stretches[before])
-    end_is_a_place(a, b, first, second, stretches[at])
     crossing_is_real(
       a,
       b,

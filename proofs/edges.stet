@@ -48,7 +48,6 @@ proof fn gaps_from_stay_under(one: Mass, masses: [Mass], factor: Int, f: Line, g
     spare = f.at(one) * g.at(last)
       + f.at(last) * g.at(one)
       - max(one.amount - last.amount, last.amount - one.amount) * factor
-    prove spare >= 0 and one.weight * last.weight >= 0
     prove spare * (one.weight * last.weight) >= 0
     prove weight_of(masses) == weight_of(earlier) + last.weight
       and total_of(masses) == total_of(earlier) + last.amount * last.weight
@@ -70,7 +69,6 @@ proof fn gaps_stay_under(masses: [Mass], factor: Int, f: Line, g: Line) {
     gaps_from_stay_under(last, earlier, factor, f, g)
     gaps_after_push(earlier, last)
     prove earlier + [last] == masses
-    prove is_gap_under(last, last, factor, f, g)
     prove f.at(last) * g.at(last) * (last.weight * last.weight) >= 0
     prove f.over(masses) == f.over(earlier) + f.at(last) * last.weight
     prove g.over(masses) == g.over(earlier) + g.at(last) * last.weight
@@ -96,24 +94,8 @@ spec fn Pair.both(self) -> Line {
   Line { slope: @poor.weight - @rich.weight, base: @rich.total - @poor.total }
 }
 
-proof fn one_gap_is_under_the_edges(pair: Pair, a: Mass, b: Mass) {
-  require pair.above().at(a) >= 0,
-    pair.above().at(b) >= 0,
-    pair.below().at(a) >= 0,
-    pair.below().at(b) >= 0
-
-  claim is_gap_under(a, b, pair.gap(), pair.above(), pair.below())
-  claim is_gap_under(a, b, pair.poor.weight + pair.rich.weight, pair.both(), Line {
-    slope: 0,
-    base: 1,
-  })
-
-  one_way = pair.above().at(a) * pair.below().at(b)
-  other_way = pair.above().at(b) * pair.below().at(a)
-  prove one_way >= 0 and other_way >= 0
-  prove (a.amount - b.amount) * pair.gap() == one_way - other_way
-}
-
+// The gap between two amounts, times the pair's, is one's distance above the poor times the other's
+// below the rich, less the same the other way round. Adding both products bounds it by sums.
 internal proof fn edges_have_the_most_gaps(pair: Pair, group: [Mass]) {
   require are_valid(group), weight_of(group) > 0, pair.straddles(group)
 
@@ -125,8 +107,6 @@ internal proof fn edges_have_the_most_gaps(pair: Pair, group: [Mass]) {
       is_gap_under(a, b, pair.gap(), pair.above(), pair.below())
         and is_gap_under(a, b, weight, pair.both(), Line { slope: 0, base: 1 })
     }
-  } by {
-    one_gap_is_under_the_edges(pair, a, b)
   }
 
   excess = pair.above().over(group)
@@ -135,11 +115,8 @@ internal proof fn edges_have_the_most_gaps(pair: Pair, group: [Mass]) {
   prove pair.below().over(group) == excess
   if excess > 0 {
     gaps_stay_under(group, pair.gap(), pair.above(), pair.below())
-    prove (all_gaps(group) * pair.scale - 2 * excess) * excess <= 0
     prove all_gaps(group) * pair.scale <= 2 * excess
   } else {
     gaps_stay_under(group, weight, pair.both(), Line { slope: 0, base: 1 })
-    prove pair.both().over(group) == 0 and weight > 0
-    prove all_gaps(group) <= 0
   }
 }

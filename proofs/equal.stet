@@ -31,30 +31,10 @@ spec fn are_sums_of(blocks: [Block], filling: Filling) -> Bool {
     }
 }
 
-proof fn holders_are_members(group: [Mass], count: Int, total: Int, filling: Filling) {
-  require has_sums(group, count, total, filling), filling.per_count > 0
-
-  claim has_members(group) == (count > 0)
-
-  prove if group.size > 0 { weight_of(group) > 0 }
-}
-
 internal proof fn empty_groups_add_nothing(groups: [[Mass]]) {
   claim joined(groups.filter(has_members)) == joined(groups)
 
   if groups.size > 0 { empty_groups_add_nothing(groups[..groups.size - 1]) }
-}
-
-proof fn fewer_stay_apart(groups: [[Mass]]) {
-  require are_apart(groups)
-
-  claim are_apart(groups.filter(has_members))
-
-  if groups.last() is some(last) {
-    earlier = groups[..groups.size - 1]
-    fewer_stay_apart(earlier)
-    prove every group in earlier.filter(has_members) { is_under(group, last) }
-  }
 }
 
 proof fn the_same_are_left_out(brackets: [Bracket], groups: [[Mass]], filling: Filling) {
@@ -73,7 +53,6 @@ proof fn the_same_are_left_out(brackets: [Bracket], groups: [[Mass]], filling: F
   if brackets.size > 0 {
     last = brackets.size - 1
     the_same_are_left_out(brackets[..last], groups[..last], filling)
-    holders_are_members(groups[last], brackets[last].count, brackets[last].total, filling)
   }
 }
 
@@ -82,7 +61,6 @@ proof fn blocks_are_sums(blocks: [Block], brackets: [Bracket], filling: Filling)
 
   claim are_sums_of(blocks, occupied(filling))
 
-  fewer_stay_apart(filling.groups)
   the_same_are_left_out(brackets, filling.groups, filling)
 }
 
@@ -98,7 +76,6 @@ proof fn sums_of_a_prefix(blocks: [Block], filling: Filling, count: Int) {
   if count > 0 {
     sums_of_a_prefix(blocks, filling, count - 1)
     prove masses == joined(filling.groups[..count - 1]) + filling.groups[count - 1]
-    prove has_sums(filling.groups[count - 1], blocks[count - 1].x(), blocks[count - 1].y(), filling)
   }
 }
 
@@ -139,11 +116,6 @@ proof fn gaps_split_in_two(blocks: [Block], filling: Filling, count: Int) {
     textbook.joining_keeps_under(earlier, last)
     textbook.gaps_of_both(joined(earlier), last)
     textbook.gaps_across_a_divide(joined(earlier), last)
-    rise = blocks[..count - 1].sum(one => one.x()) * block.y()
-      - block.x() * blocks[..count - 1].sum(one => one.y())
-    prove curve.rises(blocks[..count]) == curve.rises(blocks[..count - 1]) + rise
-    prove textbook.gaps_across(last, joined(earlier)) == rise * filling.per_gap()
-    prove gaps_within(groups) == gaps_within(earlier) + all_gaps(last)
   }
 }
 
@@ -155,14 +127,8 @@ proof fn sums_are_in_order(blocks: [Block], filling: Filling) {
   prove every at in 1..blocks.size {
     blocks[at - 1].y() * blocks[at].x() <= blocks[at].y() * blocks[at - 1].x()
   } by {
-    prove has_sums(filling.groups[at - 1], blocks[at - 1].x(), blocks[at - 1].y(), filling)
-    prove has_sums(filling.groups[at], blocks[at].x(), blocks[at].y(), filling)
     textbook.means_rise_across_a_divide(filling.groups[at - 1], filling.groups[at])
     prove filling.per_gap() > 0
-    curve.positive_factor(
-      blocks[at].y() * blocks[at - 1].x() - blocks[at - 1].y() * blocks[at].x(),
-      filling.per_gap(),
-    )
   }
 }
 
@@ -180,9 +146,6 @@ proof fn gini_of_the_means(bounded: Brackets, filling: Filling, low: Fraction) {
   gaps_split_in_two(bounded.blocks, filling, bounded.blocks.size)
   textbook.parts_fit_in_the_whole(filling.groups)
   prove gini_top(filling) - gaps_within(filling.groups) == 2 * lorenz.area() * filling.per_gap()
-  prove gini_bottom(filling) == 2 * (lorenz.weight() * lorenz.total()) * filling.per_gap()
-  prove gini_bottom(filling) > 0
-  prove low.is_ratio(gini_top(filling) - gaps_within(filling.groups), gini_bottom(filling))
 }
 
 proof fn means_give_the_least_gini(bounded: Brackets, low: Fraction) {
@@ -260,7 +223,4 @@ proof fn means_give_the_most_at(bounded: Brackets, filling: Filling, cut: Cut, s
     share.top(),
     share.bottom(),
   )
-  prove share_top(filling, cut) == slope * cut.n * bounded.most_equal.weight() - drop * cut.d
-  prove share_bottom(filling, cut) == cut.d * bounded.most_equal.total() * unit
-  prove share_bottom(filling, cut) > 0
 }

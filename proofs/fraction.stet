@@ -84,8 +84,6 @@ internal proof fn equal_ratios(a: Fraction, n: Int, d: Int, m: Int, k: Int) {
   require a.is_ratio(n, d), d != 0, n * k == m * d
 
   claim a.is_ratio(m, k)
-
-  prove (a.top() * k - m * a.bottom()) * d == 0
 }
 
 internal proof fn ratio_has_its_sign(a: Fraction, n: Int, d: Int) {
@@ -98,19 +96,12 @@ internal proof fn ratio_compares(a: Fraction, n: Int, d: Int, m: Int, k: Int) {
   require a.is_ratio(n, d), d > 0, k > 0
 
   claim a.is_at_least(m, k) == (n * k >= m * d) and a.is_at_most(m, k) == (n * k <= m * d)
-
-  prove (a.top() * k - m * a.bottom()) * d == (n * k - m * d) * a.bottom()
-  prove ((a.top() * k - m * a.bottom()) * d).sign() == (a.top() * k - m * a.bottom()).sign()
-  prove ((n * k - m * d) * a.bottom()).sign() == (n * k - m * d).sign()
 }
 
 internal proof fn sum_is_at_least(a: Fraction, b: Fraction, sum: Fraction, n: Int, m: Int, d: Int) {
   require a.is_at_least(n, d), b.is_at_least(m, d), sum.is_sum(a, b)
 
   claim sum.is_at_least(n + m, d)
-
-  prove a.top() * d * b.bottom() >= n * a.bottom() * b.bottom()
-  prove b.top() * d * a.bottom() >= m * b.bottom() * a.bottom()
 
   ratio_compares(
     sum,

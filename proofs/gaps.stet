@@ -13,7 +13,6 @@ internal proof fn gaps_of_both(a: [Mass], b: [Mass]) {
     gaps_of_both(a, earlier)
     gaps_after_push(a + earlier, last)
     gaps_after_push(earlier, last)
-    prove a + b == (a + earlier) + [last] and b == earlier + [last]
   }
 }
 
@@ -27,7 +26,6 @@ proof fn gaps_from_cover_the_mean(one: Mass, masses: [Mass]) {
   if masses.last() is some(last) {
     gaps_from_cover_the_mean(one, masses[..masses.size - 1])
     prove gap(one, last) >= one.weight * last.weight * (one.amount - last.amount)
-    prove gap(one, last) >= one.weight * last.weight * (last.amount - one.amount)
   }
 }
 
@@ -60,12 +58,8 @@ proof fn gaps_across_cover_all_means(one: [Mass], groups: [[Mass]]) {
     earlier = groups[..groups.size - 1]
     gaps_across_cover_all_means(one, earlier)
     gaps_across_cover_the_means(one, last)
-    prove sums_of(groups)
-      == sums_of(earlier) + [Sums { weight: weight_of(last), total: total_of(last) }]
     prove gaps_across(one, joined(earlier) + last)
       == gaps_across(one, joined(earlier)) + gaps_across(one, last)
-  } else {
-    prove gaps_across(one, joined(groups)) == 0
   }
 }
 
@@ -108,7 +102,6 @@ internal proof fn groups_make_the_whole(masses: [Mass], labels: [Text]) {
   claim are_alike(joined(by_label(masses, labels)), masses)
 
   groups_make_their_part(masses, labels)
-  prove masses.filter(mass => labels.has(mass.group)) == masses
   order_is_ignored(joined(by_label(masses, labels)), masses)
 }
 
@@ -124,17 +117,6 @@ proof fn groups_make_their_part(masses: [Mass], labels: [Text]) {
     earlier = labels[..labels.size - 1]
     groups_make_their_part(masses, earlier)
     prove not earlier.has(last)
-    prove by_label(masses, labels)[..labels.size - 1] == by_label(masses, earlier)
-    one_more_label(masses, earlier, last)
     prove earlier + [last] == labels
   }
-}
-
-proof fn one_more_label(masses: [Mass], labels: [Text], next: Text) {
-  require not labels.has(next)
-
-  claim is_permutation(
-    masses.filter(mass => labels.has(mass.group)) + in_group(masses, next),
-    masses.filter(mass => (labels + [next]).has(mass.group)),
-  )
 }

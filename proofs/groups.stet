@@ -27,18 +27,6 @@ internal proof fn one_more_member(
   }
 
   claim are_members(after, masses + [mass])
-
-  prove before.has(mass.group) or in_group(masses, mass.group).size == 0
-  prove every label, blocks in after {
-    blocks.size > 0 and are_blocks_of(blocks, in_group(masses + [mass], label))
-  } by {
-    prove in_group(masses + [mass], label)
-      == if label == mass.group {
-        in_group(masses, label) + [mass]
-      } else {
-        in_group(masses, label)
-      }
-  }
 }
 
 proof fn blocks_make_a_group(group: Group, blocks: [Block], masses: [Mass]) {
@@ -57,7 +45,6 @@ proof fn blocks_make_a_group(group: Group, blocks: [Block], masses: [Mass]) {
   own = in_group(masses, group.label)
   curve.sums_of_blocks(blocks, own)
   textbook.groups_rise_too(masses, group.label)
-  prove all_have_weight(own) and weight_of(own) > 0
   if group.curve is some(lorenz) { curve.blocks_describe(lorenz, blocks, own) }
 }
 
@@ -68,9 +55,7 @@ internal proof fn kept_split_alike(found: Split, kept: [Mass], masses: [Mass]) {
 
   textbook.kept_are_alike(kept, masses)
   kept_have_the_same_parts(kept, masses, labels_of(found.groups))
-  prove every mass in masses { mass.weight == 0 or kept.has(mass) }
   prove every group in found.groups { is_group_of(group, masses) } by {
-    prove is_group_of(group, kept)
     textbook.groups_are_kept(kept, masses, group.label)
     if group.curve is some(lorenz) {
       curve.alike_share_a_curve(lorenz, in_group(kept, group.label), in_group(masses, group.label))

@@ -83,7 +83,6 @@ proof fn scale_is_ignored(walk: Walk, sums: Sums, scale: Int, whole: Curve) {
       - walk.left_after(sums, 1, whole) * walk.left.bottom(),
     scale,
   )
-  curve.positive_factor(walk.held.top() * whole.total() - sums.total * walk.held.bottom(), scale)
 }
 
 proof fn a_bracket_begins(bounded: Brackets, at: Int, walk: Walk) {
@@ -110,8 +109,6 @@ proof fn both_parts_make_a_bracket(bounded: Brackets, at: Int) {
       == Sums { weight: after.weight * one.pair.scale, total: after.total * one.pair.scale }
 
   prove one.pair.adds_up_to(bounded.blocks[at].x(), bounded.blocks[at].y())
-  prove after.weight == bounded.sums_before(at).weight + bounded.blocks[at].x()
-  prove after.total == bounded.sums_before(at).total + bounded.blocks[at].y()
 }
 
 proof fn a_bracket_ends(bounded: Brackets, at: Int, walk: Walk) {
@@ -145,7 +142,6 @@ proof fn a_part_is_passed(bounded: Brackets, at: Int, side: Int, walk: Walk, nex
   scale = one.pair.scale
   before = one.sums_after(bounded.sums_before(at), side)
   slices = walk.holders.bottom()
-  prove one.shows(whole.weight(), whole.total())
   prove walk.is_after(before, scale, whole)
     and passed.shows(one.sums(side), scale, whole.weight(), whole.total())
   fraction.difference_over_one_bottom(
@@ -254,13 +250,6 @@ proof fn share_is_inside(
     inner.total * left,
     slices * inner.weight * total,
   )
-  fraction.equal_ratios(
-    walk.held,
-    before.total,
-    total,
-    before.total * slices * inner.weight,
-    slices * inner.weight * total,
-  )
   fraction.sum_over_one_bottom(
     walk.held,
     inside,
@@ -302,7 +291,6 @@ proof fn a_group_has_two_divides(bounded: Brackets, filling: Filling, at: Int) {
     and textbook.divides(group[textbook.poorest(group)].amount, filling.groups, at)
     and textbook.divides(group[textbook.richest(group)].amount, filling.groups, at + 1)
 
-  holders_are_members(group, bounded.blocks[at].x(), bounded.blocks[at].y(), filling)
   prove every k in 0..at { is_under(filling.groups[k], group) }
   prove every k in at + 1..filling.groups.size { is_under(group, filling.groups[k]) }
 }
@@ -339,16 +327,13 @@ proof fn line_is_under_the_data(
   held = share_top(filling, cut) * one.pair.scale
   a_group_has_two_divides(bounded, filling, at)
   both_parts_make_a_bracket(bounded, at)
-  prove straddles(one.pair, group, filling.per_count, filling.per_amount)
   prove filling.scaled_pair(one.pair).straddles(group)
-  prove inner.weight > 0
   amount = group[if side == 0 { textbook.poorest(group) } else { textbook.richest(group) }].amount
   data_is_over_a_tangent(bounded, filling, cut, at + side, amount)
   sums = filling.scaled(bounded.sums_before(at + side))
   spare = share_top(filling, cut)
     - sums.total * cut.d
     - amount * (cut.n * bounded.most_equal.weight() * filling.per_count - sums.weight * cut.d)
-  prove spare * (one.pair.scale * inner.weight) >= 0
   steeper = amount * scaled.weight - scaled.total
   if side == 0 {
     prove before == Sums {
@@ -357,14 +342,12 @@ proof fn line_is_under_the_data(
     }
 
     prove steeper >= 0
-    prove steeper * left >= 0
     prove held * inner.weight - (before.total * cut.d * inner.weight + inner.total * left) * unit
       == spare * (one.pair.scale * inner.weight) + steeper * left
   } else {
     prove before.weight + inner.weight == bounded.sums_before(at + 1).weight * one.pair.scale
     prove before.total + inner.total == bounded.sums_before(at + 1).total * one.pair.scale
     prove steeper <= 0
-    prove steeper * (left - cut.d * inner.weight) >= 0
     prove held * inner.weight - (before.total * cut.d * inner.weight + inner.total * left) * unit
       == spare * (one.pair.scale * inner.weight) + steeper * (left - cut.d * inner.weight)
   }
@@ -397,7 +380,6 @@ proof fn edges_give_the_least_at(
   sums_of_all(bounded, filling)
   line_is_under_the_data(bounded, filling, cut, at, side, left)
   prove one.pair.scale > 0 and cut.d * inner.weight > 0
-  prove bottom > 0 and share_bottom(filling, cut) > 0
   prove share_bottom(filling, cut) == cut.d * bounded.most_equal.total() * unit
   curve.positive_factor(
     share_top(filling, cut) * (one.pair.scale * inner.weight) - top * unit,
@@ -427,7 +409,6 @@ proof fn edges_give_the_least(
 
   claim bounded.is_never_more(share, walk.holders.top(), walk.holders.bottom())
 
-  prove one.shows(bounded.most_equal.weight(), bounded.most_equal.total())
   share_is_inside(
     walk,
     one.sums_after(bounded.sums_before(at), side),

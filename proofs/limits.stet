@@ -52,24 +52,14 @@ proof fn marks_divide_the_data(
   if bracket.low is some(low) and mark.is_ratio(low, 1) {
     fraction.ratio_compares(mark, low, 1, mass.amount, filling.per_amount)
   } else if bracket.high is some(high) and mark.is_ratio(high, 1) {
+    // An edge is compared directly. A mean is between its bracket's lowest and highest amounts.
     fraction.ratio_compares(mark, high, 1, mass.amount, filling.per_amount)
   } else {
-    prove bracket.count > 0 and mark.is_ratio(bracket.total, bracket.count)
-    prove has_sums(filling.groups[k], bracket.count, bracket.total, filling)
-    prove has_sums(filling.groups[at], brackets[at].count, brackets[at].total, filling)
     if k < at {
-      prove is_under(filling.groups[k], filling.groups[at])
       textbook.mean_is_under(filling.groups[k], mass.amount)
     } else {
-      prove is_under(filling.groups[at], filling.groups[k])
       textbook.mean_is_over(filling.groups[k], mass.amount)
     }
-
-    curve.positive_factor(
-      bracket.total * filling.per_amount - mass.amount * bracket.count,
-      filling.per_count,
-    )
-    fraction.ratio_compares(mark, bracket.total, bracket.count, mass.amount, filling.per_amount)
   }
 }
 
@@ -92,27 +82,17 @@ proof fn limits_hold(
   claim is_within(mass, floor, ceiling, filling.per_amount)
 
   prove keeps_to_edges(mass.amount, at, brackets, filling.per_amount)
-  prove has_sums(filling.groups[at], brackets[at].count, brackets[at].total, filling)
   prove every k, bracket in brackets {
     if k < at and bracket.has_mark(floor) { floor.is_at_most(mass.amount, filling.per_amount) }
   } by {
     marks_divide_the_data(filling, brackets, at, mass, k, floor)
   }
 
-  if brackets[at].low is some(low) and floor.is_ratio(low, 1) {
-    fraction.ratio_compares(floor, low, 1, mass.amount, filling.per_amount)
-  }
-
-  prove floor.is_at_most(mass.amount, filling.per_amount)
   if ceiling is some(top) {
     prove every k, bracket in brackets {
       if k > at and bracket.has_mark(top) { top.is_at_least(mass.amount, filling.per_amount) }
     } by {
       marks_divide_the_data(filling, brackets, at, mass, k, top)
-    }
-
-    if brackets[at].high is some(high) and top.is_ratio(high, 1) {
-      fraction.ratio_compares(top, high, 1, mass.amount, filling.per_amount)
     }
   }
 }

@@ -47,13 +47,6 @@ proof fn quotients_are_coprime(common: Int, a: Int, b: Int, a_part: Int, b_part:
   require is_combination(common, a, b), common != 0, a_part * common == a, b_part * common == b
 
   claim are_coprime(a_part, b_part)
-
-  prove every times: Multipliers {
-    if times.give(common, a, b) { are_coprime(a_part, b_part) }
-  } by {
-    prove (times.a * a_part + times.b * b_part - 1) * common == 0
-    combine(1, a_part, b_part, times.a, times.b)
-  }
 }
 
 // This also swaps the two.
@@ -134,7 +127,6 @@ proof fn sum_is_in_lowest_terms(
   own_part_stays(a, b, shared, own, others, common, top)
   own_part_stays(b, a, shared, others, own, common, top)
   products_stay_coprime(top, others, kept)
-  products_stay_coprime(top, own, others * kept)
 }
 
 proof fn lowest_bottom_is_least(a: Fraction, b: Fraction) {
@@ -145,9 +137,8 @@ proof fn lowest_bottom_is_least(a: Fraction, b: Fraction) {
   prove every times: Multipliers {
     if times.give(1, a.top(), a.bottom()) { a.bottom() <= b.bottom() }
   } by {
-    multiple = times.a * b.top() + times.b * b.bottom()
-    prove multiple * a.bottom() == b.bottom()
-    prove multiple >= 1
+    // The second denominator is a multiple of the first.
+    prove (times.a * b.top() + times.b * b.bottom()) * a.bottom() == b.bottom()
   }
 }
 
@@ -156,9 +147,5 @@ internal proof fn equal_values_are_equal(a: Fraction, b: Fraction) {
 
   a.numerator.equals_by_value(b.numerator)
   a.denominator.equals_by_value(b.denominator)
-  if gcd_is_right() and a.is_ratio(b.top(), b.bottom()) {
-    lowest_bottom_is_least(a, b)
-    lowest_bottom_is_least(b, a)
-    prove a.top() == b.top()
-  }
+  if gcd_is_right() and a.is_ratio(b.top(), b.bottom()) { lowest_bottom_is_least(b, a) }
 }

@@ -28,11 +28,8 @@ proof fn keys_show_the_order(a: Keyed, b: Keyed, weight: Int) {
   if a.block.is_below(b.block) {
     scale = weight * weight
     both = a.block.x() * b.block.x()
-    prove 0 < both <= scale
     prove a.key.value() * both <= a.block.y() * scale * b.block.x()
     prove (b.key.value() + 1) * both > b.block.y() * scale * a.block.x()
-    prove (b.block.y() * a.block.x() - a.block.y() * b.block.x()) * scale >= scale
-    positive_factor(b.key.value() - a.key.value(), both)
   }
 }
 
@@ -60,7 +57,6 @@ proof fn mean_gaps_from_the_top(top: Block, blocks: [Block]) {
   if blocks.last() is some(last) {
     earlier = blocks[..blocks.size - 1]
     mean_gaps_from_the_top(top, earlier)
-    prove block_sums(blocks) == block_sums(earlier) + [Sums { weight: last.x(), total: last.y() }]
   }
 }
 
@@ -74,7 +70,6 @@ internal proof fn rises_are_mean_gaps(blocks: [Block]) {
     sums = Sums { weight: last.x(), total: last.y() }
     rises_are_mean_gaps(earlier)
     mean_gaps_from_the_top(last, earlier)
-    prove block_sums(blocks) == block_sums(earlier) + [sums]
     textbook.mean_gaps_after_push(block_sums(earlier), sums)
   }
 }

@@ -17,7 +17,6 @@ proof fn scaling_matches(a: Curve, b: Curve, first: [Corner], second: [Corner]) 
   claim are_matched(first, second)
 
   scaling_keeps_paths(first, a, b)
-  scaling_keeps_paths(second, b, a)
 }
 
 spec fn Stretch.start(self, first: [Corner], second: [Corner]) -> Int {
@@ -90,16 +89,10 @@ proof fn reducing_keeps_a_point(
   end = corners[corners.size - 1]
   n = point.holders.top() * end.x()
   d = point.holders.bottom()
-  prove n * scale == x * d
   same_ratio_compares_alike(x, scale, n, d, corners[at].x())
   same_ratio_compares_alike(x, scale, n, d, corners[at + 1].x())
-  prove is_on_segment(corners, at, n, d)
   height = line_height(corners[at], corners[at + 1], n, d)
   prove height * scale == y * width(corners, at) * d
-  positive_factor(
-    point.share.top() * (width(corners, at) * d * end.y()) - height * point.share.bottom(),
-    scale,
-  )
   prove point.share.top() * (width(corners, at) * d * end.y()) == height * point.share.bottom()
 }
 
@@ -107,9 +100,6 @@ proof fn same_ratio_compares_alike(x: Int, scale: Int, n: Int, d: Int, limit: In
   require scale > 0, d > 0, n * scale == x * d
 
   claim sign_of(n - limit * d) == sign_of(x - limit * scale)
-
-  positive_factor(n - limit * d, scale)
-  positive_factor(x - limit * scale, d)
 }
 
 proof fn corner_is_a_meeting(
@@ -153,7 +143,6 @@ proof fn clearances_are_leads(a: Corner, b: Corner, c: Corner, e: Corner) {
   gap_moves_evenly(a, b, c, e, end, 1, b.x(), 1)
   prove gap(a, b, c, e, a.x(), 1) == clearance(a, c, e) * (b.x() - a.x())
   prove gap(a, b, c, e, b.x(), 1) == clearance(b, c, e) * (b.x() - a.x())
-  positive_factor(clearance(a, c, e), b.x() - a.x())
   positive_factor(clearance(b, c, e), b.x() - a.x())
 }
 
@@ -176,10 +165,6 @@ proof fn line_moves_evenly(from: Int, d: Int, to: Int, k: Int, slope: Int, step:
   require d > 0, k > 0, to * d - from * k == slope * step
 
   claim can_move(sign_of(from), sign_of(to), product_sign(slope, step))
-
-  positive_factor(to, d)
-  positive_factor(from, k)
-  prove sign_of(slope * step) == product_sign(slope, step)
 }
 
 proof fn gap_moves_evenly(
@@ -227,13 +212,9 @@ proof fn cut_is_on_both_lines(a: Corner, b: Corner, c: Corner, e: Corner, before
   start = max(a.x(), c.x())
   end = min(b.x(), e.x())
   clearances_are_leads(a, b, c, e)
-  prove scale > 0
   prove clearance(b, c, e) * before + clearance(a, c, e) * after == 0
-  prove y * (b.x() - a.x()) == line_height(a, b, x, scale)
-  prove y * (e.x() - c.x()) == line_height(c, e, x, scale)
   prove gap(a, b, c, e, x, scale) == 0
   leads_are_gaps(a, b, c, e, 1)
-  gap_moves_evenly(a, b, c, e, start, 1, end, 1)
   gap_moves_evenly(a, b, c, e, start, 1, x, scale)
   gap_moves_evenly(a, b, c, e, x, scale, end, 1)
 }
@@ -283,15 +264,12 @@ proof fn scaling_keeps_points(
   n = point.holders.top() * lorenz.weight()
   d = point.holders.bottom()
   end = scaled[scaled.size - 1]
-  prove other.weight() > 0
   prove point.holders.top() * end.x() == n * other.weight()
     and end.y() == lorenz.total() * other.total()
   scaling_keeps_segments(scaled, lorenz, other, at, n, d)
-  prove is_on_segment(lorenz.corners, at, n, d)
   height = line_height(lorenz.corners[at], lorenz.corners[at + 1], n, d)
   miss = point.share.top() * (width(lorenz.corners, at) * d * lorenz.total())
     - height * point.share.bottom()
-  prove miss * (other.weight() * other.total()) == 0
   positive_factor(miss, other.weight() * other.total())
   prove lorenz.has_share_on(at, point.holders.top(), d, point.share.top(), point.share.bottom())
 }
@@ -305,12 +283,6 @@ proof fn shared_is_on_both(a: Curve, b: Curve, first: [Corner], second: [Corner]
     if point.is_on(first, i) { a.passes_through(point) }
   } by {
     scaling_keeps_points(first, a, b, i, point)
-  }
-
-  prove every j in 0..second.size {
-    if point.is_on(second, j) { b.passes_through(point) }
-  } by {
-    scaling_keeps_points(second, b, a, j, point)
   }
 }
 
@@ -328,6 +300,5 @@ proof fn crossings_are_on_both(
 
   claim every crossing in crossings { crossing.is_on(a) and crossing.is_on(b) } by {
     shared_is_on_both(a, b, first, second, crossing.from)
-    shared_is_on_both(a, b, first, second, crossing.to)
   }
 }

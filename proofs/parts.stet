@@ -60,7 +60,6 @@ proof fn term_is_an_area(
     lorenz.total(),
     whole.total(),
   )
-  prove (term.top() * (whole.weight() * whole.total()) - lorenz.area() * term.bottom()) * unit == 0
 }
 
 proof fn one_more_mean(means: [Block], sum: Block, masses: [Mass], labels: [Text], label: Text) {
@@ -77,13 +76,8 @@ proof fn means_add_up(means: [Block], groups: [[Mass]]) {
   claim means.sum(block => block.x()) == weight_of(textbook.joined(groups))
   claim means.sum(block => block.y()) == total_of(textbook.joined(groups))
 
-  prove means.size == groups.size
-
   if groups.size > 0 {
     last = groups.size - 1
-    prove block_sums(means)[last] == sums_of(groups)[last]
-    prove block_sums(means[..last]) == block_sums(means)[..last]
-      and sums_of(groups[..last]) == sums_of(groups)[..last]
     means_add_up(means[..last], groups[..last])
   }
 }
@@ -125,8 +119,6 @@ proof fn areas_are_gaps_within(groups: [Group], masses: [Mass]) {
     earlier = groups[..groups.size - 1]
     areas_are_gaps_within(earlier, masses)
     area_is_the_gaps(last, masses)
-    prove by_label(masses, labels_of(groups))
-      == by_label(masses, labels_of(earlier)) + [in_group(masses, last.label)]
   }
 }
 
@@ -152,8 +144,6 @@ proof fn parts_are_right(
   prove whole.weight() > 0
   textbook.groups_make_the_whole(masses, labels_of(groups))
   textbook.parts_fit_in_the_whole(members)
-  fraction.ratio_has_its_sign(parts.within, areas_of(groups), unit)
-  fraction.ratio_has_its_sign(parts.between, leveled.area(), unit)
   fraction.ratio_has_its_sign(parts.overlap, whole.area() - areas_of(groups) - leveled.area(), unit)
 }
 

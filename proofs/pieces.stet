@@ -40,8 +40,6 @@ spec fn is_link(pieces: [Piece], at: Int) -> Bool {
     }
 }
 
-proof fn order_reverses(a: Spot, b: Spot) { claim order(a, b) == -order(b, a) }
-
 // Whether three orders could be those of a to b, b to c, and a to c.
 spec fn can_chain(ab: Int, bc: Int, ac: Int) -> Bool {
   if ab == 0 { ac == bc } else { bc == -ab or ac == ab }
@@ -52,34 +50,12 @@ proof fn order_chains(a: Spot, b: Spot, c: Spot) {
 
   claim can_chain(order(a, b), order(b, c), order(a, c))
   claim order(b, a) == -order(a, b) and order(c, b) == -order(b, c) and order(c, a) == -order(a, c)
-
-  ab = a.n * b.d - b.n * a.d
-  bc = b.n * c.d - c.n * b.d
-  ac = a.n * c.d - c.n * a.d
-  prove ac * b.d == ab * c.d + bc * a.d
-  positive_factor(ab, c.d)
-  positive_factor(bc, a.d)
-  positive_factor(ac, b.d)
-  prove can_chain(sign_of(ab), sign_of(bc), sign_of(ac))
-  order_reverses(a, b)
-  order_reverses(b, c)
-  order_reverses(a, c)
 }
 
 proof fn side_moves_evenly(piece: Piece, a: Spot, b: Spot) {
   require a.d > 0, b.d > 0
 
   claim can_move(piece.side(a), piece.side(b), product_sign(piece.slope, -order(a, b)))
-
-  line_moves_evenly(
-    piece.slope * a.n + piece.offset * a.d,
-    a.d,
-    piece.slope * b.n + piece.offset * b.d,
-    b.d,
-    piece.slope,
-    b.n * a.d - a.n * b.d,
-  )
-  prove -order(a, b) == sign_of(b.n * a.d - a.n * b.d)
 }
 
 // All that's known of the order and the sides of three spots on one piece's line.
@@ -91,11 +67,6 @@ proof fn three_on_a_line(piece: Piece, a: Spot, b: Spot, c: Spot) {
   claim can_move(piece.side(a), piece.side(b), product_sign(piece.slope, -order(a, b)))
   claim can_move(piece.side(b), piece.side(c), product_sign(piece.slope, -order(b, c)))
   claim can_move(piece.side(a), piece.side(c), product_sign(piece.slope, -order(a, c)))
-
-  order_chains(a, b, c)
-  side_moves_evenly(piece, a, b)
-  side_moves_evenly(piece, b, c)
-  side_moves_evenly(piece, a, c)
 }
 
 // A spot on an earlier piece isn't to the right of one on a later piece.
@@ -109,11 +80,7 @@ proof fn pieces_are_in_order(pieces: [Piece], k: Int, a: Spot, m: Int, b: Spot) 
     m == k + 1 and order(a, pieces[k].end) == 0 and order(pieces[m].start, b) == 0
   }
 
-  prove is_link(pieces, m) and is_link(pieces, m - 1)
-
   joint = pieces[m].start
-  order_reverses(joint, joint)
-  order_chains(a, joint, b)
   if m > k + 1 { pieces_are_in_order(pieces, k, a, m - 1, joint) }
 }
 
@@ -121,9 +88,6 @@ proof fn ends_are_on_pieces(pieces: [Piece], at: Int) {
   require is_chain(pieces), 0 <= at < pieces.size
 
   claim is_link(pieces, at) and pieces[at].has(pieces[at].start) and pieces[at].has(pieces[at].end)
-
-  order_reverses(pieces[at].start, pieces[at].start)
-  order_reverses(pieces[at].end, pieces[at].end)
 }
 
 // Whether the pieces `before` and `at` end on opposite sides, and all between them end at 0.
@@ -154,8 +118,6 @@ proof fn crossing_is_inside(crossing: Crossing, pieces: [Piece], before: Int, at
     order(from, pieces[before + 1].end) == 0 and order(pieces[at].start, to) == 0
   }
 
-  ends_are_on_pieces(pieces, before + 1)
-  ends_are_on_pieces(pieces, at)
   three_on_a_line(pieces[before + 1], pieces[before + 1].start, from, pieces[before + 1].end)
   three_on_a_line(pieces[at], pieces[at].start, to, pieces[at].end)
   if at == before + 1 {
@@ -190,33 +152,24 @@ proof fn sides_near_a_crossing(
   ends_are_on_pieces(pieces, k)
   order_chains(spot, from, to)
   if k <= before {
-    order_chains(spot, pieces[before].end, from)
     if k < before {
       pieces_are_in_order(pieces, k, spot, before, pieces[before].end)
     } else {
       side_moves_evenly(piece, spot, piece.end)
     }
-
-    prove piece.side(spot) == crossing.side_at(spot)
   } else if k > at {
     order_chains(to, pieces[at].end, spot)
     pieces_are_in_order(pieces, at, pieces[at].end, k, spot)
-    side_moves_evenly(piece, piece.start, spot)
-    prove piece.side(spot) == crossing.side_at(spot)
   } else if k == before + 1 {
     three_on_a_line(piece, piece.start, spot, from)
     order_chains(spot, from, piece.end)
-    prove piece.side(spot) == crossing.side_at(spot)
   } else if k == at {
     three_on_a_line(piece, spot, to, piece.end)
-    pieces_are_in_order(pieces, before + 1, from, k, spot)
     order_chains(piece.start, spot, to)
-    prove piece.side(spot) == crossing.side_at(spot)
   } else {
     three_on_a_line(piece, piece.start, spot, piece.end)
     pieces_are_in_order(pieces, before + 1, from, k, spot)
     pieces_are_in_order(pieces, k, spot, at, to)
-    prove piece.side(spot) == 0
   }
 }
 
@@ -232,7 +185,6 @@ proof fn a_side_shows_at_an_end(pieces: [Piece], k: Int, spot: Spot) {
   claim pieces[piece_with_side(pieces, k, spot)].lead() == pieces[k].side(spot)
 
   ends_are_on_pieces(pieces, k)
-  three_on_a_line(pieces[k], pieces[k].start, spot, pieces[k].end)
 }
 
 proof fn sides_show_in_order(pieces: [Piece], k: Int, left: Spot, m: Int, right: Spot) {
@@ -242,9 +194,7 @@ proof fn sides_show_in_order(pieces: [Piece], k: Int, left: Spot, m: Int, right:
 
   claim piece_with_side(pieces, k, left) < piece_with_side(pieces, m, right)
 
-  a_side_shows_at_an_end(pieces, k, left)
   a_side_shows_at_an_end(pieces, m, right)
-  ends_are_on_pieces(pieces, k)
   if m < k { pieces_are_in_order(pieces, m, right, k, left) }
   if m == k { three_on_a_line(pieces[k], left, right, pieces[k].end) }
 }
@@ -274,9 +224,7 @@ proof fn crossing_is_between(
   from = crossing.from.spot()
   to = crossing.to.spot()
   crossing_is_inside(crossing, pieces, before, at)
-  a_side_shows_at_an_end(pieces, k, left)
   ends_are_on_pieces(pieces, before + 1)
-  ends_are_on_pieces(pieces, at)
   prove order(left, from) < 0 by {
     if k <= before {
       pieces_are_in_order(pieces, k, left, before + 1, from)

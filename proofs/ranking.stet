@@ -210,7 +210,6 @@ proof fn every_lead_is_a_side(
   i = stretch.first
   j = stretch.second
   n = min(first[i + 1].x(), second[j + 1].x())
-  prove a.weight() > 0 and b.weight() > 0
   d = a.weight() * b.weight()
 
   // Both scaled curves are still paths.

@@ -95,13 +95,11 @@ proof fn run_is_an_amount(
 
   level = Level { amount: masses[start].amount }
   bends_are_steps(blocks, masses, start)
-  bends_are_steps(blocks, masses, end)
   run_is_level(blocks, masses, start, end - 1)
   textbook.below_is_a_prefix(masses, start, level.amount)
   textbook.below_is_a_prefix(masses, end, level.amount + 1)
   sums_of_blocks(blocks[..start], masses[..start])
   sums_of_blocks(blocks[..end], masses[..end])
-  prove from.is_below(level.amount, masses) and to.is_below(level.amount + 1, masses)
 }
 
 proof fn runs_are_amounts(from: Corner, to: Corner, blocks: [Block], masses: [Mass]) {
@@ -130,7 +128,6 @@ internal proof fn blocks_describe(lorenz: Curve, blocks: [Block], masses: [Mass]
   claim describes(lorenz, masses)
 
   rises_are_gaps(blocks, masses)
-  sums_of_blocks(blocks, masses)
   blocks_rise_too(blocks, masses)
   prove every at in 1..lorenz.corners.size {
     spans_an_amount(lorenz.corners[at - 1], lorenz.corners[at], masses)
@@ -146,22 +143,5 @@ internal proof fn alike_share_a_curve(lorenz: Curve, a: [Mass], b: [Mass]) {
 
   prove every at in 1..lorenz.corners.size {
     spans_an_amount(lorenz.corners[at - 1], lorenz.corners[at], b)
-  } by {
-    alike_share_a_segment(lorenz.corners[at - 1], lorenz.corners[at], a, b)
-  }
-}
-
-proof fn alike_share_a_segment(from: Corner, to: Corner, a: [Mass], b: [Mass]) {
-  require spans_an_amount(from, to, a), are_alike(a, b)
-
-  claim spans_an_amount(from, to, b)
-
-  prove every level: Level {
-    if from.is_below(level.amount, a) and to.is_below(level.amount + 1, a) {
-      spans_an_amount(from, to, b)
-    }
-  } by {
-    next = Level { amount: level.amount + 1 }
-    prove to.is_below(next.amount, b)
   }
 }

@@ -37,7 +37,6 @@ proof fn amount_is_the_slope(from: Corner, to: Corner, masses: [Mass]) {
     }
   } by {
     textbook.one_amount_between(masses, level.amount)
-    prove to.y() - from.y() == level.amount * (to.x() - from.x())
   }
 }
 
@@ -81,7 +80,6 @@ internal proof fn share_fits_rows(
       top * (total_of(masses) * d) - held_under(masses, cut) * bottom,
       width(lorenz.corners, at),
     )
-    prove top * (total_of(masses) * d) == held_under(masses, cut) * bottom
   }
 }
 
@@ -112,7 +110,6 @@ proof fn cut_is_on_a_segment(lorenz: Curve, masses: [Mass], cut: Cut) {
 
   textbook.below_is_bounded(masses, cut.amount)
   textbook.below_is_bounded(masses, cut.amount + 1)
-  prove 0 <= cut.n * lorenz.weight() <= lorenz.weight() * cut.d
   segment_is_a_cut(lorenz, masses, at, cut.n, cut.d)
   found = lorenz.cut_on(at, cut.n, cut.d)
   textbook.cut_holds_most(masses, cut, found.amount)
@@ -168,7 +165,6 @@ proof fn above_is_ahead(a: Curve, b: Curve, own: [Mass], others: [Mass]) {
     }
 
     side_fits_rows(a, b, own, others, place)
-    prove a.side_at(b, place) > 0
   }
 }
 
@@ -192,7 +188,6 @@ internal proof fn sides_fit_rows(a: Curve, b: Curve, own: [Mass], others: [Mass]
   claim a.is_ever_below(b) == is_ever_ahead(others, own)
 
   above_is_ahead(a, b, own, others)
-  above_is_ahead(b, a, others, own)
   below_is_the_other_above(a, b)
   below_is_the_other_above(b, a)
 }
@@ -236,7 +231,6 @@ internal proof fn line_stays_under(
     to = lorenz.corners[at + 1]
     cut = n * lorenz.weight()
     prove spans_a_run(from, to, blocks)
-    line_is_under_a_run(from, to, blocks, slope, drop, unit)
     line_is_under_a_segment(from, to, slope, drop, unit, cut, d)
     prove (slope * cut - drop * d) * (to.x() - from.x()) * bottom
       <= line_height(from, to, cut, d) * unit * bottom
@@ -244,31 +238,6 @@ internal proof fn line_stays_under(
       top * d * lorenz.total() * unit - (slope * cut - drop * d) * bottom,
       to.x() - from.x(),
     )
-  }
-}
-
-proof fn line_is_under_a_run(
-  from: Corner,
-  to: Corner,
-  blocks: [Block],
-  slope: Int,
-  drop: Int,
-  unit: Int,
-) {
-  require spans_a_run(from, to, blocks)
-  require every count in 0..blocks.size + 1 { is_line_under(blocks, count, slope, drop, unit) }
-
-  spec holds = slope * from.x() - drop <= from.y() * unit and slope * to.x() - drop <= to.y() * unit
-
-  claim holds
-
-  prove every start in 0..blocks.size {
-    every end in start + 1..blocks.size + 1 {
-      if from.is_sum_of(blocks[..start]) and to.is_sum_of(blocks[..end]) { holds }
-    }
-  } by {
-    prove is_line_under(blocks, start, slope, drop, unit)
-      and is_line_under(blocks, end, slope, drop, unit)
   }
 }
 
@@ -287,5 +256,4 @@ proof fn line_is_under_a_segment(
   claim (slope * n - drop * d) * (to.x() - from.x()) <= line_height(from, to, n, d) * unit
 
   prove (from.y() * unit - slope * from.x() + drop) * (to.x() * d - n) >= 0
-  prove (to.y() * unit - slope * to.x() + drop) * (n - from.x() * d) >= 0
 }

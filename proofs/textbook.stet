@@ -173,9 +173,6 @@ internal proof fn cut_holds_most(masses: [Mass], cut: Cut, amount: Int) {
   shortfall_is_largest(masses, amount, limit)
   left = cut.n * weight_of(masses) - weight_below(masses, limit) * cut.d
   prove held_under(masses, cut) == total_below(masses, limit) * cut.d + cut.amount * left
-  prove held_under(masses, Cut { ..cut, amount })
-    <= total_below(masses, limit) * cut.d + amount * left
-  prove (amount - cut.amount) * left <= 0
 }
 
 // Whether `kept` has the masses that have some weight, in any order.
@@ -197,7 +194,6 @@ internal proof fn groups_are_kept(kept: [Mass], masses: [Mass], label: Text) {
 
   claim are_alike(in_group(kept, label), in_group(masses, label))
 
-  permutation_filter(kept, masses.filter(has_weight), mass => mass.group == label)
   kept_are_alike(in_group(kept, label), in_group(masses, label))
 }
 
@@ -213,6 +209,5 @@ internal proof fn groups_rise_too(masses: [Mass], label: Text) {
   if masses.last() is some(last) {
     earlier = masses[..masses.size - 1]
     groups_rise_too(earlier, label)
-    prove every mass in in_group(earlier, label) { mass.amount <= last.amount }
   }
 }

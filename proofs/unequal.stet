@@ -103,7 +103,6 @@ proof fn rich_count_is_right(
   claim bracket.has_at_top(rich_count, floor, top)
 
   both = top.bottom() * floor.bottom()
-  fraction.ratio_has_its_sign(span, width(floor, top), both)
   fraction.quotient_of_ratios(
     excess,
     span,
@@ -112,13 +111,6 @@ proof fn rich_count_is_right(
     floor.bottom(),
     width(floor, top),
     both,
-  )
-  fraction.equal_ratios(
-    rich_count,
-    bracket.excess(floor) * both,
-    floor.bottom() * width(floor, top),
-    bracket.excess(floor) * top.bottom(),
-    width(floor, top),
   )
 }
 
@@ -173,18 +165,6 @@ proof fn pair_has_the_sums(
   )
 }
 
-proof fn pair_is_at_edges(
-  bracket: Bracket,
-  floor: Fraction,
-  ceiling: Fraction?,
-  rich_count: Fraction,
-) {
-  require rich_count.top() == 0
-    or (ceiling is some(top) and bracket.has_at_top(rich_count, floor, top))
-
-  claim is_at_edges(bracket.pair(floor, rich_count), floor, ceiling)
-}
-
 proof fn part_shows_its_sums(
   one: Part,
   count: Fraction,
@@ -198,12 +178,6 @@ proof fn part_shows_its_sums(
     total.is_ratio(sums.total, scale)
 
   claim one.shows(sums, scale, whole.x(), whole.y())
-
-  prove (one.holders.top() * (scale * whole.x()) - sums.weight * one.holders.bottom())
-      * count.bottom()
-    == 0
-  prove (one.share.top() * (scale * whole.y()) - sums.total * one.share.bottom()) * total.bottom()
-    == 0
 }
 
 // The same sums in the units of the data.
@@ -243,7 +217,6 @@ proof fn limits_bound_the_mean(
   if group.last() is some(last) {
     limits_bound_the_mean(group[..group.size - 1], floor, ceiling, per_amount)
     prove is_within(last, floor, ceiling, per_amount)
-    prove (last.amount * floor.bottom() - floor.top() * per_amount) * last.weight >= 0
     if ceiling is some(top) {
       prove (top.top() * per_amount - last.amount * top.bottom()) * last.weight >= 0
     }
@@ -262,8 +235,6 @@ proof fn parts_are_real(pair: Pair, bracket: Bracket, floor: Fraction, ceiling: 
     and pair.rich.weight >= 0
     and (pair.rich.weight > 0 or pair.rich.total >= 0)
 
-  prove floor.is_ratio(pair.poor.total, pair.poor.weight)
-
   curve.positive_factor(bracket.excess(floor), pair.scale)
   prove pair.rich.total * floor.bottom() - pair.rich.weight * floor.top()
     == bracket.excess(floor) * pair.scale
@@ -271,12 +242,9 @@ proof fn parts_are_real(pair: Pair, bracket: Bracket, floor: Fraction, ceiling: 
     prove top.is_ratio(pair.rich.total, pair.rich.weight)
     prove width(floor, top) * bracket.count
       == bracket.excess(floor) * top.bottom() - bracket.excess(top) * floor.bottom()
-    prove width(floor, top) > 0
     prove pair.rich.weight * width(floor, top) == bracket.excess(floor) * pair.scale * top.bottom()
     prove pair.poor.weight * width(floor, top) == -bracket.excess(top) * pair.scale * floor.bottom()
-    curve.positive_factor(bracket.excess(top), pair.scale * floor.bottom())
     curve.positive_factor(pair.rich.weight, width(floor, top))
-    curve.positive_factor(pair.poor.weight, width(floor, top))
   }
 }
 
@@ -297,21 +265,10 @@ proof fn one_is_between_the_parts(
   claim scaled.poor.total <= mass.amount * scaled.poor.weight
     and mass.amount * scaled.rich.weight <= scaled.rich.total
 
-  over = mass.amount * pair.poor.weight - pair.poor.total * filling.per_amount
   under = pair.rich.total * filling.per_amount - mass.amount * pair.rich.weight
   prove floor.is_ratio(pair.poor.total, pair.poor.weight)
-  prove over * floor.bottom()
-    == (mass.amount * floor.bottom() - floor.top() * filling.per_amount) * pair.poor.weight
-  prove over >= 0
-  if pair.rich.weight != 0 and ceiling is some(top) {
-    prove top.is_ratio(pair.rich.total, pair.rich.weight)
-    prove under * top.bottom()
-      == (top.top() * filling.per_amount - mass.amount * top.bottom()) * pair.rich.weight
-  }
 
   prove under >= 0
-  curve.positive_factor(over, filling.per_count)
-  curve.positive_factor(under, filling.per_count)
 }
 
 proof fn edges_straddle_the_data(
@@ -349,8 +306,6 @@ proof fn edges_straddle_the_data(
   } by {
     one_is_between_the_parts(pair, mass, floor, ceiling, filling)
   }
-
-  prove scaled.straddles(group)
 }
 
 // Whether these are the extremes of those of the first `count` brackets that have holders.
@@ -394,17 +349,12 @@ proof fn one_more_is_at_its_edges(
 
   claim are_extremes_in(extremes + [next], brackets, at + 1, whole.x(), whole.y())
 
-  prove brackets[..at + 1].filter(has_holders)
-    == brackets[..at].filter(has_holders) + [brackets[at]]
   prove every filling: Filling {
     if fits(filling, brackets) {
       straddle(extremes + [next], filling.groups[..at + 1].filter(has_members), filling)
     }
   } by {
-    holders_are_members(filling.groups[at], brackets[at].count, brackets[at].total, filling)
     edges_straddle_the_data(next.pair, filling, brackets, at, floor, ceiling)
-    prove filling.groups[..at + 1].filter(has_members)
-      == filling.groups[..at].filter(has_members) + [filling.groups[at]]
   }
 }
 
@@ -414,16 +364,6 @@ proof fn an_empty_one_is_skipped(extremes: [Extremes], brackets: [Bracket], at: 
     brackets[at].count <= 0
 
   claim are_extremes_in(extremes, brackets, at + 1, whole.x(), whole.y())
-
-  prove brackets[..at + 1].filter(has_holders) == brackets[..at].filter(has_holders)
-  prove every filling: Filling {
-    if fits(filling, brackets) {
-      straddle(extremes, filling.groups[..at + 1].filter(has_members), filling)
-    }
-  } by {
-    holders_are_members(filling.groups[at], brackets[at].count, brackets[at].total, filling)
-    prove filling.groups[..at + 1].filter(has_members) == filling.groups[..at].filter(has_members)
-  }
 }
 
 proof fn extremes_are_complete(
@@ -515,11 +455,7 @@ proof fn edges_cover_the_gaps(bounded: Brackets, filling: Filling, at: Int, with
   group = filling.groups[at]
   whole = bounded.most_equal.weight() * bounded.most_equal.total()
   sums_of_all(bounded, filling)
-  prove has_sums(group, bounded.blocks[at].x(), bounded.blocks[at].y(), filling)
-  prove straddles(pair, group, filling.per_count, filling.per_amount)
-  prove filling.scaled_pair(pair).straddles(group)
   textbook.edges_have_the_most_gaps(filling.scaled_pair(pair), group)
-  prove whole > 0 and unit > 0 and gini_bottom(filling) > 0
   prove gini_bottom(filling) == 2 * whole * filling.per_gap()
   curve.positive_factor(
     2 * pair.gap() * filling.per_gap() - all_gaps(group) * (pair.scale * pair.scale),
@@ -561,7 +497,5 @@ proof fn edges_give_the_most_gini(
       all_gaps(filling.groups[at]),
       gini_bottom(filling),
     )
-    prove gaps_within(filling.groups[..at + 1])
-      == gaps_within(filling.groups[..at]) + all_gaps(filling.groups[at])
   }
 }
