@@ -8,7 +8,9 @@ import ./curve { Curve, Point, Ranking, are_lorenz_points }
 import ./fraction { Fraction, gcd_is_right }
 import ./groups { Split, is_split_of }
 import ./population { Population, Row, masses_of }
-import ./textbook { Cut, all_gaps, is_bottom_share, is_ever_ahead, joined, total_of, weight_of }
+import ./textbook {
+  Cut, Mass, all_gaps, is_bottom_share, is_ever_ahead, joined, total_of, weight_of,
+}
 
 // The Gini index is the mean gap between two holders, divided by twice the mean amount.
 pub fn gini_of(rows: [Row]) -> Fraction {
@@ -240,6 +242,17 @@ pub fn top_share_bounds_of(listed: [Bracket], holders: Fraction) -> Bounds {
   }
 
   bounds
+}
+
+// The laws on brackets would say nothing if no data fit. Here, half a holder has 1, and one and a
+// half have 6 1/3, in a bracket that ends at 10. Two more are in a bracket with no edges.
+pub proof fn some_data_fits() {
+  spec lower = [Mass { amount: 3, weight: 1, group: "" }, Mass { amount: 19, weight: 3, group: "" }]
+  spec upper = [Mass { amount: 60, weight: 4, group: "" }]
+  spec filling = Filling { groups: [lower, upper], per_count: 2, per_amount: 3 }
+
+  claim fits(filling, [Bracket { count: 2, total: 10, high: 10 }, Bracket { count: 2, total: 40 }])
+  claim cuts_at(Cut { n: 1, d: 3, amount: 19 }, filling, 1, 3)
 }
 
 // Two fractions are `==` exactly when they have the same value, as long as `big`'s gcd is right.

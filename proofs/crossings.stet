@@ -233,7 +233,7 @@ proof fn mark_fits(
   prove is_turn(stretches, at)
   stretches_are_a_chain(stretches, first, second)
   meeting_is_a_zero(stretches[before + 1], first, second, crossing.from)
-  if before + 1 == at {} else {
+  if before + 1 < at {
     ends_are_on_pieces(pieces, at)
     piece_has_the_leads(stretches[at - 1], first, second)
     prove order(pieces[at].start, crossing.to.spot()) == 0
