@@ -59,20 +59,37 @@ The constructors fail with a `Problem` for a negative or non-finite number, for 
 **Brackets.** Give the edges if you have them, since the bounds are then tighter. A missing edge is taken from the nearest edge or mean of a bracket on that side, or is 0 at the bottom. Counts may be in any unit, such as thousands or percent, so the bounds don't assume whole people. A Theil index's `high` is none if the index could be any size: for T when the top is open, and for L when someone could hold nothing. If your counts are whole people, the top bracket's total is a safe `high` for it.
 
 ## What's proved
-These hold for every call that returns. They're stated in proved.stet and on the functions.
-- For `Population(rows)`, whose numbers are whole, the Gini index is exactly the mean gap between two holders divided by twice the mean amount. It's from 0 to 1, and multiplying all amounts alike doesn't change its value.
-- Such rows are refused exactly when one has a negative number or nothing is held.
-- A curve is called more equal exactly when it's nowhere lower than the other and somewhere higher, between corners too. The same goes for less equal, and they're said to cross exactly when each is higher somewhere.
-- `bottom_share` is the curve's exact height, so it's never smaller for the curve that's called more equal.
-- Adding, subtracting, multiplying, dividing and comparing fractions is exact. That a common factor leaves no remainder is checked on every call.
+These hold for every call that returns. That no call panics or runs forever isn't proved. The laws are in proved.stet and on the functions. The definitions that they use are in textbook.stet, meaning.stet, filling.stet and at the end of groups.stet.
+
+**Rows of whole numbers**
+- They're refused exactly when one has a negative number or nothing is held, and the `Problem` has the right reason and row.
+- The Gini index is exactly the mean gap between two holders divided by twice the mean amount. It's from 0 to 1, and multiplying all amounts alike doesn't change its value.
+- `points` has the origin, and then one point for each amount that anyone has, at the right place. `bottom_share` and `top_share` are exactly what that fraction of the holders has.
+- One population is called more equal exactly when no bottom fraction of its holders has a smaller share, and some fraction has a larger one. The same goes for less equal. They're said to cross exactly when each is ahead somewhere.
+- A split has one group for each label that has any weight, with the shares and the curve of just that label's rows. The Gini parts within and between groups follow their definitions, the three parts add up to the index, and none is negative.
+
+**Any two curves, however they were made**
+- The ranking is right at every point, between corners too.
+- A `:crossing` list is never empty. It has every place where the curves change sides, once each and from left to right, and no place where they only touch. `from` and `to` lie on both curves, the curves run together between them, and `was_higher` is right.
+
+**Brackets**
+- For any data that fits a table that was accepted, the Gini index and every bottom and top share are within the bounds. That includes missing edges, empty brackets, an open top, and counts and amounts that are fractions.
+
+**Rows of floats**
+- The first row with a negative or non-finite number is refused with the right reason, even if its weight is 0. No other row is refused for those reasons.
+- The Gini parts add up to the index, and none is negative.
+
+**Fractions**
+- Adding, subtracting, multiplying, dividing and comparing is exact. That a common factor leaves no remainder is checked on every call.
+- If the gcd in Stet's `big` module is right, fractions are in lowest terms, and `==` compares their values. That gcd is only tested.
 
 ## What's only tested
 The tests compare these with the textbook definitions on generated data, and try extreme numbers.
-- That a curve's points are the right ones for its rows. Only the area under them is proved.
-- Where curves cross, `top_share`, and that fractions are in lowest terms, which `==` relies on.
-- Rows of floats, and the split among groups.
-- The Theil indexes, which match 80-digit references to 14 digits.
-- The bounds from brackets: that they contain the true values, and that some data reaches them when the edges are known.
+- Everything about the Theil indexes: their values, their parts in a split, and their bounds from brackets. The indexes match 80-digit references to 14 digits. All of these are rounded, so a true value that's right at a bound can be outside it in the last digits.
+- Turning rows of floats into whole numbers, and so that their curves and groups are the right ones.
+- Which tables of brackets are refused, and why. Every pair of small brackets is tried.
+- That the bounds from brackets aren't too wide: some data reaches the most equal ones, and some reaches the others when the edges are known. Also that `most_equal` has the right points.
+- The order of a split's groups, the wording of each `Problem`, and how a fraction prints or becomes a float.
 
 ## Speed
 With a million different amounts, building a population takes about 1.5 s, an index or a ranking under 1 s, and a split 3 to 4 s. bench/main.stet measures these.
