@@ -23,6 +23,10 @@ test "both indexes keep their digits, however small or large they are" {
   expect has_indexes(extremes.curve, 0.6931471805599453, 726.1190232493415)
 }
 
+test "amounts about a fifteenth from their mean give 14 digits too" {
+  expect has_indexes(curve_of([29, 33]), 0.0020826116116536664, 0.0020855087586691148)
+}
+
 expect has_indexes(curve_of([4, 4, 4]), 0.0, 0.0)
 
 test "one holder in n who has it all gives ln(n), and no log deviation" {
