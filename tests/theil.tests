@@ -1,5 +1,7 @@
-import inequality { Curve, FloatRow, Population, TheilParts }
+import big { Integer }
+import inequality { Curve, FloatRow, Population, Row, TheilParts }
 import ./model { Label, Sample, is_close, people, plain_log_deviation, plain_theil }
+import ./precise { precise, precise_log_deviation, precise_theil }
 
 fn curve_of(amounts: [Int]) -> Curve { Population.of_amounts(amounts).curve }
 
@@ -25,6 +27,36 @@ test "both indexes keep their digits, however small or large they are" {
 
 test "amounts about a fifteenth from their mean give 14 digits too" {
   expect has_indexes(curve_of([29, 33]), 0.0020826116116536664, 0.0020855087586691148)
+}
+
+fn is_right_to_14_digits(found: F64?, exact: Integer?) -> Bool {
+  value = exact else return found is none
+  error = precise(found else return false).sub(value).abs()
+  error.mul_int(100_000_000_000_000).compare(value) <= 0
+}
+
+fn has_precise_indexes(rows: [Row]) -> Bool {
+  curve = Population(rows).curve
+  is_right_to_14_digits(curve.theil(), precise_theil(rows))
+    and is_right_to_14_digits(curve.mean_log_deviation(), precise_log_deviation(rows))
+}
+
+type Positive = Int where it >= 1
+
+test "both indexes have 14 digits, for any rows" (
+  first: Positive,
+  rest: List<(Positive, Positive)>,
+) {
+  rows = rest.first_items(4).map(((amount, weight)) => Row { amount, weight })
+  expect has_precise_indexes(rows + [Row { amount: first }])
+}
+
+// Digits cancel when an amount is near the mean, and drawn amounts seldom are.
+test "both indexes have 14 digits, at every distance from the mean" {
+  weight = each(1, 1000)
+  for amount in 0..=3000 by 7 {
+    expect has_precise_indexes([Row { amount: 1000, weight }, Row { amount }])
+  }
 }
 
 expect has_indexes(curve_of([4, 4, 4]), 0.0, 0.0)
