@@ -11,7 +11,7 @@ internal fn divergence(a: Integer, b: Integer, whole: Integer) -> F64 {
 
   if a.is_zero() { return quotient(b, whole) }
   gap = a.sub(b)
-  if gap.magnitude.bit_length() + 4 <= b.magnitude.bit_length() {
+  if gap.magnitude.shl(1).compare(b.magnitude) <= 0 {
     return quotient(b, whole) * divergence_near_one(quotient(gap, b))
   }
 
@@ -20,10 +20,10 @@ internal fn divergence(a: Integer, b: Integer, whole: Integer) -> F64 {
 }
 
 // Returns (1 + d) ln(1 + d) - d by its series, since that subtraction would cancel most digits.
-// With d within 1/8 of 0, the terms that are left out are too small for an F64 to show.
+// With d within 1/2 of 0, the terms that are left out are too small for an F64 to show.
 fn divergence_near_one(d: F64) -> F64 {
   var sum = 0.0
-  for k in reverse 2..20 { sum = 1.0 / F64(k * (k - 1)) - d * sum }
+  for k in reverse 2..48 { sum = 1.0 / F64(k * (k - 1)) - d * sum }
   d * d * sum
 }
 
