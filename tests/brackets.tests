@@ -155,6 +155,19 @@ test "people at the edges reach the other bounds" (counts: List<(Amount, Amount)
   expect least == Fraction(amounts[..taken].sum(), amounts.sum())
 }
 
+test "the Theil indexes of people at the edges aren't above the bounds, even in the last digit" {
+  curve = Population.of_amounts([1, 3, 3, 5]).curve
+  brackets = Brackets([
+    Bracket { count: 2, total: 4, low: 1, high: 3 },
+    Bracket { count: 2, total: 8, low: 3, high: 5 },
+  ])
+
+  expect brackets.theil().high is some(high) and curve.theil() <= high
+  expect brackets.mean_log_deviation()?.high is some(high)
+    and curve.mean_log_deviation() is some(index)
+    and index <= high
+}
+
 // Brackets whose edges are 3 apart, in which everyone has the same amount, and those people.
 fn at_the_means(members: [(Weight, Step)], has_edges: Bool) -> (Brackets, List<Int>) {
   var brackets = List<Bracket>(), amounts = List<Int>()
