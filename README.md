@@ -85,7 +85,7 @@ These hold for every call that returns. That no call panics or runs forever isn'
 
 ## What's only tested
 The tests compare these with the textbook definitions on generated data, and try extreme numbers.
-- Everything about the Theil indexes: their values, their parts in a split, and their bounds from brackets. The indexes match 80-digit references to 14 digits. All of these are rounded, so a true value that's right at a bound can be outside it in the last digits.
+- Everything about the Theil indexes: their values, their parts in a split, and their bounds from brackets. The indexes match their definitions to 14 digits, unless they're below about 1e-300, and their parts add up apart from rounding. The bounds are widened by one part in 10^13, so that rounding doesn't leave a true value outside them.
 - Turning rows of floats into whole numbers, and so that their curves and groups are the right ones.
 - Which tables of brackets are refused, and why. Every pair of small brackets is tried.
 - That the bounds from brackets aren't too wide: some data reaches the most equal ones, and some reaches the others when the edges are known. Also that `most_equal` has the right points.

@@ -23,7 +23,7 @@ pub data Bracket { count: Int, total: Int, low: Int? = none, high: Int? = none }
 // The true value is from `low` to `high`, including both.
 pub data Bounds { low: Fraction, high: Fraction }
 
-// The same for a Theil index, apart from rounding. `high` is none if the index could be any size.
+// The same for a Theil index. `high` is none if the index could be any size.
 pub data TheilBounds { low: F64, high: F64? }
 
 // Some holders who each have the same amount, as shares of the population and of the total.
@@ -295,17 +295,25 @@ fn Brackets.least_bottom_share(self, holders: Fraction) -> Fraction {
 // Returns bounds on Theil's T index. It has no upper bound if the top bracket has no high edge,
 // unless everyone in that bracket is at its low edge.
 pub fn Brackets.theil(self) -> TheilBounds {
-  low = @most_equal.theil()
-  within = @most_within(part => part.share, part => part.holders)
-  TheilBounds { low, high: within.map(most => low + most) }
+  TheilBounds.of(@most_equal.theil(), @most_within(part => part.share, part => part.holders))
 }
 
 // Returns bounds on the mean log deviation. It has no upper bound if anyone could hold nothing. The
 // result is none if someone must, since the index is then infinite.
 pub fn Brackets.mean_log_deviation(self) -> TheilBounds? {
-  low = try @most_equal.mean_log_deviation()
-  within = @most_within(part => part.holders, part => part.share)
-  TheilBounds { low, high: within.map(most => low + most) }
+  between = try @most_equal.mean_log_deviation()
+  TheilBounds.of(between, @most_within(part => part.holders, part => part.share))
+}
+
+// Some data is right at each bound, so they're moved apart by more than rounding can have moved
+// them or that data's own index. Each of those is a sum of terms that have 14 digits and aren't
+// negative.
+fn TheilBounds.of(between: F64, most_within: F64?) -> TheilBounds {
+  margin = 1e-13
+  TheilBounds {
+    low: between * (1.0 - margin),
+    high: most_within.map(within => (between + within) * (1.0 + margin)),
+  }
 }
 
 // Returns the most that a Theil index can have within the brackets, or none if there's no limit.
