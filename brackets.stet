@@ -201,18 +201,32 @@ pub fn Brackets.gini(self) -> Bounds {
 
   low = @most_equal.gini()
   proof means_give_the_least_gini(self, low)
-  var high = low
-  for at, each in @extremes {
-    // So far, `high` covers the gaps between brackets and those within the earlier ones.
-    invariant @has_room_for(high, at)
+  within = @most_gini_within(0, @extremes.size)
+  high = low.add(within)
+  proof edges_give_the_most_gini(self, low, within, high)
+  Bounds { low, high }
+}
 
-    within = each.gini(proof_only(@most_equal))
-    wider = high.add(within)
-    proof edges_give_the_most_gini(self, at, high, within, wider)
-    high = wider
+// Returns the most that the gaps within the brackets `from..to` can add to the Gini index. The
+// sum's denominator grows with each bracket, so adding by halves is much faster than one at a time.
+fn Brackets.most_gini_within(self, from: Size, to: Size) -> Fraction {
+  require from < to <= @extremes.size
+  decreases to - from
+
+  claim @covers_gaps_within(result, from, to)
+
+  if from + 1 == to {
+    within = @extremes[from].gini(proof_only(@most_equal))
+    proof edges_cover_one_bracket(self, from, within)
+    return within
   }
 
-  Bounds { low, high }
+  middle = (from + to) / 2
+  lower = @most_gini_within(from, middle)
+  upper = @most_gini_within(middle, to)
+  sum = lower.add(upper)
+  proof halves_cover_the_gaps(self, from, middle, to, lower, upper, sum)
+  sum
 }
 
 // Returns what the gap between a bracket's edges adds to the Gini index of a `whole`.

@@ -153,14 +153,15 @@ proof fn means_give_the_least_gini(bounded: Brackets, low: Fraction) {
 
   require low.is_ratio(lorenz.area(), lorenz.weight() * lorenz.total())
 
-  claim bounded.has_room_for(low, 0)
+  claim bounded.covers_gaps_between(low)
   claim every filling: Filling {
     if bounded.admits(filling) { low.is_at_most(gini_top(filling), gini_bottom(filling)) }
   }
 
   prove every filling: Filling {
     if bounded.admits(filling) {
-      low.is_at_most(gini_top(filling), gini_bottom(filling)) and is_room_for(low, filling, 0)
+      low.is_at_most(gini_top(filling), gini_bottom(filling))
+        and low.is_at_least(gini_top(filling) - gaps_within(filling.groups), gini_bottom(filling))
     }
   } by {
     gini_of_the_means(bounded, filling, low)

@@ -427,19 +427,28 @@ proof fn gap_of_parts(
   )
 }
 
-// Whether `high` covers the gaps between brackets, and those within the first `count`.
-spec fn is_room_for(high: Fraction, filling: Filling, count: Int) -> Bool {
-  0 <= count <= filling.groups.size
-    and high.is_at_least(
-      gini_top(filling) - gaps_within(filling.groups) + gaps_within(filling.groups[..count]),
-      gini_bottom(filling),
-    )
+// Whether `low` covers the gaps between holders in different brackets.
+spec fn Brackets.covers_gaps_between(self, low: Fraction) -> Bool {
+  every filling: Filling {
+    if @admits(filling) {
+      low.is_at_least(gini_top(filling) - gaps_within(filling.groups), gini_bottom(filling))
+    }
+  }
 }
 
-spec fn Brackets.has_room_for(self, high: Fraction, count: Int) -> Bool {
+// Whether `most` covers the gaps within the brackets `from..to`.
+spec fn Brackets.covers_gaps_within(self, most: Fraction, from: Int, to: Int) -> Bool {
   every filling: Filling {
-    if @admits(filling) { is_room_for(high, filling, count) }
+    if @admits(filling) { is_room_for(most, filling, from, to) }
   }
+}
+
+spec fn is_room_for(most: Fraction, filling: Filling, from: Int, to: Int) -> Bool {
+  0 <= from <= to <= filling.groups.size
+    and most.is_at_least(
+      gaps_within(filling.groups[..to]) - gaps_within(filling.groups[..from]),
+      gini_bottom(filling),
+    )
 }
 
 proof fn edges_cover_the_gaps(bounded: Brackets, filling: Filling, at: Int, within: Fraction) {
@@ -464,16 +473,8 @@ proof fn edges_cover_the_gaps(bounded: Brackets, filling: Filling, at: Int, with
   fraction.ratio_compares(within, pair.gap(), unit, all_gaps(group), gini_bottom(filling))
 }
 
-proof fn edges_give_the_most_gini(
-  bounded: Brackets,
-  at: Int,
-  high: Fraction,
-  within: Fraction,
-  wider: Fraction,
-) {
-  require 0 <= at < bounded.extremes.size,
-    bounded.has_room_for(high, at),
-    wider.is_sum(high, within)
+proof fn edges_cover_one_bracket(bounded: Brackets, at: Int, within: Fraction) {
+  require 0 <= at < bounded.extremes.size
 
   spec pair = bounded.extremes[at].pair
 
@@ -482,19 +483,65 @@ proof fn edges_give_the_most_gini(
     pair.scale * bounded.most_equal.weight() * (pair.scale * bounded.most_equal.total()),
   )
 
-  claim bounded.has_room_for(wider, at + 1)
+  claim bounded.covers_gaps_within(within, at, at + 1)
 
   prove every filling: Filling {
-    if bounded.admits(filling) { is_room_for(wider, filling, at + 1) }
+    if bounded.admits(filling) { is_room_for(within, filling, at, at + 1) }
   } by {
     edges_cover_the_gaps(bounded, filling, at, within)
-    covered = gini_top(filling) - gaps_within(filling.groups) + gaps_within(filling.groups[..at])
+  }
+}
+
+proof fn halves_cover_the_gaps(
+  bounded: Brackets,
+  from: Int,
+  middle: Int,
+  to: Int,
+  lower: Fraction,
+  upper: Fraction,
+  sum: Fraction,
+) {
+  require bounded.covers_gaps_within(lower, from, middle),
+    bounded.covers_gaps_within(upper, middle, to),
+    sum.is_sum(lower, upper)
+
+  claim bounded.covers_gaps_within(sum, from, to)
+
+  prove every filling: Filling {
+    if bounded.admits(filling) { is_room_for(sum, filling, from, to) }
+  } by {
+    groups = filling.groups
     fraction.sum_is_at_least(
-      high,
+      lower,
+      upper,
+      sum,
+      gaps_within(groups[..middle]) - gaps_within(groups[..from]),
+      gaps_within(groups[..to]) - gaps_within(groups[..middle]),
+      gini_bottom(filling),
+    )
+  }
+}
+
+proof fn edges_give_the_most_gini(
+  bounded: Brackets,
+  low: Fraction,
+  within: Fraction,
+  high: Fraction,
+) {
+  require bounded.covers_gaps_between(low),
+    bounded.covers_gaps_within(within, 0, bounded.extremes.size),
+    high.is_sum(low, within)
+
+  claim every filling: Filling {
+    if bounded.admits(filling) { high.is_at_least(gini_top(filling), gini_bottom(filling)) }
+  } by {
+    inside = gaps_within(filling.groups)
+    fraction.sum_is_at_least(
+      low,
       within,
-      wider,
-      covered,
-      all_gaps(filling.groups[at]),
+      high,
+      gini_top(filling) - inside,
+      inside,
       gini_bottom(filling),
     )
   }
