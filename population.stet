@@ -62,7 +62,16 @@ pub fn Population.of_amounts(amounts: [Int]) -> Population fails Problem {
   spec rows = amounts.map(amount => Row { amount, weight: 1, group: "" })
 
   claim fails == (amounts.any(amount => amount < 0) or total_of(masses_of(rows)) == 0)
+  claim if amounts.find_where(amount => amount < 0) is some(at) {
+    fails :negative(found) and found == at
+  } else if amounts.is_empty() {
+    fails :no_holders
+  } else {
+    succeeds or fails :nothing_held
+  }
+
   claim if succeeds { describes(result.curve, masses_of(rows)) }
+  claim if succeeds { are_kept_from(result.masses(), masses_of(rows)) }
 
   Population.new(amounts.map(amount => Row { amount }))
 }
@@ -78,8 +87,10 @@ pub fn Population.of_floats(rows: [FloatRow]) -> Population fails Problem {
     } else {
       fails :not_finite(found) and found == at
     }
+  } else if rows.all(row => row.weight == 0.0) {
+    fails :no_holders
   } else {
-    succeeds or fails :no_holders or fails :nothing_held
+    succeeds or fails :nothing_held
   }
 
   for at, row in rows {
