@@ -100,3 +100,23 @@ test "every small pair of brackets is refused only if no data fits, and for the 
     }
   }
 }
+
+type Small = Int where 0 <= it <= 2
+
+// A bracket that's placed near its position in the table, so that many drawn tables are accepted.
+data Nearby { count: Small, excess: Small, low: Small?, high: Small? }
+
+// With more than two, a bracket can overlap one that isn't beside it, across empty ones.
+test "longer tables are refused only if no data fits, too" (drawn: List<Nearby>) {
+  var listed = List<Bracket>()
+  for at, bracket in drawn.first_items(5) {
+    listed.push(Bracket {
+      count: bracket.count,
+      total: if bracket.count == 0 { 0 } else { bracket.count * (at + 1) + bracket.excess },
+      low: bracket.low.map(step => at + step),
+      high: bracket.high.map(step => at + 1 + step),
+    })
+
+    expect problem_of(listed) == plain_problem(listed)
+  }
+}
