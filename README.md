@@ -52,11 +52,13 @@ demo/main.stet is a longer program to start from.
 | `brackets.gini()`, `theil()`, `mean_log_deviation()`, `bottom_share(p)`, `top_share(p)` | A `low` and a `high` bound. |
 | `brackets.most_equal` | The curve if everyone had their bracket's mean. The true curve is nowhere above it. |
 
-Shares, crossing points and Gini indexes are exact `Fraction`s of any size. A fraction prints as `4/15`, and has `to_float`, `compare`, `add`, `sub`, `mul` and `div`.
+Shares, crossing points and Gini indexes are exact `Fraction`s of any size. A fraction prints as `4/15`, and has `to_float`, `compare`, `add`, `sub`, `mul` and `div`. Dividing by 0 panics, as does asking for a share of a `p` that isn't from 0 to 1.
+
+Nothing is rounded in a ranking, so rounding that's already in your floats counts. The amounts 1, 3 and 4 cross the same amounts multiplied by 1.1, since `3.0 * 1.1` is 3.3000000000000003. Round computed amounts first, or give whole numbers.
 
 The constructors fail with a `Problem` for a negative or non-finite number, for data in which nothing is held, and for brackets that overlap, are out of order or have a mean outside their edges.
 
-**Brackets.** Give the edges if you have them, since the bounds are then tighter. A missing edge is taken from the nearest edge or mean of a bracket on that side, or is 0 at the bottom. Counts may be in any unit, such as thousands or percent, so the bounds don't assume whole people. A Theil index's `high` is none if the index could be any size: for T when the top is open, and for L when someone could hold nothing. If your counts are whole people, the top bracket's total is a safe `high` for it.
+**Brackets.** Give the edges if you have them, since the bounds are then tighter. A missing edge is taken from the nearest edge or mean of a bracket on that side, or is 0 at the bottom. Counts may be in any unit, such as thousands or percent, so the bounds don't assume whole people. But if you give edges, `total / count` has to be the bracket's mean in their unit, so counts in thousands need totals in thousands. A mismatch is only refused if it puts a mean on the wrong side of an edge. A Theil index's `high` is none if the index could be any size: for T when the top is open, and for L when someone could hold nothing. If your counts are whole people, the top bracket's total is a safe `high` for it.
 
 ## What's proved
 These hold for every call that returns. That no call panics or runs forever isn't proved. The laws are in proved.stet and on the functions. The definitions that they use are in textbook.stet, meaning.stet, filling.stet and at the end of groups.stet.
@@ -73,7 +75,7 @@ These hold for every call that returns. That no call panics or runs forever isn'
 - A `:crossing` list is never empty. It has every place where the curves change sides, once each and from left to right, and no place where they only touch. `from` and `to` lie on both curves, the curves run together between them, and `was_higher` is right.
 
 **Brackets**
-- For any data that fits a table that was accepted, the Gini index and every bottom and top share are within the bounds. That includes missing edges, empty brackets, an open top, and counts and amounts that are fractions.
+- For any data that fits a table that was accepted, the Gini index and every bottom and top share are within the bounds. Data fits if it has the table's counts and totals, keeps to its edges, and nobody has more than anyone in a later bracket. That includes missing edges, empty brackets, an open top, and counts and amounts that are fractions.
 
 **Rows of floats**
 - The first row with a negative or non-finite number is refused with the right reason, even if its weight is 0. No other row is refused for those reasons.
@@ -86,9 +88,10 @@ These hold for every call that returns. That no call panics or runs forever isn'
 ## What's only tested
 The tests compare these with the textbook definitions on generated data, and try extreme numbers.
 - Everything about the Theil indexes: their values, their parts in a split, and their bounds from brackets. The indexes match their definitions to 14 digits, unless they're below about 1e-300, and their parts add up apart from rounding. The bounds are widened by one part in 10^13, so that rounding doesn't leave a true value outside them.
-- Turning rows of floats into whole numbers, and so that their curves and groups are the right ones.
-- Which tables of brackets are refused, and why. Every pair of small brackets is tried.
-- That the bounds from brackets aren't too wide: some data reaches the most equal ones, and some reaches the others when the edges are known. Also that `most_equal` has the right points.
+- Turning rows of floats into whole numbers, and so that their curves and groups are the right ones, and that they're refused for holding nothing only when they do.
+- Which tables of brackets are refused, and why. Every pair of small brackets is tried, and some longer tables.
+- That the bounds from brackets aren't too wide: some data reaches the most equal ones, and some reaches the others when the edges are known. With an edge missing between two brackets, the upper Gini and Theil bounds can be higher than any data reaches.
+- That `most_equal` has the right points.
 - The order of a split's groups, the wording of each `Problem`, and how a fraction prints or becomes a float.
 
 ## Speed
