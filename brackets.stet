@@ -222,11 +222,7 @@ fn Brackets.most_gini_within(self, from: Size, to: Size) -> Fraction {
   }
 
   middle = (from + to) / 2
-  lower = @most_gini_within(from, middle)
-  upper = @most_gini_within(middle, to)
-  sum = lower.add(upper)
-  proof halves_cover_the_gaps(self, from, middle, to, lower, upper, sum)
-  sum
+  @most_gini_within(from, middle).add(@most_gini_within(middle, to))
 }
 
 // Returns what the gap between a bracket's edges adds to the Gini index of a `whole`.

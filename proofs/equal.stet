@@ -145,7 +145,6 @@ proof fn gini_of_the_means(bounded: Brackets, filling: Filling, low: Fraction) {
   sums_are_in_order(bounded.blocks, filling)
   gaps_split_in_two(bounded.blocks, filling, bounded.blocks.size)
   textbook.parts_fit_in_the_whole(filling.groups)
-  prove gini_top(filling) - gaps_within(filling.groups) == 2 * lorenz.area() * filling.per_gap()
 }
 
 proof fn means_give_the_least_gini(bounded: Brackets, low: Fraction) {

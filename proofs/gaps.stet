@@ -117,6 +117,5 @@ proof fn groups_make_their_part(masses: [Mass], labels: [Text]) {
     earlier = labels[..labels.size - 1]
     groups_make_their_part(masses, earlier)
     prove not earlier.has(last)
-    prove earlier + [last] == labels
   }
 }

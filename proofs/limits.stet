@@ -81,7 +81,6 @@ proof fn limits_hold(
 
   claim is_within(mass, floor, ceiling, filling.per_amount)
 
-  prove keeps_to_edges(mass.amount, at, brackets, filling.per_amount)
   prove every k, bracket in brackets {
     if k < at and bracket.has_mark(floor) { floor.is_at_most(mass.amount, filling.per_amount) }
   } by {

@@ -143,7 +143,6 @@ proof fn clearances_are_leads(a: Corner, b: Corner, c: Corner, e: Corner) {
   gap_moves_evenly(a, b, c, e, end, 1, b.x(), 1)
   prove gap(a, b, c, e, a.x(), 1) == clearance(a, c, e) * (b.x() - a.x())
   prove gap(a, b, c, e, b.x(), 1) == clearance(b, c, e) * (b.x() - a.x())
-  positive_factor(clearance(b, c, e), b.x() - a.x())
 }
 
 // How fast the gap grows.

@@ -148,7 +148,6 @@ proof fn sides_near_a_crossing(
   piece = pieces[k]
   crossing_is_inside(crossing, pieces, before, at)
   ends_are_on_pieces(pieces, before)
-  ends_are_on_pieces(pieces, at)
   ends_are_on_pieces(pieces, k)
   order_chains(spot, from, to)
   if k <= before {
@@ -224,7 +223,6 @@ proof fn crossing_is_between(
   from = crossing.from.spot()
   to = crossing.to.spot()
   crossing_is_inside(crossing, pieces, before, at)
-  ends_are_on_pieces(pieces, before + 1)
   prove order(left, from) < 0 by {
     if k <= before {
       pieces_are_in_order(pieces, k, left, before + 1, from)

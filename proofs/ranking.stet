@@ -214,7 +214,6 @@ proof fn every_lead_is_a_side(
 
   // Both scaled curves are still paths.
   scaling_keeps_paths(first, a, b)
-  scaling_keeps_paths(second, b, a)
   leads_are_gaps(first[i], first[i + 1], second[j], second[j + 1], d)
   prove is_on_segment(first, i, n * d, d) and is_on_segment(second, j, n * d, d)
   place = Place { n, d, first: i, second: j }

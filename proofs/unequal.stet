@@ -492,36 +492,6 @@ proof fn edges_cover_one_bracket(bounded: Brackets, at: Int, within: Fraction) {
   }
 }
 
-proof fn halves_cover_the_gaps(
-  bounded: Brackets,
-  from: Int,
-  middle: Int,
-  to: Int,
-  lower: Fraction,
-  upper: Fraction,
-  sum: Fraction,
-) {
-  require bounded.covers_gaps_within(lower, from, middle),
-    bounded.covers_gaps_within(upper, middle, to),
-    sum.is_sum(lower, upper)
-
-  claim bounded.covers_gaps_within(sum, from, to)
-
-  prove every filling: Filling {
-    if bounded.admits(filling) { is_room_for(sum, filling, from, to) }
-  } by {
-    groups = filling.groups
-    fraction.sum_is_at_least(
-      lower,
-      upper,
-      sum,
-      gaps_within(groups[..middle]) - gaps_within(groups[..from]),
-      gaps_within(groups[..to]) - gaps_within(groups[..middle]),
-      gini_bottom(filling),
-    )
-  }
-}
-
 proof fn edges_give_the_most_gini(
   bounded: Brackets,
   low: Fraction,
