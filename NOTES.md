@@ -1,12 +1,7 @@
 # Notes
 
 ## Open questions
-SPEC.md is silent on these. Each has the answer that the package gives today.
-- **May an amount be negative, as net wealth can be?** No, it's refused. With debts the Gini index can pass 1, and the Theil indexes have no value.
-- **Is the Gini index corrected for a small sample, by n / (n - 1)?** No. A weight of 2 then means the same as two rows, and weights can be in any unit.
-- **Is a bracket's count a number of whole people?** Not necessarily. Tables give counts in thousands or in percent, so the bounds allow for a count that's split in any way.
-- **Should a ranking of floats ignore gaps as small as rounding?** No, any gap counts. So 1, 3 and 4 are said to cross the same amounts multiplied by 1.1 as floats. A tolerance would call them the same, but would break rules 3 and 4 for curves that really are that close.
-- **Should the upper bounds be the tightest ones when edges are missing?** They aren't. Each bracket may reach its neighbor's mean, though both can't at once. For two holders with 10 between them, and two with 40 and at most 30 each, the Gini bound is 0.495, and no data is above 0.45. Tighter bounds need a search over the missing edges, and needn't be fractions.
+None.
 
 ## Rules that must always hold
 1. The Gini index is exact: it's the mean gap between two holders, divided by twice the mean amount.
@@ -16,10 +11,24 @@ SPEC.md is silent on these. Each has the answer that the package gives today.
 5. The parts of a split among groups add up to the whole, and none is negative. Gini's add up exactly, and Theil's apart from rounding.
 6. The true figure for any data that fits the brackets lies within their bounds.
 7. Data that has no answer is refused with the reason. It never gives a wrong number, an overflow or a NaN.
+8. Bands add up exactly: their shares to 1, and each group's weight in them to its whole weight. The order of the rows never changes a band.
+9. Multiplying all amounts alike multiplies every mean and percentile by the same, and changes no share or makeup.
+10. The true percentile of any data that fits a table is within its bounds.
 
 ## Other rules
+- A negative amount is refused, even as a debt.
+- The Gini index has no n / (n - 1) correction, so a weight of 2 means the same as two rows.
+- A bracket's count needn't be whole people, so all bounds allow for a count that's split in any way.
+- Any gap counts in a ranking, even one that comes from rounding in the caller's floats.
+- The upper Gini and Theil bounds may be loose where edges are missing.
 - A row whose weight is 0 counts for nothing, but its amount is still checked.
 - A label whose rows all have a weight of 0 isn't listed as a group.
 - Labels are compared exactly, so "North" and "north" are two groups. Rows with no label make up the group "".
 - A bracket whose count is 0 must have a total of 0. Its edges still limit the brackets beside it.
 - A bracket whose mean is outside its edges is refused, even if a table's rounding is the cause.
+- Sums, means and percentiles are exact, and in the caller's own units. A group gives them for its own rows, even if it holds nothing.
+- The percentile at p is the least amount that anyone has, such that those with that much or less have at least p of the weight. A p outside 0 to 1 panics. A ratio of two is none if the divisor is 0.
+- Each cut between bands has to be above the one before, above 0 and below 1, and a refusal names the first that isn't. There can be from 1 to 100,000 equal bands.
+- A cut may divide a row's weight. Among holders who have the same amount, it divides each group in the same proportion.
+- A band's lowest and highest amounts, and its makeup, only count what has some weight in it.
+- A table's bounds on a percentile are the tightest that hold, even with edges missing. Data may only come ever nearer to one, and there's no high bound if the percentile could be any size.
