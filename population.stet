@@ -2,11 +2,13 @@
 
 import big { Integer }
 import ./curve { Block, Curve, are_blocks_of, describes }
+import ./fraction { Fraction }
 import ./groups { Split, is_split_of }
 import ./problem { Problem }
 import ./textbook {
   Mass, all_have_weight, are_kept_from, are_valid, has_weight, in_group, is_rising, total_of,
 }
+import ./units { Units }
 
 // An amount that each of `weight` holders has. A row whose weight is 0 counts for nothing.
 pub data Row { amount: Int, weight: Int = 1, group: Text = "" }
@@ -18,7 +20,7 @@ pub data FloatRow { amount: F64, weight: F64 = 1.0, group: Text = "" }
 data Holder { amount: Integer, weight: Integer, group: Text }
 
 // The holders are in order of amount.
-pub type Population { holders: List<Holder>, pub readonly curve: Curve }
+pub type Population { holders: List<Holder>, units: Units, pub readonly curve: Curve }
   claim is_rising(@masses()) and all_have_weight(@masses()) and are_valid(@masses())
   claim describes(@curve, @masses())
 
@@ -51,7 +53,8 @@ pub fn Population.new(rows: [Row]) -> Population fails Problem {
   }
 
   proof textbook.kept_are_alike(held_masses(holders), masses_of(rows))
-  population = Population.of_holders(holders)
+  one = Fraction.whole(Integer.from_int(1))
+  population = Population.of_holders(holders, Units { amount: one, weight: one })
   proof textbook.kept_are_alike(population.masses(), masses_of(rows))
   proof curve.alike_share_a_curve(population.curve, population.masses(), masses_of(rows))
   population
@@ -99,28 +102,34 @@ pub fn Population.of_floats(rows: [FloatRow]) -> Population fails Problem {
   }
 
   counted = rows.filter(row => row.weight > 0.0)
-  amounts = in_common_unit(counted.map(row => row.amount))
-  weights = in_common_unit(counted.map(row => row.weight))
-  Population.of_holders(List.filled_by(counted.size, at => Holder {
+  (amounts, amount_unit) = in_common_unit(counted.map(row => row.amount))
+  (weights, weight_unit) = in_common_unit(counted.map(row => row.weight))
+  holders = List.filled_by(counted.size, at => Holder {
     amount: amounts[at],
     weight: weights[at],
     group: counted[at].group,
-  }))
+  })
+
+  Population.of_holders(holders, Units { amount: amount_unit, weight: weight_unit })
 }
 
-// Multiplies finite numbers by one power of ten that makes them all whole. That loses nothing,
-// since no result of this package depends on the unit.
-fn in_common_unit(numbers: [F64]) -> List<Integer> {
+// Returns finite numbers as whole multiples of one power of ten, and that power.
+fn in_common_unit(numbers: [F64]) -> (List<Integer>, Fraction) {
   decimals = numbers.map(number => number.decimal_digits() else panic("the numbers are finite"))
-  lowest = decimals.map(((_, exponent)) => exponent).min() else return []
+  lowest = decimals.map(((_, exponent)) => exponent).min() else return ([], Fraction(1))
   var powers = Map<Int, Integer>()
-  decimals.map(((digits, exponent)) => {
-    power = powers.get_or_insert_by(exponent, () => Integer.from_int(10).pow(exponent - lowest))
+  multiples = decimals.map(((digits, exponent)) => {
+    power = powers.get_or_insert_by(exponent, () => power_of_ten(exponent - lowest))
     power.mul_int(digits)
   })
+
+  (multiples, Fraction.of_big(power_of_ten(max(lowest, 0)), power_of_ten(max(-lowest, 0))))
 }
 
-fn Population.of_holders(take holders: List<Holder>) -> Population fails Problem {
+fn power_of_ten(exponent: Size) -> Integer { Integer.from_int(10).pow(exponent) }
+
+fn Population.of_holders(take holders: List<Holder>, take units: Units) -> Population
+    fails Problem {
   require holders.all(holder => holder.weight.sign() > 0 and holder.amount.sign() >= 0)
 
   claim fails == (total_of(held_masses(old holders)) == 0)
@@ -135,8 +144,16 @@ fn Population.of_holders(take holders: List<Holder>) -> Population fails Problem
   proof curve.sums_of_blocks(blocks, held_masses(holders))
   lorenz = Curve.of_blocks(blocks) else fail :nothing_held
   proof curve.blocks_describe(lorenz, blocks, held_masses(holders))
-  Population { holders, curve: lorenz }
+  Population { holders, units, curve: lorenz }
 }
+
+// Returns the sum of the weights.
+pub fn Population.weight(self) -> Fraction { @units.weight_of(@curve.as_block()) }
+
+// Returns the sum of each amount times its weight.
+pub fn Population.total(self) -> Fraction { @units.total_of(@curve.as_block()) }
+
+pub fn Population.mean(self) -> Fraction { @units.mean_of(@curve.as_block()) }
 
 // Says how much of each index lies within the groups, and how much between them.
 pub fn Population.split(self) -> Split {

@@ -1,5 +1,5 @@
 import inequality { Curve, FloatRow, Fraction, Population }
-import ./model { Sample }
+import ./model { Exponent, Sample }
 
 fn curve_of(amounts: [F64]) -> Curve {
   Population.of_floats(amounts.map(amount => FloatRow { amount })).curve
@@ -7,8 +7,6 @@ fn curve_of(amounts: [F64]) -> Curve {
 
 expect curve_of([0.1, 0.2, 0.3]).gini() == Fraction(2, 9)
 expect curve_of([-0.0, 2.5e300]).gini() == Fraction(1, 2)
-
-type Exponent = Int where -300 <= it <= 300
 
 test "decimals give the same curve as their digits" (sample: Sample, a: Exponent, w: Exponent) {
   rows = sample.rows().map(row => FloatRow {

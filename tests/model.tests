@@ -2,7 +2,7 @@
 // on a plain list with one amount for each person, and call nothing of the package's but
 // `Fraction`.
 
-import inequality { Curve, Fraction, Point, Population, Row }
+import inequality { Curve, FloatRow, Fraction, Point, Population, Row }
 
 // With so few values, ties, zeros and curves that touch are common.
 pub type Amount = Int where 0 <= it <= 12
@@ -83,3 +83,33 @@ pub fn plain_log_deviation(amounts: [Int]) -> F64 {
 
 // The plain formulas round at every step, so they're only this good.
 pub fn is_close(a: F64, b: F64) -> Bool { a == b or (a - b).abs() <= 1e-12 }
+
+pub type Exponent = Int where -300 <= it <= 300
+
+// The sample's amounts times 10^amount, and its weights times 10^weight.
+pub fn Sample.float_rows(self, amount: Exponent, weight: Exponent) -> List<FloatRow> {
+  @rows().map(row => FloatRow {
+    amount: F64.from_decimal(row.amount, amount),
+    weight: F64.from_decimal(row.weight, weight),
+    group: row.group,
+  })
+}
+
+pub fn power_of_ten(exponent: Exponent) -> Fraction {
+  var power = Fraction(1)
+  for _ in 0..exponent.abs() { power = power.mul(Fraction(10)) }
+  if exponent < 0 { Fraction(1).div(power) } else { power }
+}
+
+// The rows that several tests work out by hand.
+pub fn tens() -> Population {
+  Population([40, 10, 30, 20].map(amount => Row { amount }) + [Row { amount: 1000, weight: 0 }])
+}
+
+pub fn decimals() -> Population {
+  Population.of_floats([
+    FloatRow { amount: 0.1, weight: 1.5 },
+    FloatRow { amount: 0.25, weight: 0.5 },
+    FloatRow { amount: 1200.0, weight: 0.5 },
+  ])
+}
