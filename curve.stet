@@ -28,6 +28,9 @@ internal data Block { weight: Integer, total: Integer }
 // The weight of everyone up to some place in the order, and what they hold together.
 internal data Corner { weight: Integer, total: Integer }
 
+// Everyone who has one amount: their weight, and the weight of those who have less.
+internal data Tier { amount: Integer, weight: Integer, below: Integer }
+
 // A point of a curve: the bottom `holders` of the population have `share` of the total.
 pub data Point { holders: Fraction, share: Fraction }
 
@@ -175,6 +178,16 @@ pub fn Curve.bottom_share(self, holders: Fraction) -> Fraction {
   share = Fraction.of_big(held, sliced.mul(end.total))
   prove @has_share_on(at, holders.top(), holders.bottom(), share.top(), share.bottom())
   share
+}
+
+// Returns the lowest tier that reaches the bottom `holders` of the population.
+internal fn Curve.tier_at(self, holders: Fraction) -> Tier {
+  require holders.is_share()
+
+  at = @segment_at(holders.numerator.mul(@end().weight), holders.denominator)
+  block = @corners[at + 1].since(@corners[at])
+  division = block.total.div_rem_floor(block.weight) else panic("a curve always moves right")
+  Tier { amount: division.quotient, weight: block.weight, below: @corners[at].weight }
 }
 
 // Returns the first corner whose segment reaches the weight `cut / slices`.

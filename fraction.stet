@@ -182,6 +182,10 @@ pub fn Fraction.div(self, other: Fraction) -> Fraction {
   Fraction.of_big(@numerator.mul(other.denominator), @denominator.mul(other.numerator))
 }
 
+internal fn Fraction.checked_div(self, other: Fraction) -> Fraction? {
+  if other.numerator.is_zero() { none } else { @div(other) }
+}
+
 // Returns -1, 0 or 1, as this fraction is less than, equal to or greater than the other.
 pub fn Fraction.compare(self, other: Fraction) -> Int {
   claim result == (@top() * other.bottom() - other.top() * @bottom()).sign()

@@ -155,6 +155,21 @@ pub fn Population.total(self) -> Fraction { @units.total_of(@curve.as_block()) }
 
 pub fn Population.mean(self) -> Fraction { @units.mean_of(@curve.as_block()) }
 
+// Returns the least amount that anyone has, such that those with that much or less have at least
+// `p` of the weight. Nothing is interpolated.
+pub fn Population.percentile(self, p: Fraction) -> Fraction {
+  require p.is_share()
+
+  @units.amount_of(@curve.tier_at(p).amount)
+}
+
+// Returns the percentile at `p` divided by that at `q`, or none if that's 0.
+pub fn Population.percentile_ratio(self, p: Fraction, q: Fraction) -> Fraction? {
+  require p.is_share(), q.is_share()
+
+  @percentile(p).checked_div(@percentile(q))
+}
+
 // Says how much of each index lies within the groups, and how much between them.
 pub fn Population.split(self) -> Split {
   claim is_split_of(result, @masses())

@@ -7,6 +7,8 @@ import ./fraction { Fraction }
 // What an amount of 1 and a weight of 1 stand for. Both are 1 unless the rows were floats.
 internal data Units { amount: Fraction, weight: Fraction }
 
+internal fn Units.amount_of(self, amount: Integer) -> Fraction { scaled(amount, @amount) }
+
 internal fn Units.weight_of(self, sum: Block) -> Fraction { scaled(sum.weight, @weight) }
 
 internal fn Units.total_of(self, sum: Block) -> Fraction {

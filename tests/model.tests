@@ -62,6 +62,12 @@ pub fn gaps_between(a: [Int], b: [Int]) -> List<Int> {
   gaps
 }
 
+// Returns the least amount such that those with that much or less are at least n / d of the people.
+pub fn plain_percentile(amounts: [Int], n: Int, d: Int) -> Int {
+  enough = amounts.filter(amount => amounts.count(other => other <= amount) * d >= n * amounts.size)
+  enough.min() else panic("the highest amount is always enough")
+}
+
 pub fn mean(amounts: [Int]) -> F64 { F64(amounts.sum()) / F64(amounts.size) }
 
 pub fn plain_theil(amounts: [Int]) -> F64 {
