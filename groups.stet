@@ -9,16 +9,37 @@ import ./textbook {
   Mass, Sums, all_gaps, all_have_weight, are_valid, by_label, gaps_between, gaps_within, in_group,
   is_rising, mean_gaps, sums_of, total_of, weight_of,
 }
+import ./units { Units }
 
 // The holders who have one label.
-pub data Group {
-  label: Text,
+pub type Group {
+  pub label: Text,
   // Their share of the population.
-  holders: Fraction,
+  pub holders: Fraction,
   // Their share of the total.
-  share: Fraction,
+  pub share: Fraction,
   // The group's own curve, or none if it holds nothing.
-  curve: Curve?,
+  pub readonly curve: Curve?,
+  sum: Block,
+  units: Units,
+}
+
+// These five are the same as a population's, for the group's own rows.
+pub fn Group.weight(self) -> Fraction { @units.weight_of(@sum) }
+pub fn Group.total(self) -> Fraction { @units.total_of(@sum) }
+pub fn Group.mean(self) -> Fraction { @units.mean_of(@sum) }
+
+pub fn Group.percentile(self, p: Fraction) -> Fraction {
+  require p.is_share()
+
+  lorenz = @curve else return Fraction(0)
+  @units.amount_of(lorenz.tier_at(p).amount)
+}
+
+pub fn Group.percentile_ratio(self, p: Fraction, q: Fraction) -> Fraction? {
+  require p.is_share(), q.is_share()
+
+  @percentile(p).checked_div(@percentile(q))
 }
 
 // The three parts add up to exactly the population's Gini index.
@@ -54,6 +75,7 @@ pub data Split {
 internal fn split(
   whole: Curve,
   members: Map<Text, List<Block>>,
+  units: Units,
   masses: ProofOnly<[Mass]>,
 ) -> Split {
   proved require describes(whole, masses),
@@ -81,6 +103,8 @@ internal fn split(
       holders: Fraction.of_big(sum.weight, end.weight),
       share: Fraction.of_big(sum.total, end.total),
       curve: Curve.of_blocks(blocks),
+      sum,
+      units,
     }
 
     proof blocks_make_a_group(group, blocks, masses)

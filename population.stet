@@ -185,7 +185,7 @@ pub fn Population.split(self) -> Split {
     proof groups.one_more_member(before, members, @masses()[..at], holder.mass(), added)
   }
 
-  groups.split(@curve, members, proof_only(@masses()))
+  groups.split(@curve, members, @units, proof_only(@masses()))
 }
 
 fn Holder.block(self) -> Block { Block { weight: @weight, total: @amount.mul(@weight) } }

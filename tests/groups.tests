@@ -1,6 +1,7 @@
-import inequality { FloatRow, Fraction, Population, Row, Split }
+import inequality { FloatRow, Fraction, Group, Population, Row, Split }
 import ./model {
-  Label, Sample, all_gaps, is_close, mean, people, plain_log_deviation, plain_points, plain_theil,
+  Exponent, Label, Sample, all_gaps, idle_and_busy, is_close, mean, north_and_south, people,
+  plain_log_deviation, plain_percentile, plain_points, plain_theil, power_of_ten,
 }
 
 fn split_of(a: [Int], b: [Int]) -> Split {
@@ -100,5 +101,48 @@ test "the Theil parts follow their definitions, and add up" (sample: Sample) {
     expect is_close(parts.within, deviation_within)
     expect is_close(parts.within + parts.between, plain_log_deviation(all))
     expect parts.within >= 0.0 and parts.between >= 0.0
+  }
+}
+
+fn amounts_of(group: Group) -> Text {
+  median = group.percentile(Fraction(1, 2))
+  "{group.label}: {group.weight()} have {group.total()}, mean {group.mean()}, median {median}"
+}
+
+test "a group gives the amounts of its own rows" {
+  population = north_and_south()
+  expect population.percentile_ratio(Fraction(9, 10), Fraction(1, 10)) is none
+  expect amounts_of(population.split().groups[0]) == "north: 3 have 100, mean 100/3, median 50"
+}
+
+test "so does a group that holds nothing" {
+  idle = idle_and_busy().split().groups[1]
+  expect amounts_of(idle) == "idle: 3 have 0, mean 0, median 0"
+  expect idle.percentile_ratio(Fraction(9, 10), Fraction(1, 10)) is none
+}
+
+test "a group's amounts follow their definitions, in its rows' units" (
+  sample: Sample,
+  a: Exponent,
+  w: Exponent,
+  p: u8,
+  q: u8,
+) {
+  (population, amount_unit, weight_unit) = each(
+    (Population(sample.rows()), Fraction(1), Fraction(1)),
+    (Population.of_floats(sample.float_rows(a, w)), power_of_ten(a), power_of_ten(w)),
+  )
+
+  for group in population.split().groups {
+    amounts = people(sample.rows().filter(row => row.group == group.label))
+    expect group.weight() == Fraction(amounts.size).mul(weight_unit)
+    expect group.total() == Fraction(amounts.sum()).mul(amount_unit).mul(weight_unit)
+    expect group.mean() == Fraction(amounts.sum(), amounts.size).mul(amount_unit)
+
+    top = plain_percentile(amounts, p, 255)
+    bottom = plain_percentile(amounts, q, 255)
+    ratio: Fraction? = if bottom == 0 { none } else { Fraction(top, bottom) }
+    expect group.percentile(Fraction(p, 255)) == Fraction(top).mul(amount_unit)
+    expect group.percentile_ratio(Fraction(p, 255), Fraction(q, 255)) == ratio
   }
 }

@@ -119,3 +119,15 @@ pub fn decimals() -> Population {
     FloatRow { amount: 1200.0, weight: 0.5 },
   ])
 }
+
+pub fn north_and_south() -> Population {
+  Population([
+    Row { amount: 0, group: "north" },
+    Row { amount: 50, weight: 2, group: "north" },
+    Row { amount: 50, group: "south" },
+  ])
+}
+
+pub fn idle_and_busy() -> Population {
+  Population([Row { amount: 0, weight: 3, group: "idle" }, Row { amount: 8, group: "busy" }])
+}
