@@ -20,6 +20,7 @@ pub type Split = groups.Split
 pub type Group = groups.Group
 pub type GiniParts = groups.GiniParts
 pub type TheilParts = groups.TheilParts
+pub type Band = population.Band
 pub type Bracket = brackets.Bracket
 pub type Brackets = brackets.Brackets
 pub type Bounds = brackets.Bounds

@@ -1,10 +1,12 @@
 // Populations whose amounts are all known.
 
+part bands
+
 import big { Integer }
-import ./curve { Block, Curve, are_blocks_of, describes }
+import ./curve { Block, Curve, Tier, are_blocks_of, describes }
 import ./fraction { Fraction }
 import ./groups { Split, is_split_of }
-import ./problem { Problem }
+import ./problem { Problem, max_equal_bands }
 import ./textbook {
   Mass, all_have_weight, are_kept_from, are_valid, has_weight, in_group, is_rising, total_of,
 }

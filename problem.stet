@@ -1,4 +1,7 @@
-// Why some data was refused. A number is a position in the caller's list, counted from 0.
+internal const max_equal_bands = 100_000
+
+// Why some data or a request was refused. A number is a position in the caller's list, counted
+// from 0.
 pub type Problem =
   | no_holders
   | nothing_held
@@ -6,6 +9,8 @@ pub type Problem =
   | not_finite(Int)
   | impossible_bracket(Int)
   | out_of_order(Int)
+  | bad_cut(Int)
+  | bad_band_count
 
 pub Problem is Shown {
   fn text(self) -> Text {
@@ -17,6 +22,8 @@ pub Problem is Shown {
       :impossible_bracket(at) =>
         "no amounts fit the count, total and edges of the bracket at index {at}"
       :out_of_order(at) => "the bracket at index {at} is below an earlier one, or overlaps it"
+      :bad_cut(at) => "the cut at index {at} has to be above the one before, above 0 and below 1"
+      :bad_band_count => "the number of bands has to be from 1 to {max_equal_bands.with_commas()}"
     }
   }
 }

@@ -11,6 +11,8 @@ test text {
   :not_finite(4)         => "the item at index 4 has an infinity or a NaN"
   :impossible_bracket(5) => "no amounts fit the count, total and edges of the bracket at index 5"
   :out_of_order(6)       => "the bracket at index 6 is below an earlier one, or overlaps it"
+  :bad_cut(7)            => "the cut at index 7 has to be above the one before, above 0 and below 1"
+  :bad_band_count        => "the number of bands has to be from 1 to 100,000"
 }
 
 test "a row whose weight is 0 is still checked" {

@@ -1,0 +1,110 @@
+import inequality { Band, Fraction, Population, Row }
+import ./model {
+  Exponent, Sample, decimals, idle_and_busy, north_and_south, people, power_of_ten, tens,
+}
+
+fn describe(band: Band) -> Text {
+  "{band.from} to {band.to}: {band.lowest} to {band.highest}, mean {band.mean}, share {band.share}"
+}
+
+test "a cut may fall inside a row" {
+  expect tens().bands([Fraction(1, 2), Fraction(9, 10)]).map(describe) == [
+    "0 to 1/2: 10 to 20, mean 15, share 3/10",
+    "1/2 to 9/10: 30 to 40, mean 135/4, share 27/50",
+    "9/10 to 1: 40 to 40, mean 40, share 4/25",
+  ]
+
+  expect north_and_south().equal_bands(2).map(describe)
+    == ["0 to 1/2: 0 to 50, mean 25, share 1/3", "1/2 to 1: 50 to 50, mean 50, share 2/3"]
+}
+
+test "a band may hold nothing" {
+  expect idle_and_busy().bands([Fraction(3, 4)]).map(describe)
+    == ["0 to 3/4: 0 to 0, mean 0, share 0", "3/4 to 1: 8 to 8, mean 8, share 1"]
+}
+
+test "no cuts give one band" {
+  expect decimals().bands([]).map(describe) == ["0 to 1: 1/10 to 1200, mean 24011/100, share 1"]
+  expect decimals().equal_bands(1) == decimals().bands([])
+}
+
+test "the first bad cut is named" {
+  half = Fraction(1, 2)
+  expect tens().bands([half, half]) fails :bad_cut(1)
+  expect tens().bands([Fraction(0), half]) fails :bad_cut(0)
+  expect tens().bands([Fraction(1, 4), Fraction(3, 4), Fraction(1)]) fails :bad_cut(2)
+  expect tens().bands([Fraction(-1, 2)]) fails :bad_cut(0)
+  expect tens().bands([Fraction(3, 2), half]) fails :bad_cut(0)
+  expect tens().bands([half, Fraction(1, 4), Fraction(2)]) fails :bad_cut(1)
+}
+
+test "there can't be fewer than 1 equal band, or more than 100,000" {
+  count = each(Int.min_value(), -1, 0, 100_001, Int.max_value())
+  expect tens().equal_bands(count) fails :bad_band_count
+}
+
+// The model cuts at twelfths of the weight, so each band has a whole number of twelfths of people.
+type Twelfth = Int where 1 <= it <= 11
+
+fn rising(cuts: [Twelfth]) -> List<Int> { Set.of(cuts.map(cut => Int(cut))).keys().sorted() }
+fn as_shares(cuts: [Twelfth]) -> List<Fraction> { rising(cuts).map(cut => Fraction(cut, 12)) }
+
+// Lines up twelve slices of each person, and takes those between two cuts.
+fn plain_band(rows: [Row], from: Int, to: Int) -> Band {
+  amounts = people(rows)
+  slices = amounts.flat_map(amount => List.filled(12, amount))
+  inside = slices[from * amounts.size..to * amounts.size]
+  Band {
+    from: Fraction(from, 12),
+    to: Fraction(to, 12),
+    lowest: Fraction(inside[0]),
+    highest: Fraction(inside[inside.size - 1]),
+    mean: Fraction(inside.sum(), inside.size),
+    share: Fraction(inside.sum(), slices.sum()),
+  }
+}
+
+fn plain_bands(rows: [Row], cuts: [Int]) -> List<Band> {
+  ends = [0] + cuts + [12]
+  List.filled_by(ends.size - 1, at => plain_band(rows, ends[at], ends[at + 1]))
+}
+
+test "bands follow their definition" (sample: Sample, cuts: List<Twelfth>) {
+  expect Population(sample.rows()).bands(as_shares(cuts))
+    == plain_bands(sample.rows(), rising(cuts))
+}
+
+test "so do equal bands" (sample: Sample) {
+  for count in [1, 2, 3, 4, 6, 12] {
+    cuts = List.filled_by(count - 1, at => (at + 1) * 12 / count)
+    expect Population(sample.rows()).equal_bands(count) == plain_bands(sample.rows(), cuts)
+  }
+}
+
+fn times(band: Band, factor: Fraction) -> Band {
+  Band {
+    ..band,
+    lowest: band.lowest.mul(factor),
+    highest: band.highest.mul(factor),
+    mean: band.mean.mul(factor),
+  }
+}
+
+type Count = Int where 1 <= it <= 30
+type Factor = Int where 1 <= it <= 1 << 59
+
+test "multiplying all amounts multiplies a band's, and changes nothing else" (
+  sample: Sample,
+  count: Count,
+  factor: Factor,
+  a: Exponent,
+  w: Exponent,
+) {
+  bands = Population(sample.rows()).equal_bands(count)
+  scaled = Population(sample.rows().map(row => Row { ..row, amount: row.amount * factor }))
+  expect scaled.equal_bands(count) == bands.map(band => times(band, Fraction(factor)))
+
+  unit = power_of_ten(a)
+  floats = Population.of_floats(sample.float_rows(a, w))
+  expect floats.equal_bands(count) == bands.map(band => times(band, unit))
+}
