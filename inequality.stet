@@ -21,6 +21,7 @@ pub type Group = groups.Group
 pub type GiniParts = groups.GiniParts
 pub type TheilParts = groups.TheilParts
 pub type Band = population.Band
+pub type GroupShare = population.GroupShare
 pub type Bracket = brackets.Bracket
 pub type Brackets = brackets.Brackets
 pub type Bounds = brackets.Bounds

@@ -1,6 +1,7 @@
-import inequality { Band, Fraction, Population, Row }
+import inequality { Band, Fraction, GroupShare, Population, Row }
+import random
 import ./model {
-  Exponent, Sample, decimals, idle_and_busy, north_and_south, people, power_of_ten, tens,
+  Exponent, Label, Sample, decimals, idle_and_busy, north_and_south, people, power_of_ten, tens,
 }
 
 fn describe(band: Band) -> Text {
@@ -21,6 +22,28 @@ test "a cut may fall inside a row" {
 test "a band may hold nothing" {
   expect idle_and_busy().bands([Fraction(3, 4)]).map(describe)
     == ["0 to 3/4: 0 to 0, mean 0, share 0", "3/4 to 1: 8 to 8, mean 8, share 1"]
+}
+
+fn makeup(band: Band) -> Text {
+  band.makeup.map(part => "{part.share} '{part.label}'").join(", ")
+}
+
+expect tens().bands([Fraction(1, 2), Fraction(9, 10)]).map(makeup) == ["1 ''", "1 ''", "1 ''"]
+
+test "a cut among equal amounts divides each group in the same proportion" {
+  expect north_and_south().equal_bands(2).map(makeup)
+    == ["5/6 'north', 1/6 'south'", "2/3 'north', 1/3 'south'"]
+}
+
+test "a group with no weight in a band isn't listed there" {
+  expect idle_and_busy().bands([Fraction(3, 4)]).map(makeup) == ["1 'idle'", "1 'busy'"]
+}
+
+test "a makeup is in a split's order" {
+  labels: List<Text> = ["z\u{e9}", "north", "", "North", "ze\u{301}", "north "]
+  population = Population(List.filled_by(labels.size, at => Row { amount: at, group: labels[at] }))
+  expect population.bands([])[0].makeup.map(part => part.label)
+    == population.split().groups.map(group => group.label)
 }
 
 test "no cuts give one band" {
@@ -49,6 +72,24 @@ type Twelfth = Int where 1 <= it <= 11
 fn rising(cuts: [Twelfth]) -> List<Int> { Set.of(cuts.map(cut => Int(cut))).keys().sorted() }
 fn as_shares(cuts: [Twelfth]) -> List<Fraction> { rising(cuts).map(cut => Fraction(cut, 12)) }
 
+// Each slice belongs to the groups as the weight of all who have its amount does.
+fn plain_makeup(rows: [Row], slices: [Int]) -> List<GroupShare> {
+  var parts = List<GroupShare>()
+  for label in Label.all {
+    var share = Fraction(0)
+    for amount in Set.of(slices) {
+      tied = rows.filter(row => row.amount == amount)
+      own = tied.filter(row => row.group == label.name)
+      inside = Fraction(slices.count(slice => slice == amount), slices.size)
+      share = share.add(inside.mul(Fraction(people(own).size, people(tied).size)))
+    }
+
+    if share != Fraction(0) { parts.push(GroupShare { label: label.name, share }) }
+  }
+
+  parts
+}
+
 // Lines up twelve slices of each person, and takes those between two cuts.
 fn plain_band(rows: [Row], from: Int, to: Int) -> Band {
   amounts = people(rows)
@@ -61,6 +102,7 @@ fn plain_band(rows: [Row], from: Int, to: Int) -> Band {
     highest: Fraction(inside[inside.size - 1]),
     mean: Fraction(inside.sum(), inside.size),
     share: Fraction(inside.sum(), slices.sum()),
+    makeup: plain_makeup(rows, inside),
   }
 }
 
@@ -107,4 +149,25 @@ test "multiplying all amounts multiplies a band's, and changes nothing else" (
   unit = power_of_ten(a)
   floats = Population.of_floats(sample.float_rows(a, w))
   expect floats.equal_bands(count) == bands.map(band => times(band, unit))
+}
+
+test "bands add up exactly" (sample: Sample, count: Count) {
+  population = Population(sample.rows())
+  var shares = Fraction(0), holders = Map<Text, Fraction>()
+  for band in population.equal_bands(count) {
+    shares = shares.add(band.share)
+    for part in band.makeup {
+      edit sum = holders.get_or_insert(part.label, Fraction(0))
+      sum = sum.add(part.share.mul(band.to.sub(band.from)))
+    }
+  }
+
+  expect shares == Fraction(1)
+  expect holders == Map.of(population.split().groups, group => (group.label, group.holders))
+}
+
+test "the order of the rows never changes a band" (sample: Sample, count: Count, seed: u64) {
+  var rows = sample.rows(), rng = random.new(seed)
+  rng.shuffle(edit rows)
+  expect Population(rows).equal_bands(count) == Population(sample.rows()).equal_bands(count)
 }
