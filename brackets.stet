@@ -1,9 +1,9 @@
 // Bounds for a population of which only each bracket's count and total are known.
 //
 // Inequality is least if everyone in a bracket has its mean, and greatest if everyone is at one of
-// its two edges. Every bound here comes from one of those two cases.
+// its two edges. Every bound on an index or a share comes from one of those two cases.
 
-part filling, proofs/equal, proofs/least, proofs/limits, proofs/unequal
+part filling, percentiles, proofs/equal, proofs/least, proofs/limits, proofs/unequal
 
 import big { Integer }
 import math
@@ -35,6 +35,10 @@ data Extremes { poor: Part, rich: Part, pair: ProofOnly<Pair> }
 pub type Brackets {
   // The curve if everyone had their bracket's mean. The true curve is nowhere above it.
   pub readonly most_equal: Curve,
+  listed: List<Bracket>,
+  // The least and the most that a holder can have, in each of the brackets that were listed.
+  floors: List<Fraction>,
+  ceilings: List<Fraction?>,
   extremes: List<Extremes>,
   blocks: ProofOnly<List<Block>>,
 }
@@ -79,7 +83,7 @@ pub fn Brackets.new(brackets: [Bracket]) -> Brackets fails Problem {
   }
 
   proof extremes_are_complete(extremes, blocks, brackets, whole)
-  Brackets { most_equal, extremes, blocks: proof_only(blocks) }
+  Brackets { most_equal, listed: brackets, floors, ceilings, extremes, blocks: proof_only(blocks) }
 }
 
 // Fails if no data could fit the bracket, since any bounds would then be made up.
@@ -190,6 +194,12 @@ fn Part.of(count: Fraction, total: Fraction, whole: Block) -> Part {
     holders: count.div(Fraction.whole(whole.weight)),
     share: total.div(Fraction.whole(whole.total)),
   }
+}
+
+// Returns the mean amount, which a table gives exactly.
+pub fn Brackets.mean(self) -> Fraction {
+  whole = @most_equal.as_block()
+  Fraction.of_big(whole.total, whole.weight)
 }
 
 // Returns bounds on the Gini index. These are Gastwirth's, and if all the edges between brackets

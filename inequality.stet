@@ -26,5 +26,6 @@ pub type Bracket = brackets.Bracket
 pub type Brackets = brackets.Brackets
 pub type Bounds = brackets.Bounds
 pub type TheilBounds = brackets.TheilBounds
+pub type PercentileBounds = brackets.PercentileBounds
 pub type Fraction = fraction.Fraction
 pub type Problem = problem.Problem

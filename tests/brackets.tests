@@ -1,7 +1,7 @@
 import inequality { Bounds, Bracket, Brackets, Fraction, Population, TheilBounds }
 import ./model {
   Amount, Sample, Weight, all_gaps, held_by_slices, is_close, people, plain_log_deviation,
-  plain_points, plain_theil,
+  plain_percentile, plain_points, plain_theil,
 }
 
 fn gini(brackets: [Bracket]) -> Text {
@@ -84,6 +84,24 @@ test "the true Gini index is within the bounds" (sample: Sample, edges: List<Edg
   brackets = tabulate(amounts, edges)
   expect is_within(Fraction(all_gaps(amounts), 2 * amounts.size * amounts.sum()), brackets.gini())
   expect brackets.most_equal.rank(sample.curve()) is :same | :more_equal
+}
+
+test "the mean is exact, and the true percentiles are within the bounds" (
+  sample: Sample,
+  edges: List<Edge>,
+  cut: u16,
+) {
+  amounts = people(sample.rows())
+  brackets = tabulate(amounts, edges)
+  expect brackets.mean() == Fraction(amounts.sum(), amounts.size)
+
+  all = 3 * amounts.size
+  for taken in [0, Int(cut) % all, all / 2, all - 1, all] {
+    amount = Fraction(plain_percentile(amounts, taken, all))
+    bounds = brackets.percentile(Fraction(taken, all))
+    expect bounds.low.compare(amount) <= 0
+    if bounds.high is some(high) { expect amount.compare(high) <= 0 }
+  }
 }
 
 // Brackets from 0 to 3, 3 to 6 and so on, with some people at each edge, and those people.
@@ -263,6 +281,8 @@ test "counts and totals of any size give bounds that are in order" (pairs: List<
   listed[listed.size - 1].high = most
   brackets = Brackets(listed)
   expect is_within(brackets.most_equal.gini(), brackets.gini())
+  third = brackets.percentile(Fraction(1, 3))
+  expect third.high is some(high) and third.low.compare(high) <= 0
   expect is_within(
     brackets.most_equal.top_share(Fraction(1, 3)),
     brackets.top_share(Fraction(1, 3)),
