@@ -78,7 +78,7 @@ fn Population.boundary(self, holders: Fraction, previous: read Boundary?) -> Bou
     tied: if previous is some(last) and last.start == start {
       last.tied
     } else {
-      tally(@holders[start..end])
+      tally(@holders[start..end], Tally())
     },
     taken: Fraction.of_big(inside, tier.weight.mul(slices)),
     tier,
@@ -102,7 +102,13 @@ fn Population.band(self, from: Boundary, to: Boundary) -> Band {
 
 // Only the groups near the band are looked at, since there may be very many groups and bands.
 fn Population.makeup(self, from: Boundary, to: Boundary) -> List<GroupShare> {
-  passed = tally(@holders[from.start..to.start])
+  // This is the tally of `from.start..to.start`, without going over the first tier again.
+  passed = if from.start == to.start {
+    Tally()
+  } else {
+    tally(@holders[from.end..to.start], from.tied)
+  }
+
   var labels = (passed.keys() + to.tied.keys()).sorted()
   labels.dedup()
 
@@ -141,8 +147,8 @@ fn weight_between(
   under_to.mul(from.taken.denominator).sub(under_from.mul(to.taken.denominator))
 }
 
-fn tally(holders: [Holder]) -> Tally {
-  var weights = Tally()
+// Adds the holders' weights to those in `weights`.
+fn tally(holders: [Holder], take weights: Tally) -> Tally {
   for holder in holders {
     edit weight = weights.get_or_insert(holder.group, Integer.from_int(0))
     weight = weight.add(holder.weight)

@@ -28,6 +28,12 @@ fn time_rows(count: Int) {
   _ = timed("points", () => curve.points())
   _ = timed("1,000 shares", () => List.filled_by(1000, at => curve.top_share(Fraction(at, 1000))))
   _ = timed("split among 50 groups", () => population.split())
+  _ = timed(
+    "1,000 percentiles",
+    () => List.filled_by(1000, at => population.percentile(Fraction(at, 1000))),
+  )
+  _ = timed("100 bands", () => population.equal_bands(100))
+  _ = timed("100,000 bands", () => population.equal_bands(100_000))
 
   other = Population(random_rows(count, 2, count / 10))
   _ = timed("split into groups of 10", () => other.split())
@@ -60,6 +66,7 @@ fn time_brackets(count: Int) {
   _ = timed("  gini", () => brackets.gini())
   _ = timed("  theil", () => brackets.theil())
   _ = timed("  top share", () => brackets.top_share(Fraction(1, 100)))
+  _ = timed("  percentile", () => brackets.percentile(Fraction(99, 100)))
 }
 
 fn main() -> u8 {
