@@ -1,5 +1,5 @@
 # inequality
-A Stet package that measures how unevenly something is spread, such as income, traffic or storage. It builds the Lorenz curve of weighted data, gives its Gini and Theil indexes, splits them among groups, and says whether two populations can be ranked. If you only have counts and totals by bracket, it gives bounds.
+A Stet package that measures how unevenly something is spread, such as income, traffic or storage. It builds the Lorenz curve of weighted data, gives its Gini and Theil indexes, splits them among groups, and says whether two populations can be ranked. It also gives the amounts behind the shares: means, percentiles and bands such as tenths. If you only have counts and totals by bracket, it gives bounds.
 
 Add it to a project with `stet add PATH_TO_THIS_FOLDER local/inequality`, and then:
 
@@ -17,6 +17,15 @@ fn main() {
   Console.print("{town.curve.bottom_share(Fraction(1, 2))}")  // 1/3
   Console.print("{town.split().gini.between}")  // 1/12
 
+  Console.print("{town.mean()}")  // 75/2
+  Console.print("{town.percentile(Fraction(1, 2))}")  // 50
+  Console.print("{town.split().groups[0].mean()}")  // 100/3, for north
+  for band in town.equal_bands(2) {
+    first = band.makeup[0]
+    // 0 to 50, 5/6 north, and then 50 to 50, 2/3 north
+    Console.print("{band.lowest} to {band.highest}, {first.share} {first.label}")
+  }
+
   other = Population.of_amounts([1, 1, 1, 7])
   match town.curve.rank(other.curve) {
     :more_equal => Console.print("the town is more equal")
@@ -25,12 +34,14 @@ fn main() {
     :crossing(at) => Console.print("they cross at {at[0].from.holders}")  // they cross at 5/14
   }
 
-  bounds = Brackets([
+  county = Brackets([
     Bracket { count: 2, total: 10, high: 10 },
     Bracket { count: 2, total: 40, high: 30 },
-  ]).gini()
+  ])
 
+  bounds = county.gini()
   Console.print("{bounds.low} to {bounds.high}")  // 3/10 to 9/20
+  Console.print("{county.percentile(Fraction(1, 2)).low}")  // the median is at least 5
 }
 ```
 demo/main.stet is a longer program to start from.
@@ -41,6 +52,11 @@ demo/main.stet is a longer program to start from.
 | `Population(rows)` | A population, from `Row { amount, weight, group }` in any order. The weight and the group are optional. |
 | `Population.of_amounts(amounts)` | The same, from one amount for each holder. |
 | `Population.of_floats(rows)` | The same, from `FloatRow`s. Each float counts as the decimal that it prints as, so 0.1 is exactly a tenth. |
+| `population.weight()`, `total()`, `mean()` | Its total weight, its total amount and its mean. |
+| `population.percentile(p)` | The least amount that anyone has, such that those with that much or less have at least `p` of the weight. That's the lowest amount at 0, the median at 1/2 and the highest at 1. |
+| `population.percentile_ratio(p, q)` | The percentile at `p` divided by that at `q`, or none if that's 0. P90/P10 is `percentile_ratio(Fraction(9, 10), Fraction(1, 10))`. |
+| `population.bands(cuts)` | The `Band`s between these shares of the weight, such as 1/2, 9/10 and 99/100, the poorest first. No cuts give one band. |
+| `population.equal_bands(n)` | The same, for `n` bands of equal weight. `n` can be from 1 to 100,000. |
 | `population.curve` | Its Lorenz curve. |
 | `curve.points()` | The points where the curve bends, from (0, 0) to (1, 1). |
 | `curve.bottom_share(p)`, `top_share(p)` | The share that's held by the bottom or top `p` of the population. `p` has to be from 0 to 1, which `p.is_share()` tests. |
@@ -48,17 +64,24 @@ demo/main.stet is a longer program to start from.
 | `curve.theil()`, `mean_log_deviation()` | Theil's T and L indexes, as floats, in natural logarithms. L is none if anyone holds nothing. |
 | `curve.rank(other)` | `:more_equal` if the curve is nowhere lower and somewhere higher, or `:less_equal`, `:same`, or `:crossing` with each place where they change sides. |
 | `population.split()` | Each group's shares and curve, and how much of each index lies within and between groups. Gini has a third part, for groups whose amounts overlap. |
+| `group.weight()`, `total()`, `mean()`, `percentile(p)`, `percentile_ratio(p, q)` | The same as a population's, for the rows of one of a split's `groups`, even if it holds nothing. |
 | `Brackets(brackets)` | A table, from `Bracket { count, total, low, high }`, the lowest first. The edges are optional. |
 | `brackets.gini()`, `theil()`, `mean_log_deviation()`, `bottom_share(p)`, `top_share(p)` | A `low` and a `high` bound. |
+| `brackets.mean()` | The exact mean. |
+| `brackets.percentile(p)` | The tightest `low` and `high` bounds that hold for all data that fits. `high` is none if the percentile could be any size. Data may only come ever nearer to a bound. |
 | `brackets.most_equal` | The curve if everyone had their bracket's mean. The true curve is nowhere above it. |
 
-Shares, crossing points and Gini indexes are exact `Fraction`s of any size. A fraction prints as `4/15`, and has `to_float`, `compare`, `add`, `sub`, `mul` and `div`. Dividing by 0 panics, as does asking for a share of a `p` that isn't from 0 to 1.
+Amounts, weights, shares, crossing points and Gini indexes are exact `Fraction`s of any size. Amounts and weights are in your own units. A fraction prints as `4/15`, and has `to_float`, `compare`, `add`, `sub`, `mul` and `div`. Dividing by 0 panics, as does asking for a share or a percentile at a `p` that isn't from 0 to 1.
+
+**Tools that interpolate give another median.** A percentile here is always an amount that someone has. The median of 10, 20, 30 and 40 is 20, where a spreadsheet, R or NumPy gives 25 by default. Other percentiles differ in the same way.
 
 Nothing is rounded in a ranking, so rounding that's already in your floats counts. The amounts 1, 3 and 4 cross the same amounts multiplied by 1.1, since `3.0 * 1.1` is 3.3000000000000003. Round computed amounts first, or give whole numbers.
 
 The constructors fail with a `Problem` for a negative or non-finite number, for data in which nothing is held, and for brackets that overlap, are out of order or have a mean outside their edges.
 
-**Brackets.** Give the edges if you have them, since the bounds are then tighter. A missing edge is taken from the nearest edge or mean of a bracket on that side, or is 0 at the bottom. Counts may be in any unit, such as thousands or percent, so the bounds don't assume whole people. But if you give edges, `total / count` has to be the bracket's mean in their unit, so counts in thousands need totals in thousands. A mismatch is only refused if it puts a mean on the wrong side of an edge. A Theil index's `high` is none if the index could be any size: for T when the top is open, and for L when someone could hold nothing. If your counts are whole people, the top bracket's total is a safe `high` for it.
+**Bands.** A band has `from` and `to`, the shares of the weight where it begins and ends; the `lowest` and `highest` amount that has any weight in it; its `mean`; its `share` of the total; and its `makeup`. That lists each group that has any weight in it, in a split's order, with its `label` and its `share` of the band's weight. A cut may divide a row, so there can be more bands than rows. Among holders who have the same amount, it divides each group in the same proportion. Each cut has to be above the one before, above 0 and below 1, or the call fails with `:bad_cut` and the index of the first that isn't. A bad `n` fails with `:bad_band_count`.
+
+**Brackets.** Give the edges if you have them, since the bounds are then tighter. A missing edge is taken from the nearest edge or mean of a bracket on that side, or is 0 at the bottom. Counts may be in any unit, such as thousands or percent, so the bounds don't assume whole people. But if you give edges, or ask for the mean or a percentile, `total / count` has to be the bracket's mean in the amounts' unit, so counts in thousands need totals in thousands. A mismatch is only refused if it puts a mean on the wrong side of an edge. A Theil index's `high` is none if the index could be any size: for T when the top is open, and for L when someone could hold nothing. If your counts are whole people, the top bracket's total is a safe `high` for it.
 
 ## What's proved
 These hold for every call that returns. That no call panics or runs forever isn't proved. The laws are in proved.stet and on the functions. The definitions that they use are in textbook.stet, meaning.stet, filling.stet and at the end of groups.stet.
@@ -96,5 +119,7 @@ The tests compare these with the textbook definitions on generated data, and try
 
 ## Speed
 With a million different amounts, building a population takes about 1.5 s, an index or a ranking under 1 s, and a split 3 to 4 s. bench/main.stet measures these.
+
+A hundred bands take about a fifth of a split's time, a hundred thousand about as long as a split, and a thousand percentiles a few milliseconds. A table's percentile takes time in proportion to its brackets.
 
 The upper Gini bound of a table is an exact fraction that gains digits with each bracket, so its time grows faster than the table does. With no edges, 10,000 brackets take about 0.1 s, and 100,000 about 4 s. With edges it's faster.

@@ -8,6 +8,15 @@ fn describe(name: Str, town: Population) {
   curve = town.curve
   Console.print("{name}: Gini {curve.gini()}, Theil {curve.theil().to_fixed(3)}")
   Console.print("  The top tenth has {percent(curve.top_share(Fraction(1, 10)))}.")
+  Console.print("  The mean is {town.mean()}, and the median {town.percentile(Fraction(1, 2))}.")
+  if town.percentile_ratio(Fraction(9, 10), Fraction(1, 10)) is some(ratio) {
+    Console.print("  P90/P10 is {ratio}.")
+  }
+
+  for band in town.bands([Fraction(1, 2), Fraction(9, 10)]) {
+    makeup = band.makeup.map(part => "{percent(part.share)} {part.label}").join(", ")
+    Console.print("  From {band.from} to {band.to}: mean {band.mean}, {makeup}")
+  }
 
   split = town.split()
   for group in split.groups {
@@ -54,4 +63,7 @@ fn main() {
 
   bounds = county.gini()
   Console.print("The county's Gini index is from {percent(bounds.low)} to {percent(bounds.high)}.")
+
+  median = county.percentile(Fraction(1, 2))
+  if median.high is some(high) { Console.print("Its median is from {median.low} to {high}.") }
 }
