@@ -184,10 +184,22 @@ pub fn Curve.bottom_share(self, holders: Fraction) -> Fraction {
 internal fn Curve.tier_at(self, holders: Fraction) -> Tier {
   require holders.is_share()
 
+  claim every masses: [Mass] {
+    if describes(self, masses) { result.is_at(masses, holders.top(), holders.bottom()) }
+  }
+
   at = @segment_at(holders.numerator.mul(@end().weight), holders.denominator)
   block = @corners[at + 1].since(@corners[at])
   division = block.total.div_rem_floor(block.weight) else panic("a curve always moves right")
-  Tier { amount: division.quotient, weight: block.weight, below: @corners[at].weight }
+  spec remainder = division.remainder.value()
+  tier = Tier { amount: division.quotient, weight: block.weight, below: @corners[at].weight }
+  prove every masses: [Mass] {
+    if describes(self, masses) { tier.is_at(masses, holders.top(), holders.bottom()) }
+  } by {
+    segment_is_a_tier(self, masses, at, tier, remainder, holders)
+  }
+
+  tier
 }
 
 // Returns the first corner whose segment reaches the weight `cut / slices`.

@@ -51,6 +51,15 @@ pub spec fn Fraction.is_at_least(self, top: Int, bottom: Int) -> Bool {
   bottom > 0 and @top() * bottom >= top * @bottom()
 }
 
+pub spec fn Fraction.is_times(self, other: Fraction, factor: Int) -> Bool {
+  @is_ratio(other.top() * factor, other.bottom())
+}
+
+// Whether this is a / b, or none if b is 0.
+pub spec fn is_quotient_if_any(found: Fraction?, a: Fraction, b: Fraction) -> Bool {
+  if found is some(quotient) { b.top() != 0 and quotient.is_quotient(a, b) } else { b.top() == 0 }
+}
+
 pub Fraction is Equal
 
 pub Fraction is Shown {
@@ -183,6 +192,8 @@ pub fn Fraction.div(self, other: Fraction) -> Fraction {
 }
 
 internal fn Fraction.checked_div(self, other: Fraction) -> Fraction? {
+  claim is_quotient_if_any(result, self, other)
+
   if other.numerator.is_zero() { none } else { @div(other) }
 }
 

@@ -4,11 +4,12 @@ part bands
 
 import big { Integer }
 import ./curve { Block, Curve, Tier, are_blocks_of, describes }
-import ./fraction { Fraction }
+import ./fraction { Fraction, is_quotient_if_any }
 import ./groups { Split, is_split_of }
 import ./problem { Problem, max_equal_bands }
 import ./textbook {
-  Mass, all_have_weight, are_kept_from, are_valid, has_weight, in_group, is_rising, total_of,
+  Level, Mass, all_have_weight, are_kept_from, are_valid, has_weight, in_group, is_rising, total_of,
+  weight_of,
 }
 import ./units { Units }
 
@@ -39,7 +40,9 @@ pub fn Population.new(rows: [Row]) -> Population fails Problem {
   }
 
   claim if succeeds { describes(result.curve, masses_of(rows)) }
-  claim if succeeds { are_kept_from(result.masses(), masses_of(rows)) }
+  claim if succeeds {
+    are_kept_from(result.masses(), masses_of(rows)) and result.is_whole()
+  }
 
   var holders = List<Holder>()
   for at, row in rows {
@@ -76,7 +79,9 @@ pub fn Population.of_amounts(amounts: [Int]) -> Population fails Problem {
   }
 
   claim if succeeds { describes(result.curve, masses_of(rows)) }
-  claim if succeeds { are_kept_from(result.masses(), masses_of(rows)) }
+  claim if succeeds {
+    are_kept_from(result.masses(), masses_of(rows)) and result.is_whole()
+  }
 
   Population.new(amounts.map(amount => Row { amount }))
 }
@@ -137,6 +142,7 @@ fn Population.of_holders(take holders: List<Holder>, take units: Units) -> Popul
   claim fails == (total_of(held_masses(old holders)) == 0)
   claim if (old holders).is_empty() { fails :no_holders } else { succeeds or fails :nothing_held }
   claim if succeeds { is_permutation(result.masses(), held_masses(old holders)) }
+  claim if succeeds { identical(result.units, old units) }
 
   if holders.is_empty() { fail :no_holders }
   holders.sort_with((a, b) => a.amount.compare(b.amount) < 0)
@@ -150,24 +156,43 @@ fn Population.of_holders(take holders: List<Holder>, take units: Units) -> Popul
 }
 
 // Returns the sum of the weights.
-pub fn Population.weight(self) -> Fraction { @units.weight_of(@curve.as_block()) }
+pub fn Population.weight(self) -> Fraction {
+  claim @units.is_weight(result, weight_of(@masses()))
+
+  @units.weight_of(@curve.as_block())
+}
 
 // Returns the sum of each amount times its weight.
-pub fn Population.total(self) -> Fraction { @units.total_of(@curve.as_block()) }
+pub fn Population.total(self) -> Fraction {
+  claim @units.is_total(result, total_of(@masses()))
 
-pub fn Population.mean(self) -> Fraction { @units.mean_of(@curve.as_block()) }
+  @units.total_of(@curve.as_block())
+}
+
+pub fn Population.mean(self) -> Fraction {
+  claim @units.is_amount(result, total_of(@masses()), weight_of(@masses()))
+
+  @units.mean_of(@curve.as_block())
+}
 
 // Returns the least amount that anyone has, such that those with that much or less have at least
 // `p` of the weight. Nothing is interpolated.
 pub fn Population.percentile(self, p: Fraction) -> Fraction {
   require p.is_share()
 
-  @units.amount_of(@curve.tier_at(p).amount)
+  claim @units.is_percentile(result, @masses(), p)
+
+  amount = @curve.tier_at(p).amount
+  proof textbook.first_is_the_percentile(@masses(), p.top(), p.bottom(), amount.value())
+  prove Level { amount: amount.value() }.amount == amount.value()
+  @units.amount_of(amount)
 }
 
 // Returns the percentile at `p` divided by that at `q`, or none if that's 0.
 pub fn Population.percentile_ratio(self, p: Fraction, q: Fraction) -> Fraction? {
   require p.is_share(), q.is_share()
+
+  claim is_quotient_if_any(result, @percentile(p), @percentile(q))
 
   @percentile(p).checked_div(@percentile(q))
 }
@@ -201,6 +226,9 @@ pub spec fn masses_of(rows: [Row]) -> [Mass] {
 }
 
 internal spec fn Population.masses(self) -> [Mass] { held_masses(@holders) }
+
+// Whether the amounts and weights were whole numbers as they were given.
+internal spec fn Population.is_whole(self) -> Bool { @units.are_ones() }
 
 spec fn held_masses(holders: [Holder]) -> [Mass] { holders.map(holder => holder.mass()) }
 

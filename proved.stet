@@ -9,7 +9,8 @@ import ./fraction { Fraction, gcd_is_right }
 import ./groups { Split, is_split_of }
 import ./population { Population, Row, masses_of }
 import ./textbook {
-  Cut, Mass, all_gaps, is_bottom_share, is_ever_ahead, joined, total_of, weight_of,
+  Cut, Level, Mass, all_gaps, are_valid, is_bottom_share, is_ever_ahead, is_percentile, joined,
+  total_of, weight_of,
 }
 
 // The Gini index is the mean gap between two holders, divided by twice the mean amount.
@@ -111,6 +112,73 @@ pub fn top_share_of(rows: [Row], holders: Fraction) -> Fraction {
     share.bottom(),
   )
   share
+}
+
+// A population's sums are those of its rows.
+pub fn sums_of(rows: [Row]) -> (Fraction, Fraction, Fraction) {
+  claim if succeeds {
+    are_valid(masses_of(rows)) and are_sums(result, masses_of(rows))
+  }
+
+  whole = Population(rows)
+  proof textbook.kept_are_alike(whole.masses(), masses_of(rows))
+  (whole.weight(), whole.total(), whole.mean())
+}
+
+spec fn are_sums(found: (Fraction, Fraction, Fraction), masses: [Mass]) -> Bool {
+  (weight, total, mean) = found
+  weight_of(masses) > 0
+    and weight.is_ratio(weight_of(masses), 1)
+    and total.is_ratio(total_of(masses), 1)
+    and mean.is_ratio(total_of(masses), weight_of(masses))
+}
+
+// A percentile is the least amount in the rows that has enough of the weight at or below it.
+pub fn percentile_of(rows: [Row], p: Fraction) -> Fraction {
+  require p.is_share()
+
+  claim if succeeds { is_percentile_of(result, masses_of(rows), p) }
+
+  whole = Population(rows)
+  proof textbook.kept_are_alike(whole.masses(), masses_of(rows))
+  proof textbook.alike_share_percentiles(whole.masses(), masses_of(rows), p.top(), p.bottom())
+  whole.percentile(p)
+}
+
+spec fn is_percentile_of(found: Fraction, masses: [Mass], p: Fraction) -> Bool {
+  any level: Level {
+    is_percentile(masses, p.top(), p.bottom(), level.amount) and found.is_ratio(level.amount, 1)
+  }
+}
+
+// Multiplying all amounts alike multiplies the mean and every percentile by the same.
+pub fn amounts_follow_the_unit(
+  rows: [Row],
+  scaled: [Row],
+  factor: Int,
+  p: Fraction,
+) -> ProofOnly<Bool> {
+  require factor > 0, scaled.size == rows.size, p.is_share()
+  require every at, row in rows {
+    scaled[at].amount == row.amount * factor and scaled[at].weight == row.weight
+  }
+
+  claim if succeeds { result }
+
+  mean = sums_of(rows).2
+  scaled_mean = sums_of(scaled).2
+  percentile = percentile_of(rows, p)
+  scaled_percentile = percentile_of(scaled, p)
+  proof textbook.sums_scale(masses_of(rows), masses_of(scaled), factor)
+  proof textbook.percentiles_scale(masses_of(rows), masses_of(scaled), factor, p.top(), p.bottom())
+  proof fraction.ratios_scale(
+    mean,
+    scaled_mean,
+    total_of(masses_of(rows)),
+    weight_of(masses_of(rows)),
+    factor,
+  )
+  proof_only(scaled_mean.is_times(mean, factor) and scaled_percentile.is_times(percentile, factor))
 }
 
 // A ranking says whether any bottom fraction of the rows has a larger share, or a smaller one.

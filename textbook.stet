@@ -1,7 +1,7 @@
 // The textbook definitions that the claims judge the code by. They take rows in any order, and know
 // nothing of curves. None of this is compiled.
 
-part proofs/apart, proofs/edges, proofs/gaps, proofs/textbook
+part proofs/apart, proofs/edges, proofs/gaps, proofs/percentile, proofs/textbook
 
 // An amount that each of `weight` holders has, and their label.
 pub spec data Mass { amount: Int, weight: Int, group: Text }
@@ -77,6 +77,22 @@ pub spec fn total_below(masses: [Mass], amount: Int) -> Int {
 
 // An amount of any size, for an `any` or an `every` to range over.
 pub spec data Level { amount: Int }
+
+// Whether this is the least amount that anyone has, such that those with that much or less have at
+// least n / d of the weight.
+pub spec fn is_percentile(masses: [Mass], n: Int, d: Int, amount: Int) -> Bool {
+  d > 0 and anyone_has(masses, amount) and reaches(masses, n, d, amount) and every mass in masses {
+    if mass.weight > 0 and mass.amount < amount { not reaches(masses, n, d, mass.amount) }
+  }
+}
+
+pub spec fn anyone_has(masses: [Mass], amount: Int) -> Bool {
+  any mass in masses { mass.weight > 0 and mass.amount == amount }
+}
+
+spec fn reaches(masses: [Mass], n: Int, d: Int, amount: Int) -> Bool {
+  weight_below(masses, amount + 1) * d >= n * weight_of(masses)
+}
 
 // The bottom n / d of a population, and the amount of the holder whom that cuts through.
 pub spec data Cut { n: Int, d: Int, amount: Int }

@@ -111,3 +111,11 @@ internal proof fn sum_is_at_least(a: Fraction, b: Fraction, sum: Fraction, n: In
     d,
   )
 }
+
+internal proof fn ratios_scale(a: Fraction, scaled: Fraction, n: Int, d: Int, factor: Int) {
+  require a.is_ratio(n, d), scaled.is_ratio(n * factor, d), d != 0
+
+  claim scaled.is_times(a, factor)
+
+  prove (scaled.top() * a.bottom() - a.top() * factor * scaled.bottom()) * d == 0
+}

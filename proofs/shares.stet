@@ -59,6 +59,31 @@ proof fn segment_is_a_cut(lorenz: Curve, masses: [Mass], at: Int, n: Int, d: Int
   textbook.one_amount_between(masses, lorenz.cut_on(at, n, d).amount)
 }
 
+proof fn segment_is_a_tier(
+  lorenz: Curve,
+  masses: [Mass],
+  at: Int,
+  tier: Tier,
+  remainder: Int,
+  p: Fraction,
+) {
+  require describes(lorenz, masses),
+    is_on_segment(lorenz.corners, at, p.top() * lorenz.weight(), p.bottom())
+
+  spec from = lorenz.corners[at]
+  spec to = lorenz.corners[at + 1]
+
+  require tier.below.value() == from.x(), tier.weight.value() == to.x() - from.x()
+  require 0 <= remainder < tier.weight.value(),
+    tier.amount.value() * tier.weight.value() + remainder == to.y() - from.y()
+
+  claim tier.is_at(masses, p.top(), p.bottom())
+
+  amount_is_the_slope(from, to, masses)
+  textbook.one_amount_between(masses, amount_on(from, to))
+  prove tier.amount.value() == amount_on(from, to)
+}
+
 internal proof fn share_fits_rows(
   lorenz: Curve,
   masses: [Mass],

@@ -1,0 +1,104 @@
+// Facts about percentiles.
+
+part of textbook
+
+// The same as `is_percentile`, in terms of sums alone.
+internal spec fn is_first_to_reach(masses: [Mass], n: Int, d: Int, amount: Int) -> Bool {
+  below = weight_below(masses, amount)
+  d > 0
+    and below < weight_below(masses, amount + 1)
+    and reaches(masses, n, d, amount)
+    and (below == 0 or below * d < n * weight_of(masses))
+}
+
+internal proof fn below_only_grows(masses: [Mass], low: Int, high: Int) {
+  require are_valid(masses), low <= high
+
+  claim 0 <= weight_below(masses, low) <= weight_below(masses, high)
+  claim (weight_below(masses, low) < weight_below(masses, high))
+    == any mass in masses { mass.weight > 0 and low <= mass.amount < high }
+
+  if masses.size > 0 { below_only_grows(masses[..masses.size - 1], low, high) }
+}
+
+// Returns the position of the richest holder who has less than an amount, or -1.
+spec fn richest_below(masses: [Mass], amount: Int) -> Int {
+  claim -1 <= result < masses.size
+  claim if result >= 0 { masses[result].weight > 0 and masses[result].amount < amount }
+  claim every mass in masses {
+    if mass.weight > 0 and mass.amount < amount {
+      result >= 0 and mass.amount <= masses[result].amount
+    }
+  }
+
+  last = masses.last() else return -1
+  earlier = richest_below(masses[..masses.size - 1], amount)
+  if last.weight <= 0 or last.amount >= amount { return earlier }
+  if earlier >= 0 and masses[earlier].amount >= last.amount { earlier } else { masses.size - 1 }
+}
+
+internal proof fn first_is_the_percentile(masses: [Mass], n: Int, d: Int, amount: Int) {
+  require are_valid(masses)
+
+  claim is_first_to_reach(masses, n, d, amount) == is_percentile(masses, n, d, amount)
+
+  below_only_grows(masses, amount, amount + 1)
+  if is_first_to_reach(masses, n, d, amount) {
+    prove every mass in masses {
+      if mass.weight > 0 and mass.amount < amount { not reaches(masses, n, d, mass.amount) }
+    } by {
+      below_only_grows(masses, mass.amount, mass.amount + 1)
+      below_only_grows(masses, mass.amount + 1, amount)
+    }
+  } else {
+    at = richest_below(masses, amount)
+    if at >= 0 {
+      below_only_grows(masses, masses[at].amount + 1, amount)
+    } else {
+      prove weight_below(masses, amount) == 0
+    }
+  }
+}
+
+internal proof fn alike_share_percentiles(a: [Mass], b: [Mass], n: Int, d: Int) {
+  require are_valid(a), are_valid(b), are_alike(a, b)
+
+  claim every level: Level {
+    is_percentile(a, n, d, level.amount) == is_percentile(b, n, d, level.amount)
+  } by {
+    first_is_the_percentile(a, n, d, level.amount)
+    first_is_the_percentile(b, n, d, level.amount)
+    next = Level { amount: level.amount + 1 }
+    prove weight_below(a, next.amount) == weight_below(b, next.amount)
+  }
+}
+
+proof fn below_scales(masses: [Mass], scaled: [Mass], factor: Int, amount: Int) {
+  require factor > 0, is_multiple(scaled, masses, factor)
+
+  claim weight_below(scaled, amount * factor) == weight_below(masses, amount)
+  claim weight_below(scaled, amount * factor + 1) == weight_below(masses, amount + 1)
+
+  if masses.size > 0 {
+    last = masses.size - 1
+    below_scales(masses[..last], scaled[..last], factor, amount)
+  }
+}
+
+internal proof fn percentiles_scale(masses: [Mass], scaled: [Mass], factor: Int, n: Int, d: Int) {
+  require factor > 0, is_multiple(scaled, masses, factor), are_valid(masses)
+
+  claim every before: Level {
+    every after: Level {
+      if is_percentile(masses, n, d, before.amount) and is_percentile(scaled, n, d, after.amount) {
+        after.amount == before.amount * factor
+      }
+    }
+  } by {
+    sums_scale(masses, scaled, factor)
+    below_scales(masses, scaled, factor, before.amount)
+    prove are_valid(scaled)
+    first_is_the_percentile(masses, n, d, before.amount)
+    first_is_the_percentile(scaled, n, d, before.amount * factor)
+  }
+}
