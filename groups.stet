@@ -2,12 +2,13 @@
 
 part proofs/groups, proofs/parts
 
+import big { Integer }
 import math
 import ./curve { Block, Curve, are_blocks_of, block_sums, describes, sorted_by_mean }
-import ./fraction { Fraction }
+import ./fraction { Fraction, is_quotient_if_any }
 import ./textbook {
-  Mass, Sums, all_gaps, all_have_weight, are_valid, by_label, gaps_between, gaps_within, in_group,
-  is_rising, mean_gaps, sums_of, total_of, weight_of,
+  Level, Mass, Sums, all_gaps, all_have_weight, are_valid, by_label, gaps_between, gaps_within,
+  in_group, is_rising, mean_gaps, sums_of, total_of, weight_of,
 }
 import ./units { Units }
 
@@ -32,12 +33,29 @@ pub fn Group.mean(self) -> Fraction { @units.mean_of(@sum) }
 pub fn Group.percentile(self, p: Fraction) -> Fraction {
   require p.is_share()
 
-  lorenz = @curve else return Fraction(0)
-  @units.amount_of(lorenz.tier_at(p).amount)
+  claim every masses: [Mass] {
+    if are_valid(masses) and is_group_of(self, masses) {
+      @units.is_percentile(result, in_group(masses, @label), p)
+    }
+  }
+
+  amount = if @curve is some(lorenz) { lorenz.tier_at(p).amount } else { Integer.from_int(0) }
+  found = @units.amount_of(amount)
+  prove every masses: [Mass] {
+    if are_valid(masses) and is_group_of(self, masses) {
+      @units.is_percentile(found, in_group(masses, @label), p)
+    }
+  } by {
+    tier_has_the_percentile(self, masses, p, Level { amount: amount.value() })
+  }
+
+  found
 }
 
 pub fn Group.percentile_ratio(self, p: Fraction, q: Fraction) -> Fraction? {
   require p.is_share(), q.is_share()
+
+  claim is_quotient_if_any(result, @percentile(p), @percentile(q))
 
   @percentile(p).checked_div(@percentile(q))
 }
@@ -84,7 +102,7 @@ internal fn split(
     are_valid(masses)
   proved require are_members(members, masses)
 
-  claim is_split_of(result, masses)
+  claim is_split_of(result, masses) and are_in_units(result.groups, units)
 
   end = whole.as_block()
   labels = members.keys().sorted()
@@ -92,6 +110,7 @@ internal fn split(
   var groups = List<Group>(), means = List<Block>()
   for at, label in labels {
     invariant labels_of(groups) == labels[..at]
+    invariant are_in_units(groups, units)
     invariant every group in groups { is_group_of(group, masses) }
     invariant block_sums(means) == sums_of(by_label(masses, labels[..at]))
     invariant every mean in means { mean.x() > 0 }
@@ -218,6 +237,10 @@ spec fn are_parts_of(parts: GiniParts, masses: [Mass], groups: [[Mass]]) -> Bool
     and parts.overlap.top() >= 0
 }
 
+internal spec fn are_in_units(groups: [Group], units: Units) -> Bool {
+  every group in groups { identical(group.units, units) }
+}
+
 spec fn labels_of(groups: [Group]) -> [Text] { groups.map(group => group.label) }
 
 // Whether no label is repeated, and no holder's is missing.
@@ -226,12 +249,14 @@ spec fn are_labels_of(labels: [Text], masses: [Mass]) -> Bool {
     and every mass in masses { mass.weight == 0 or labels.has(mass.group) }
 }
 
-// Whether the group has some holders, and the shares and the curve of those with its label.
-spec fn is_group_of(group: Group, masses: [Mass]) -> Bool {
+// Whether the group has some holders, and the sums, shares and curve of those with its label.
+internal spec fn is_group_of(group: Group, masses: [Mass]) -> Bool {
   opaque
 
   own = in_group(masses, group.label)
   weight_of(own) > 0
+    and group.sum.x() == weight_of(own)
+    and group.sum.y() == total_of(own)
     and group.holders.is_ratio(weight_of(own), weight_of(masses))
     and group.share.is_ratio(total_of(own), total_of(masses))
     and if group.curve is some(lorenz) { describes(lorenz, own) } else { total_of(own) == 0 }

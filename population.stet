@@ -199,7 +199,7 @@ pub fn Population.percentile_ratio(self, p: Fraction, q: Fraction) -> Fraction? 
 
 // Says how much of each index lies within the groups, and how much between them.
 pub fn Population.split(self) -> Split {
-  claim is_split_of(result, @masses())
+  claim is_split_of(result, @masses()) and groups.are_in_units(result.groups, @units)
 
   var members = Map<Text, List<Block>>()
   for at, holder in @holders {

@@ -9,8 +9,8 @@ import ./fraction { Fraction, gcd_is_right }
 import ./groups { Split, is_split_of }
 import ./population { Population, Row, masses_of }
 import ./textbook {
-  Cut, Level, Mass, all_gaps, are_valid, is_bottom_share, is_ever_ahead, is_percentile, joined,
-  total_of, weight_of,
+  Cut, Level, Mass, all_gaps, are_valid, in_group, is_bottom_share, is_ever_ahead, is_percentile,
+  joined, total_of, weight_of,
 }
 
 // The Gini index is the mean gap between two holders, divided by twice the mean amount.
@@ -227,6 +227,23 @@ pub fn split_of(rows: [Row]) -> Split {
   split = whole.split()
   proof groups.kept_split_alike(split, whole.masses(), masses_of(rows))
   split
+}
+
+// A group's sums and percentiles are those of just its label's rows, even if they hold nothing.
+pub fn group_has_its_own_amounts(rows: [Row], at: Size, p: Fraction) -> ProofOnly<Bool> {
+  require p.is_share()
+
+  claim if succeeds { result }
+
+  whole = Population(rows)
+  split = whole.split()
+  proof groups.kept_split_alike(split, whole.masses(), masses_of(rows))
+  group = split.groups.get(at) else return proof_only(true)
+  sums = (group.weight(), group.total(), group.mean())
+  percentile = group.percentile(p)
+  spec own = in_group(masses_of(rows), group.label)
+  prove groups.is_group_of(group, masses_of(rows)) and are_valid(masses_of(rows))
+  proof_only(are_sums(sums, own) and is_percentile_of(percentile, own, p))
 }
 
 // The three parts add up to exactly the population's Gini index.

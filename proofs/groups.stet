@@ -32,6 +32,8 @@ internal proof fn one_more_member(
 proof fn blocks_make_a_group(group: Group, blocks: [Block], masses: [Mass]) {
   require is_rising(masses), all_have_weight(masses)
   require blocks.size > 0, are_blocks_of(blocks, in_group(masses, group.label))
+  require group.sum.x() == blocks.sum(block => block.x()),
+    group.sum.y() == blocks.sum(block => block.y())
   require group.holders.is_ratio(blocks.sum(block => block.x()), weight_of(masses))
   require group.share.is_ratio(blocks.sum(block => block.y()), total_of(masses))
   require if group.curve is some(lorenz) {
@@ -61,4 +63,24 @@ internal proof fn kept_split_alike(found: Split, kept: [Mass], masses: [Mass]) {
       curve.alike_share_a_curve(lorenz, in_group(kept, group.label), in_group(masses, group.label))
     }
   }
+}
+
+proof fn tier_has_the_percentile(group: Group, masses: [Mass], p: Fraction, level: Level) {
+  spec own = in_group(masses, group.label)
+
+  require are_valid(masses), is_group_of(group, masses), 0 <= p.top() <= p.bottom()
+  require if group.curve is some(lorenz) {
+    if describes(lorenz, own) {
+      textbook.is_first_to_reach(own, p.top(), p.bottom(), level.amount)
+    } else {
+      true
+    }
+  } else {
+    level.amount == 0
+  }
+
+  claim textbook.is_percentile(own, p.top(), p.bottom(), level.amount)
+
+  if group.curve is none { textbook.nothing_is_held(own) }
+  textbook.first_is_the_percentile(own, p.top(), p.bottom(), level.amount)
 }

@@ -60,6 +60,15 @@ internal proof fn first_is_the_percentile(masses: [Mass], n: Int, d: Int, amount
   }
 }
 
+internal proof fn nothing_is_held(masses: [Mass]) {
+  require are_valid(masses)
+
+  claim total_of(masses) >= 0 and weight_below(masses, 0) == 0
+  claim if total_of(masses) == 0 { weight_below(masses, 1) == weight_of(masses) }
+
+  if masses.size > 0 { nothing_is_held(masses[..masses.size - 1]) }
+}
+
 internal proof fn alike_share_percentiles(a: [Mass], b: [Mass], n: Int, d: Int) {
   require are_valid(a), are_valid(b), are_alike(a, b)
 
