@@ -3,7 +3,7 @@
 // Inequality is least if everyone in a bracket has its mean, and greatest if everyone is at one of
 // its two edges. Every bound on an index or a share comes from one of those two cases.
 
-part filling, percentiles, proofs/equal, proofs/least, proofs/limits, proofs/unequal
+part filling, percentiles, proofs/equal, proofs/inside, proofs/least, proofs/limits, proofs/unequal
 
 import big { Integer }
 import math
@@ -12,8 +12,8 @@ import ./entropy { divergence }
 import ./fraction { Fraction }
 import ./problem { Problem }
 import ./textbook {
-  Cut, Mass, Pair, Sums, all_gaps, are_all_valid, are_apart, are_valid, gaps_within, held_under,
-  is_cut, is_under, joined, total_of, weight_of,
+  Cut, Level, Mass, Pair, Sums, all_gaps, are_all_valid, are_apart, are_valid, gaps_within,
+  held_under, is_cut, is_percentile, is_under, joined, total_of, weight_below, weight_of,
 }
 
 // `count` holders, in any unit, who have `total` between them. Each has from `low` to `high`,
@@ -44,9 +44,12 @@ pub type Brackets {
 }
   claim @most_equal.is_made_of(@blocks)
   claim are_extremes_of(@extremes, @blocks, @most_equal.weight(), @most_equal.total())
+  claim are_limits_of(@floors, @ceilings, @listed)
+  claim are_blocks_of(@blocks, @listed.filter(has_holders))
 
 // Takes the brackets in order, the lowest first. They may share an edge, but not overlap.
 pub fn Brackets.new(brackets: [Bracket]) -> Brackets fails Problem {
+  claim if succeeds { result.lists(brackets) }
   claim if succeeds {
     every filling: Filling {
       if fits(filling, brackets) { result.admits(occupied(filling)) }
@@ -198,6 +201,19 @@ fn Part.of(count: Fraction, total: Fraction, whole: Block) -> Part {
 
 // Returns the mean amount, which a table gives exactly.
 pub fn Brackets.mean(self) -> Fraction {
+  claim every filling: Filling {
+    if fits(filling, @listed) { has_mean(filling, result) }
+  } by {
+    table_has_the_sums(self, filling)
+    fraction.equal_ratios(
+      result,
+      @most_equal.total(),
+      @most_equal.weight(),
+      total_of(joined(filling.groups)),
+      weight_of(joined(filling.groups)) * filling.per_amount,
+    )
+  }
+
   whole = @most_equal.as_block()
   Fraction.of_big(whole.total, whole.weight)
 }

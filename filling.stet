@@ -68,3 +68,25 @@ pub spec fn cuts_at(cut: Cut, filling: Filling, n: Int, d: Int) -> Bool {
 pub spec fn Bounds.has(self, top: Int, bottom: Int) -> Bool {
   @low.is_at_most(top, bottom) and @high.is_at_least(top, bottom)
 }
+
+pub spec fn has_mean(filling: Filling, mean: Fraction) -> Bool {
+  masses = joined(filling.groups)
+  weight_of(masses) > 0 and mean.is_ratio(total_of(masses), weight_of(masses) * filling.per_amount)
+}
+
+// Whether the percentile at `p` is within the bounds, for all data that fits the brackets.
+pub spec fn PercentileBounds.hold_for(self, brackets: [Bracket], p: Fraction) -> Bool {
+  every filling: Filling {
+    every level: Level {
+      if fits(filling, brackets)
+          and is_percentile(joined(filling.groups), p.top(), p.bottom(), level.amount) {
+        @has(level.amount, filling.per_amount)
+      }
+    }
+  }
+}
+
+spec fn PercentileBounds.has(self, top: Int, bottom: Int) -> Bool {
+  @low.is_at_most(top, bottom)
+    and if @high is some(high) { high.is_at_least(top, bottom) } else { true }
+}

@@ -2,7 +2,8 @@
 // returns true if its law held. Nothing imports this file.
 
 import ./brackets {
-  Bounds, Bracket, Brackets, Filling, cuts_at, fits, gini_bottom, gini_top, share_bottom, share_top,
+  Bounds, Bracket, Brackets, Filling, PercentileBounds, cuts_at, fits, gini_bottom, gini_top,
+  has_mean, share_bottom, share_top,
 }
 import ./curve { Curve, Point, Ranking, are_lorenz_points }
 import ./fraction { Fraction, gcd_is_right }
@@ -329,6 +330,26 @@ pub fn top_share_bounds_of(listed: [Bracket], holders: Fraction) -> Bounds {
   bounds
 }
 
+// And so is any percentile.
+pub fn percentile_bounds_of(listed: [Bracket], p: Fraction) -> PercentileBounds {
+  require p.is_share()
+
+  claim if succeeds { result.hold_for(listed, p) }
+
+  Brackets(listed).percentile(p)
+}
+
+// All data that fits has the table's mean.
+pub fn mean_of_table(listed: [Bracket]) -> Fraction {
+  claim if succeeds {
+    every filling: Filling {
+      if fits(filling, listed) { has_mean(filling, result) }
+    }
+  }
+
+  Brackets(listed).mean()
+}
+
 // The laws on brackets would say nothing if no data fit. Here, half a holder has 1, and one and a
 // half have 6 1/3, in a bracket that ends at 10. Two more are in a bracket with no edges.
 pub proof fn some_data_fits() {
@@ -338,6 +359,7 @@ pub proof fn some_data_fits() {
 
   claim fits(filling, [Bracket { count: 2, total: 10, high: 10 }, Bracket { count: 2, total: 40 }])
   claim cuts_at(Cut { n: 1, d: 3, amount: 19 }, filling, 1, 3)
+  claim is_percentile(joined(filling.groups), 1, 3, 19)
 }
 
 // Two fractions are `==` exactly when they have the same value, as long as `big`'s gcd is right.

@@ -111,3 +111,92 @@ internal proof fn percentiles_scale(masses: [Mass], scaled: [Mass], factor: Int,
     first_is_the_percentile(scaled, n, d, before.amount * factor)
   }
 }
+
+// Whether an amount is at the cut n / d of a group, and is from its lowest amount to its highest.
+internal spec fn is_inside(group: [Mass], n: Int, d: Int, amount: Int) -> Bool {
+  is_cut(group, Cut { n, d, amount })
+    and weight_below(group, amount) < weight_of(group)
+    and weight_below(group, amount + 1) > 0
+}
+
+internal proof fn below_is_all_or_none(masses: [Mass], amount: Int) {
+  require all_have_weight(masses)
+
+  claim 0 <= weight_below(masses, amount) <= weight_of(masses)
+  claim (weight_below(masses, amount) > 0) == any mass in masses { mass.amount < amount }
+  claim (weight_below(masses, amount) < weight_of(masses))
+    == any mass in masses { mass.amount >= amount }
+
+  if masses.size > 0 { below_is_all_or_none(masses[..masses.size - 1], amount) }
+}
+
+// Nobody in the upper group is below an amount until everyone in the lower one is.
+proof fn lower_fills_first(lower: [Mass], upper: [Mass], amount: Int) {
+  require all_have_weight(lower), all_have_weight(upper), is_under(lower, upper)
+
+  claim 0 <= weight_below(lower, amount) <= weight_of(lower)
+  claim 0 <= weight_below(upper, amount) <= weight_of(upper)
+  claim weight_below(upper, amount) == 0 or weight_below(lower, amount) == weight_of(lower)
+
+  below_is_all_or_none(lower, amount)
+  below_is_all_or_none(upper, amount)
+}
+
+// `left` is what the lower holders leave of the cut, times d.
+internal proof fn percentile_is_in_the_middle(
+  lower: [Mass],
+  middle: [Mass],
+  upper: [Mass],
+  n: Int,
+  d: Int,
+  amount: Int,
+  left: Int,
+) {
+  require all_have_weight(lower), all_have_weight(middle), all_have_weight(upper)
+  require is_under(lower, middle), is_under(middle, upper), weight_of(middle) > 0
+  require is_first_to_reach(lower + middle + upper, n, d, amount)
+  require left == n * weight_of(lower + middle + upper) - weight_of(lower) * d
+  require 0 <= left <= weight_of(middle) * d, left > 0 or weight_of(lower) == 0
+
+  claim weight_below(middle, amount) * d <= left <= weight_below(middle, amount + 1) * d
+  claim weight_below(middle, amount) < weight_of(middle) and weight_below(middle, amount + 1) > 0
+
+  lower_fills_first(lower, middle, amount)
+  lower_fills_first(lower, middle, amount + 1)
+  lower_fills_first(middle, upper, amount)
+  lower_fills_first(middle, upper, amount + 1)
+  all = lower + middle + upper
+  prove weight_below(all, amount)
+    == weight_below(lower, amount) + weight_below(middle, amount) + weight_below(upper, amount)
+  prove weight_below(all, amount + 1)
+    == weight_below(lower, amount + 1)
+      + weight_below(middle, amount + 1)
+      + weight_below(upper, amount + 1)
+}
+
+// Those with an amount or less have no more than it, and the others have no more than top / bottom.
+internal proof fn total_is_at_most(masses: [Mass], amount: Int, top: Int, bottom: Int) {
+  require all_have_weight(masses), bottom > 0, every mass in masses { mass.amount * bottom <= top }
+
+  claim top * weight_of(masses) - total_of(masses) * bottom
+    >= (top - amount * bottom) * weight_below(masses, amount + 1)
+
+  if masses.last() is some(last) {
+    total_is_at_most(masses[..masses.size - 1], amount, top, bottom)
+    prove (top - last.amount * bottom) * last.weight >= 0
+    prove last.amount > amount or (amount - last.amount) * bottom * last.weight >= 0
+  }
+}
+
+internal proof fn total_is_at_least(masses: [Mass], amount: Int, top: Int, bottom: Int) {
+  require all_have_weight(masses), bottom > 0, every mass in masses { mass.amount * bottom >= top }
+
+  claim total_of(masses) * bottom - top * weight_of(masses)
+    >= (amount * bottom - top) * (weight_of(masses) - weight_below(masses, amount))
+
+  if masses.last() is some(last) {
+    total_is_at_least(masses[..masses.size - 1], amount, top, bottom)
+    prove (last.amount * bottom - top) * last.weight >= 0
+    prove last.amount < amount or (last.amount - amount) * bottom * last.weight >= 0
+  }
+}
