@@ -33,20 +33,34 @@ data Boundary {
   start: Size,
   end: Size,
   tied: Tally,
-  // How much of the tier's weight is under it, from 0 to 1. That's the same for each group.
-  taken: Fraction,
+  // Each group in the tier has `taken / slices` of its weight under the boundary.
+  taken: Integer,
+  slices: Integer,
 }
 
 // Cuts the population at these shares of its weight, and returns the bands, the poorest first. Each
 // cut has to be above the one before, above 0 and below 1.
 pub fn Population.bands(self, cuts: [Fraction]) -> List<Band> fails Problem {
+  claim if fails {
+    fails :bad_cut(at) and is_first_bad_cut(cuts, at)
+  } else {
+    are_good_cuts(cuts, cuts.size)
+  }
+
+  claim if succeeds { are_cut_at(result, cuts) and @has_bands(result, @masses()) }
+
   for at, cut in cuts {
-    before = if at == 0 { Fraction(0) } else { cuts[at - 1] }
-    if cut.compare(before) <= 0 or cut.compare(Fraction(1)) >= 0 { fail :bad_cut(at) }
+    invariant are_good_cuts(cuts, at)
+
+    if not cut.is_inner_share() or (at > 0 and cut.compare(cuts[at - 1]) <= 0) { fail :bad_cut(at) }
   }
 
   var bands = List<Band>(), from = @boundary(Fraction(0), none)
-  for cut in cuts + [Fraction(1)] {
+  for at, cut in cuts + [Fraction(1)] {
+    invariant from.is_in(@masses()) and @has_bands(bands, @masses())
+    invariant bands.size == at and lead_to(bands, cuts, from.holders)
+
+    proof next_cut_is_higher(bands, cuts, from.holders, cut)
     to = @boundary(cut, from)
     bands.push(@band(from, to))
     from = to
@@ -57,47 +71,68 @@ pub fn Population.bands(self, cuts: [Fraction]) -> List<Band> fails Problem {
 
 // Returns `count` bands of equal weight, the poorest first. There can be from 1 to 100,000.
 pub fn Population.equal_bands(self, count: Int) -> List<Band> fails Problem {
+  claim if 1 <= count <= 100_000 { succeeds } else { fails :bad_band_count }
+  claim if succeeds { are_even(result, count) and @has_bands(result, @masses()) }
+
   if not (1 <= count <= max_equal_bands) { fail :bad_band_count }
-  @bands(List.filled_by(count - 1, at => Fraction(at + 1, count)))
+  cuts = List.filled_by(count - 1, at => Fraction(at + 1, count))
+  proof even_cuts_are_good(cuts, count)
+  bands = @bands(cuts)
+  proof even_cuts_give_even_bands(bands, cuts, count)
+  bands
 }
 
 // Many cuts can fall in one large tier, so its tally is taken from the `previous` one if it can be.
 fn Population.boundary(self, holders: Fraction, previous: read Boundary?) -> Boundary {
   require holders.is_share()
+  proved require if previous is some(last) { last.is_in(@masses()) } else { true }
+
+  claim result.is_in(@masses()) and result.holders == holders
 
   tier = @curve.tier_at(holders)
   start = @holders.partition_point(holder => holder.amount.compare(tier.amount) < 0)
   end = @holders.partition_point(holder => holder.amount.compare(tier.amount) <= 0)
-  slices = holders.denominator
-  inside = holders.numerator.mul(@curve.as_block().weight).sub(tier.below.mul(slices))
-  Boundary {
-    holders,
-    share: @curve.bottom_share(holders),
-    start,
-    end,
-    tied: if previous is some(last) and last.start == start {
-      last.tied
-    } else {
-      tally(@holders[start..end], Tally())
-    },
-    taken: Fraction.of_big(inside, tier.weight.mul(slices)),
-    tier,
+  proof tier_is_a_slice(@masses(), tier, holders, start, end)
+  tied = if previous is some(last) and last.start == start {
+    last.tied
+  } else {
+    fresh = tally(@holders[start..end], Tally())
+    proof slice_is_tallied(self, start, end, tier.amount.value(), tier.amount.value() + 1)
+    fresh
   }
+
+  share = @curve.bottom_share(holders)
+  proof share_is_under_the_tier(self, tier, holders, share)
+  cut = holders.numerator.mul(@curve.as_block().weight)
+  taken = cut.sub(tier.below.mul(holders.denominator))
+  slices = tier.weight.mul(holders.denominator)
+  Boundary { holders, share, tier, start, end, tied, taken, slices }
 }
 
 fn Population.band(self, from: Boundary, to: Boundary) -> Band {
-  is_tier_used_up = from.taken.compare(Fraction(1)) == 0
+  proved require from.is_in(@masses()), to.is_in(@masses()), from.holders.is_below(to.holders)
+
+  claim result.from == from.holders and result.to == to.holders and @has_band(result, @masses())
+
+  is_tier_used_up = from.taken.compare(from.slices) == 0
   lowest = if is_tier_used_up { @holders[from.end].amount } else { from.tier.amount }
   share = to.share.sub(from.share)
-  Band {
+  width = to.holders.sub(from.holders)
+  relative = share.div(width)
+  whole_mean = @mean()
+  band = Band {
     from: from.holders,
     to: to.holders,
     lowest: @units.amount_of(lowest),
     highest: @units.amount_of(to.tier.amount),
-    mean: @mean().mul(share).div(to.holders.sub(from.holders)),
+    mean: whole_mean.mul(relative),
     share,
     makeup: @makeup(from, to),
   }
+
+  proof lowest_is_above(@masses(), from, Level { amount: lowest.value() })
+  proof sums_are_between(self, from, to, band, width, relative, whole_mean)
+  band
 }
 
 // Only the groups near the band are looked at, since there may be very many groups and bands.
@@ -132,9 +167,9 @@ fn Population.makeup(self, from: Boundary, to: Boundary) -> List<GroupShare> {
   makeup
 }
 
-// Returns the weight that some holders have between two boundaries, times the denominator of each
-// one's `taken`. They weigh `first` in the tier of `from`, `last` in the tier of `to`, and `passed`
-// from the start of one tier to the start of the other.
+// Returns the weight that some holders have between two boundaries, times each one's `slices`. They
+// weigh `first` in the tier of `from`, `last` in the tier of `to`, and `passed` from the start of
+// one tier to the start of the other.
 fn weight_between(
   from: Boundary,
   to: Boundary,
@@ -142,17 +177,76 @@ fn weight_between(
   first: Integer,
   last: Integer,
 ) -> Integer {
-  under_to = passed.mul(to.taken.denominator).add(last.mul(to.taken.numerator))
-  under_from = first.mul(from.taken.numerator)
-  under_to.mul(from.taken.denominator).sub(under_from.mul(to.taken.denominator))
+  under_to = passed.mul(to.slices).add(last.mul(to.taken))
+  under_to.mul(from.slices).sub(first.mul(from.taken).mul(to.slices))
 }
 
 // Adds the holders' weights to those in `weights`.
 fn tally(holders: [Holder], take weights: Tally) -> Tally {
-  for holder in holders {
+  claim is_tally_with(result, old weights, held_masses(holders))
+
+  for at, holder in holders {
+    invariant is_tally_with(weights, old weights, held_masses(holders)[..at])
+
     edit weight = weights.get_or_insert(holder.group, Integer.from_int(0))
     weight = weight.add(holder.weight)
   }
 
   weights
+}
+
+// The claims above are written in terms of these definitions, which are never compiled.
+
+spec fn is_good_cut(cuts: [Fraction], at: Int) -> Bool {
+  0 <= at < cuts.size
+    and 0 < cuts[at].top() < cuts[at].bottom()
+    and (at == 0 or cuts[at - 1].is_below(cuts[at]))
+}
+
+spec fn are_good_cuts(cuts: [Fraction], count: Int) -> Bool {
+  every at in 0..count { is_good_cut(cuts, at) }
+}
+
+spec fn is_first_bad_cut(cuts: [Fraction], at: Int) -> Bool {
+  0 <= at < cuts.size and are_good_cuts(cuts, at) and not is_good_cut(cuts, at)
+}
+
+// Whether the bands go from 0 to 1, and meet at the cuts.
+pub spec fn are_cut_at(bands: [Band], cuts: [Fraction]) -> Bool {
+  bands.size == cuts.size + 1
+    and bands[0].from.is_ratio(0, 1)
+    and bands[cuts.size].to.is_ratio(1, 1)
+    and every at, cut in cuts { bands[at].to == cut and bands[at + 1].from == cut }
+}
+
+spec fn are_even(bands: [Band], count: Int) -> Bool {
+  bands.size == count and every at, band in bands {
+    band.from.is_ratio(at, count) and band.to.is_ratio(at + 1, count)
+  }
+}
+
+internal spec fn Population.has_bands(self, bands: [Band], masses: [Mass]) -> Bool {
+  every band in bands { @has_band(band, masses) }
+}
+
+// Whether the band has the amounts and the share of the masses between its ends.
+internal spec fn Population.has_band(self, band: Band, masses: [Mass]) -> Bool {
+  opaque
+
+  from = cut_of(masses, band.from)
+  to = cut_of(masses, band.to)
+  held = held_between(masses, from, to)
+  band.from.is_below(band.to)
+    and is_percentile(masses, from.n, from.d, from.amount)
+    and is_percentile(masses, to.n, to.d, to.amount)
+    and (any level: Level {
+      is_lowest_above(masses, from, level.amount) and @units.is_amount(band.lowest, level.amount, 1)
+    })
+    and @units.is_amount(band.highest, to.amount, 1)
+    and @units.is_amount(band.mean, held, (to.n * from.d - from.n * to.d) * weight_of(masses))
+    and band.share.is_ratio(held, total_of(masses) * from.d * to.d)
+}
+
+internal spec fn cut_of(masses: [Mass], share: Fraction) -> Cut {
+  cut_at(masses, share.top(), share.bottom())
 }

@@ -51,6 +51,10 @@ pub spec fn Fraction.is_at_least(self, top: Int, bottom: Int) -> Bool {
   bottom > 0 and @top() * bottom >= top * @bottom()
 }
 
+pub spec fn Fraction.is_below(self, other: Fraction) -> Bool {
+  @top() * other.bottom() < other.top() * @bottom()
+}
+
 pub spec fn Fraction.is_times(self, other: Fraction, factor: Int) -> Bool {
   @is_ratio(other.top() * factor, other.bottom())
 }
@@ -119,6 +123,13 @@ pub fn Fraction.is_share(self) -> Bool {
 
   prove if @numerator.negative { not @numerator.is_zero() }
   not @numerator.negative and @numerator.compare(@denominator) <= 0
+}
+
+// Returns true if the fraction is above 0 and below 1.
+internal fn Fraction.is_inner_share(self) -> Bool {
+  claim result == (0 < @top() < @bottom())
+
+  @numerator.sign() > 0 and @numerator.compare(@denominator) < 0
 }
 
 // Returns 1 minus this fraction.

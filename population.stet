@@ -1,6 +1,6 @@
 // Populations whose amounts are all known.
 
-part bands
+part bands, proofs/bands
 
 import big { Integer }
 import ./curve { Block, Curve, Tier, are_blocks_of, describes }
@@ -8,7 +8,8 @@ import ./fraction { Fraction, is_quotient_if_any }
 import ./groups { Split, is_split_of }
 import ./problem { Problem, max_equal_bands }
 import ./textbook {
-  Level, Mass, all_have_weight, are_kept_from, are_valid, has_weight, in_group, is_rising, total_of,
+  Cut, Level, Mass, all_have_weight, are_kept_from, are_valid, cut_at, has_weight, held_between,
+  held_under, in_group, is_lowest_above, is_percentile, is_rising, weight_below, total_of,
   weight_of,
 }
 import ./units { Units }

@@ -1,7 +1,7 @@
 // The textbook definitions that the claims judge the code by. They take rows in any order, and know
 // nothing of curves. None of this is compiled.
 
-part proofs/apart, proofs/edges, proofs/gaps, proofs/percentile, proofs/textbook
+part proofs/apart, proofs/cuts, proofs/edges, proofs/gaps, proofs/percentile, proofs/textbook
 
 // An amount that each of `weight` holders has, and their label.
 pub spec data Mass { amount: Int, weight: Int, group: Text }
@@ -109,6 +109,28 @@ pub spec fn is_cut(masses: [Mass], cut: Cut) -> Bool {
 pub spec fn held_under(masses: [Mass], cut: Cut) -> Int {
   total_below(masses, cut.amount) * cut.d
     + cut.amount * (cut.n * weight_of(masses) - weight_below(masses, cut.amount) * cut.d)
+}
+
+// The cut at n / d, through the percentile there.
+pub spec fn cut_at(masses: [Mass], n: Int, d: Int) -> Cut {
+  opaque
+
+  claim result.n == n and result.d == d
+
+  found = masses.find_where(mass => is_percentile(masses, n, d, mass.amount))
+  Cut { n, d, amount: if found is some(at) { masses[at].amount } else { 0 } }
+}
+
+// What those between two cuts hold, times each cut's d.
+pub spec fn held_between(masses: [Mass], from: Cut, to: Cut) -> Int {
+  held_under(masses, to) * from.d - held_under(masses, from) * to.d
+}
+
+// Whether this is the lowest amount that has any weight above a cut.
+pub spec fn is_lowest_above(masses: [Mass], cut: Cut, amount: Int) -> Bool {
+  weight_below(masses, amount) * cut.d
+    <= cut.n * weight_of(masses)
+    < weight_below(masses, amount + 1) * cut.d
 }
 
 // Whether the bottom n / d of the population has top / bottom of the total.

@@ -119,3 +119,12 @@ internal proof fn ratios_scale(a: Fraction, scaled: Fraction, n: Int, d: Int, fa
 
   prove (scaled.top() * a.bottom() - a.top() * factor * scaled.bottom()) * d == 0
 }
+
+internal proof fn ratios_are_in_order(a: Fraction, b: Fraction, n: Int, m: Int, d: Int) {
+  require a.is_ratio(n, d), b.is_ratio(m, d), n < m, d > 0
+
+  claim a.is_below(b)
+
+  ratio_compares(b, m, d, n, d)
+  ratio_compares(a, n, d, b.top(), b.bottom())
+}
