@@ -137,21 +137,35 @@ fn Population.band(self, from: Boundary, to: Boundary) -> Band {
 
 // Only the groups near the band are looked at, since there may be very many groups and bands.
 fn Population.makeup(self, from: Boundary, to: Boundary) -> List<GroupShare> {
+  proved require from.is_in(@masses()), to.is_in(@masses())
+
+  claim is_makeup_of(result, @masses(), from.cut(), to.cut())
+
   // This is the tally of `from.start..to.start`, without going over the first tier again.
   passed = if from.start == to.start {
     Tally()
   } else {
-    tally(@holders[from.end..to.start], from.tied)
+    both = tally(@holders[from.end..to.start], from.tied)
+    proof slice_is_tallied(self, from.end, to.start, from.cut().amount + 1, to.cut().amount)
+    both
   }
 
-  var labels = (passed.keys() + to.tied.keys()).sorted()
-  labels.dedup()
+  prove is_tally_of(passed, @masses(), from.cut().amount, to.cut().amount)
+
+  labels = Set.of(passed.keys() + to.tied.keys()).keys().sorted()
+  prove labels.all_distinct(label => label)
+  prove every label: Text {
+    labels.has(label) == (passed.has(label) or to.tied.has(label))
+  }
 
   whole =
     weight_between(from, to, to.tier.below.sub(from.tier.below), from.tier.weight, to.tier.weight)
   zero = Integer.from_int(0)
   var makeup = List<GroupShare>()
-  for label in labels {
+  proof weight_is_inside(@masses(), @masses(), from, to)
+  for at, label in labels {
+    invariant is_makeup_among(makeup, labels[..at], @masses(), from.cut(), to.cut())
+
     weight = weight_between(
       from,
       to,
@@ -160,10 +174,19 @@ fn Population.makeup(self, from: Boundary, to: Boundary) -> List<GroupShare> {
       to.tied.get(label) else zero,
     )
 
-    if weight.is_zero() { continue }
-    makeup.push(GroupShare { label, share: Fraction.of_big(weight, whole) })
+    proof weight_is_inside(in_group(@masses(), label), @masses(), from, to)
+    prove weight.value()
+      == weight_inside(in_group(@masses(), label), @masses(), from.cut(), to.cut())
+    prove labels[..at + 1] == labels[..at] + [label] and not labels[..at].has(label)
+    spec before = makeup
+    if not weight.is_zero() {
+      makeup.push(GroupShare { label, share: Fraction.of_big(weight, whole) })
+    }
+
+    proof one_more_label(before, makeup, labels[..at], label, @masses(), from.cut(), to.cut())
   }
 
+  proof others_have_no_weight(makeup, labels, passed, @masses(), from, to)
   makeup
 }
 
@@ -177,6 +200,8 @@ fn weight_between(
   first: Integer,
   last: Integer,
 ) -> Integer {
+  claim result.value() == mix(from, to, passed.value(), first.value(), last.value())
+
   under_to = passed.mul(to.slices).add(last.mul(to.taken))
   under_to.mul(from.slices).sub(first.mul(from.taken).mul(to.slices))
 }
@@ -229,7 +254,7 @@ internal spec fn Population.has_bands(self, bands: [Band], masses: [Mass]) -> Bo
   every band in bands { @has_band(band, masses) }
 }
 
-// Whether the band has the amounts and the share of the masses between its ends.
+// Whether the band has the amounts, the share and the makeup of the masses between its ends.
 internal spec fn Population.has_band(self, band: Band, masses: [Mass]) -> Bool {
   opaque
 
@@ -245,6 +270,24 @@ internal spec fn Population.has_band(self, band: Band, masses: [Mass]) -> Bool {
     and @units.is_amount(band.highest, to.amount, 1)
     and @units.is_amount(band.mean, held, (to.n * from.d - from.n * to.d) * weight_of(masses))
     and band.share.is_ratio(held, total_of(masses) * from.d * to.d)
+    and is_makeup_of(band.makeup, masses, from, to)
+}
+
+// Whether just the groups that have any weight between the cuts are listed, once each.
+spec fn is_makeup_of(makeup: [GroupShare], masses: [Mass], from: Cut, to: Cut) -> Bool {
+  opaque
+
+  makeup.all_distinct(part => part.label)
+    and (every part in makeup { part.is_part_of(masses, from, to) })
+    and every label: Text {
+      weight_inside(in_group(masses, label), masses, from, to) == 0
+        or makeup.any(part => part.label == label)
+    }
+}
+
+spec fn GroupShare.is_part_of(self, masses: [Mass], from: Cut, to: Cut) -> Bool {
+  weight = weight_inside(in_group(masses, @label), masses, from, to)
+  weight != 0 and @share.is_ratio(weight, weight_inside(masses, masses, from, to))
 }
 
 internal spec fn cut_of(masses: [Mass], share: Fraction) -> Cut {

@@ -1,6 +1,6 @@
 // Populations whose amounts are all known.
 
-part bands, proofs/bands
+part bands, proofs/bands, proofs/makeup
 
 import big { Integer }
 import ./curve { Block, Curve, Tier, are_blocks_of, describes }
@@ -9,8 +9,8 @@ import ./groups { Split, is_split_of }
 import ./problem { Problem, max_equal_bands }
 import ./textbook {
   Cut, Level, Mass, all_have_weight, are_kept_from, are_valid, cut_at, has_weight, held_between,
-  held_under, in_group, is_lowest_above, is_percentile, is_rising, weight_below, total_of,
-  weight_of,
+  held_under, in_group, is_lowest_above, is_percentile, is_rising, slices_of, weight_at,
+  weight_below, weight_inside, weight_under, total_of, weight_of,
 }
 import ./units { Units }
 

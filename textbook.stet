@@ -126,6 +126,27 @@ pub spec fn held_between(masses: [Mass], from: Cut, to: Cut) -> Int {
   held_under(masses, to) * from.d - held_under(masses, from) * to.d
 }
 
+// The weight that `own`, some of the masses, have between two cuts, times the slices of each.
+pub spec fn weight_inside(own: [Mass], masses: [Mass], from: Cut, to: Cut) -> Int {
+  opaque
+
+  weight_under(own, masses, to) * slices_of(masses, from)
+    - weight_under(own, masses, from) * slices_of(masses, to)
+}
+
+// The weight that they have under a cut, times its slices. Of those who have the cut's amount, it
+// takes the same proportion from `own` as from all the masses.
+pub spec fn weight_under(own: [Mass], masses: [Mass], cut: Cut) -> Int {
+  taken = cut.n * weight_of(masses) - weight_below(masses, cut.amount) * cut.d
+  weight_below(own, cut.amount) * slices_of(masses, cut) + weight_at(own, cut.amount) * taken
+}
+
+pub spec fn slices_of(masses: [Mass], cut: Cut) -> Int { weight_at(masses, cut.amount) * cut.d }
+
+pub spec fn weight_at(masses: [Mass], amount: Int) -> Int {
+  weight_below(masses, amount + 1) - weight_below(masses, amount)
+}
+
 // Whether this is the lowest amount that has any weight above a cut.
 pub spec fn is_lowest_above(masses: [Mass], cut: Cut, amount: Int) -> Bool {
   weight_below(masses, amount) * cut.d

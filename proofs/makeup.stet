@@ -1,0 +1,113 @@
+// Why a band's makeup has each group's weight between its cuts.
+
+part of population
+
+spec fn mix(from: Boundary, to: Boundary, passed: Int, first: Int, last: Int) -> Int {
+  opaque
+
+  (passed * to.slices.value() + last * to.taken.value()) * from.slices.value()
+    - first * from.taken.value() * to.slices.value()
+}
+
+proof fn weight_is_inside(own: [Mass], masses: [Mass], from: Boundary, to: Boundary) {
+  require from.is_in(masses), to.is_in(masses)
+
+  spec low = from.cut().amount
+  spec high = to.cut().amount
+
+  claim weight_inside(own, masses, from.cut(), to.cut()) == mix(
+    from,
+    to,
+    weight_below(own, high) - weight_below(own, low),
+    weight_at(own, low),
+    weight_at(own, high),
+  )
+
+  prove slices_of(masses, from.cut()) == from.slices.value()
+    and slices_of(masses, to.cut()) == to.slices.value()
+  prove weight_under(own, masses, from.cut())
+    == weight_below(own, low) * from.slices.value() + weight_at(own, low) * from.taken.value()
+  prove weight_under(own, masses, to.cut())
+    == weight_below(own, high) * to.slices.value() + weight_at(own, high) * to.taken.value()
+  unfold weight_inside(own, masses, from.cut(), to.cut())
+}
+
+// Whether this is the makeup, as far as some labels go.
+spec fn is_makeup_among(
+  makeup: [GroupShare],
+  labels: [Text],
+  masses: [Mass],
+  from: Cut,
+  to: Cut,
+) -> Bool {
+  makeup.all_distinct(part => part.label)
+    and (every part in makeup { labels.has(part.label) and part.is_part_of(masses, from, to) })
+    and every label in labels {
+      weight_inside(in_group(masses, label), masses, from, to) == 0
+        or makeup.any(part => part.label == label)
+    }
+}
+
+proof fn one_more_label(
+  before: [GroupShare],
+  after: [GroupShare],
+  labels: [Text],
+  label: Text,
+  masses: [Mass],
+  from: Cut,
+  to: Cut,
+) {
+  require is_makeup_among(before, labels, masses, from, to), not labels.has(label)
+  require if weight_inside(in_group(masses, label), masses, from, to) == 0 {
+    after == before
+  } else {
+    after.last() is some(part)
+      and after == before + [part]
+      and part.label == label
+      and part.is_part_of(masses, from, to)
+  }
+
+  claim is_makeup_among(after, labels + [label], masses, from, to)
+}
+
+proof fn others_have_no_weight(
+  makeup: [GroupShare],
+  labels: [Text],
+  passed: Tally,
+  masses: [Mass],
+  from: Boundary,
+  to: Boundary,
+) {
+  require from.is_in(masses),
+    to.is_in(masses),
+    are_valid(masses),
+    from.cut().amount <= to.cut().amount
+  require is_tally_of(passed, masses, from.cut().amount, to.cut().amount)
+  require is_makeup_among(makeup, labels, masses, from.cut(), to.cut())
+  require every label: Text {
+    labels.has(label) == (passed.has(label) or to.tied.has(label))
+  }
+
+  claim is_makeup_of(makeup, masses, from.cut(), to.cut())
+
+  low = from.cut().amount
+  high = to.cut().amount
+  prove every label: Text {
+    if not labels.has(label) {
+      weight_inside(in_group(masses, label), masses, from.cut(), to.cut()) == 0
+    }
+  } by {
+    own = in_group(masses, label)
+    prove weight_in(passed, label) == 0 and weight_in(to.tied, label) == 0
+    if low < high {
+      textbook.below_only_grows(own, low, low + 1)
+      textbook.below_only_grows(own, low + 1, high)
+    }
+
+    weight_is_inside(own, masses, from, to)
+    prove weight_at(own, low) == 0
+      and weight_at(own, high) == 0
+      and weight_below(own, high) == weight_below(own, low)
+    prove mix(from, to, 0, 0, 0) == 0
+  }
+}
