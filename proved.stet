@@ -8,7 +8,7 @@ import ./brackets {
 import ./curve { Curve, Point, Ranking, are_lorenz_points }
 import ./fraction { Fraction, gcd_is_right }
 import ./groups { Split, is_split_of }
-import ./population { Population, Row, masses_of }
+import ./population { Population, Row, are_cut_at, masses_of }
 import ./textbook {
   Cut, Level, Mass, all_gaps, are_valid, in_group, is_bottom_share, is_ever_ahead, is_percentile,
   joined, total_of, weight_of,
@@ -258,6 +258,75 @@ pub fn gini_parts_add_up(whole: Population) -> Bool {
   sum = apart.add(parts.overlap)
   proof groups.parts_add_up(split, apart, sum, gini, whole.curve, whole.masses())
   sum.compare(gini) == 0
+}
+
+// Each band is the one that the rows call for, in whatever order they're given.
+pub fn bands_are_of_rows(rows: [Row], shuffled: [Row], cuts: [Fraction]) -> ProofOnly<Bool> {
+  proved require is_permutation(masses_of(shuffled), masses_of(rows))
+
+  claim if succeeds { result }
+
+  whole = Population(shuffled)
+  bands = whole.bands(cuts)
+  prove are_valid(masses_of(shuffled)) and textbook.are_kept_from(whole.masses(), masses_of(rows))
+  prove every band in bands { whole.has_band(band, masses_of(rows)) } by {
+    population.kept_share_a_band(whole, band, masses_of(rows))
+  }
+
+  proof_only(
+    whole.is_whole() and are_cut_at(bands, cuts) and whole.has_bands(bands, masses_of(rows))
+  )
+}
+
+// The bands' shares add up to exactly 1.
+pub fn sum_of_band_shares(whole: Population, cuts: [Fraction]) -> Fraction {
+  claim if succeeds { result.is_ratio(1, 1) }
+
+  bands = whole.bands(cuts)
+  var sum = Fraction(0)
+  proof population.nothing_is_under_the_first(whole, bands[0], "", sum)
+  for at, band in bands {
+    invariant whole.has_share_under(population.end_of(bands, at), sum)
+
+    prove at == 0 or band.from == cuts[at - 1]
+    next = sum.add(band.share)
+    proof population.one_more_share(whole, band, sum, next)
+    sum = next
+  }
+
+  proof population.all_is_under_the_last(whole, bands[cuts.size], "", sum)
+  sum
+}
+
+// A group's weight in the bands adds up to exactly its whole weight. Both are shares of the
+// population's here.
+pub fn sum_of_group_in_bands(whole: Population, cuts: [Fraction], label: Text) -> Fraction {
+  claim if succeeds {
+    result.is_ratio(weight_of(in_group(whole.masses(), label)), weight_of(whole.masses()))
+  }
+
+  bands = whole.bands(cuts)
+  var sum = Fraction(0)
+  proof population.nothing_is_under_the_first(whole, bands[0], label, sum)
+  for at, band in bands {
+    invariant whole.has_group_under(population.end_of(bands, at), label, sum)
+
+    prove at == 0 or band.from == cuts[at - 1]
+    share = if band.makeup.find_where(part => part.label == label) is some(found) {
+      band.makeup[found].share
+    } else {
+      Fraction(0)
+    }
+
+    width = band.to.sub(band.from)
+    weight = share.mul(width)
+    next = sum.add(weight)
+    proof population.one_more_weight(whole, band, label, share, width, weight, sum, next)
+    sum = next
+  }
+
+  proof population.all_is_under_the_last(whole, bands[cuts.size], label, sum)
+  sum
 }
 
 // The Gini index of any data that fits the brackets is within their bounds.

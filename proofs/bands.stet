@@ -263,3 +263,20 @@ proof fn mean_is_a_quotient(
     total,
   )
 }
+
+internal proof fn kept_share_a_band(whole: Population, band: Band, masses: [Mass]) {
+  require whole.has_band(band, whole.masses()),
+    are_kept_from(whole.masses(), masses),
+    are_valid(masses)
+
+  claim whole.has_band(band, masses)
+
+  kept = whole.masses()
+  textbook.kept_are_alike(kept, masses)
+  unfold whole.has_band(band, kept)
+  textbook.alike_share_a_cut(kept, masses, band.from.top(), band.from.bottom())
+  textbook.alike_share_a_cut(kept, masses, band.to.top(), band.to.bottom())
+  textbook.alike_share_the_lowest(kept, masses, cut_of(kept, band.from))
+  kept_share_a_makeup(band.makeup, kept, masses, cut_of(kept, band.from), cut_of(kept, band.to))
+  unfold whole.has_band(band, masses)
+}

@@ -54,3 +54,110 @@ internal proof fn group_below_is_a_prefix(masses: [Mass], count: Int, amount: In
     group_below_is_a_prefix(masses[..masses.size - 1], min(count, masses.size - 1), amount, label)
   }
 }
+
+internal proof fn alike_share_a_cut(a: [Mass], b: [Mass], n: Int, d: Int) {
+  spec cut = cut_at(a, n, d)
+
+  require are_valid(a), are_valid(b), are_alike(a, b), is_percentile(a, n, d, cut.amount)
+
+  claim cut_at(b, n, d) == cut and is_percentile(b, n, d, cut.amount)
+  claim held_under(b, cut) == held_under(a, cut)
+
+  level = Level { amount: cut.amount }
+  alike_share_percentiles(a, b, n, d)
+  percentile_is_the_cut(b, n, d, level.amount)
+}
+
+proof fn alike_share_a_tier(a: [Mass], b: [Mass], amount: Int) {
+  require are_alike(a, b)
+
+  claim weight_below(a, amount) == weight_below(b, amount)
+  claim weight_below(a, amount + 1) == weight_below(b, amount + 1)
+
+  level = Level { amount }
+  next = Level { amount: amount + 1 }
+  prove weight_below(a, level.amount) == weight_below(b, level.amount)
+  prove weight_below(a, next.amount) == weight_below(b, next.amount)
+}
+
+internal proof fn alike_share_the_lowest(a: [Mass], b: [Mass], cut: Cut) {
+  require are_alike(a, b)
+
+  claim every level: Level {
+    is_lowest_above(a, cut, level.amount) == is_lowest_above(b, cut, level.amount)
+  } by {
+    alike_share_a_tier(a, b, level.amount)
+  }
+}
+
+internal proof fn alike_weigh_the_same(
+  in_a: [Mass],
+  in_b: [Mass],
+  a: [Mass],
+  b: [Mass],
+  from: Cut,
+  to: Cut,
+) {
+  require are_alike(in_a, in_b), are_alike(a, b)
+
+  claim weight_inside(in_a, a, from, to) == weight_inside(in_b, b, from, to)
+
+  alike_share_a_tier(a, b, from.amount)
+  alike_share_a_tier(a, b, to.amount)
+  alike_share_a_tier(in_a, in_b, from.amount)
+  alike_share_a_tier(in_a, in_b, to.amount)
+}
+
+proof fn ends_have_none_or_all(masses: [Mass], amount: Int, label: Text) {
+  require are_valid(masses)
+
+  spec own = in_group(masses, label)
+
+  claim 0 <= weight_below(masses, amount) <= weight_of(masses)
+  claim if weight_below(masses, amount) == 0 {
+    total_below(masses, amount) == 0 and weight_below(own, amount) == 0
+  }
+
+  claim if weight_below(masses, amount) == weight_of(masses) {
+    total_below(masses, amount) == total_of(masses) and weight_below(own, amount) == weight_of(own)
+  }
+
+  if masses.size > 0 {
+    ends_have_none_or_all(masses[..masses.size - 1], amount, label)
+  }
+}
+
+internal proof fn cuts_at_the_ends(masses: [Mass], cut: Cut, label: Text) {
+  require are_valid(masses), is_percentile(masses, cut.n, cut.d, cut.amount)
+
+  spec own = in_group(masses, label)
+
+  claim slices_of(masses, cut) > 0
+  claim if cut.n == 0 {
+    held_under(masses, cut) == 0 and weight_under(own, masses, cut) == 0
+  }
+
+  claim if cut.n == cut.d {
+    held_under(masses, cut) == total_of(masses) * cut.d
+      and weight_under(own, masses, cut) == weight_of(own) * slices_of(masses, cut)
+  }
+
+  first_is_the_percentile(masses, cut.n, cut.d, cut.amount)
+  ends_have_none_or_all(masses, cut.amount, label)
+  ends_have_none_or_all(masses, cut.amount + 1, label)
+  one_amount_between(masses, cut.amount)
+  prove cut.n != 0 or weight_below(masses, cut.amount) == 0
+  prove cut.n != cut.d or weight_below(masses, cut.amount + 1) == weight_of(masses)
+}
+
+internal proof fn all_weigh_the_span(masses: [Mass], from: Cut, to: Cut) {
+  claim weight_inside(masses, masses, from, to)
+    == (to.n * from.d - from.n * to.d) * weight_of(masses) * weight_at(masses, from.amount)
+      * weight_at(masses, to.amount)
+
+  prove weight_under(masses, masses, from)
+    == from.n * weight_of(masses) * weight_at(masses, from.amount)
+  prove weight_under(masses, masses, to) == to.n * weight_of(masses) * weight_at(masses, to.amount)
+
+  unfold weight_inside(masses, masses, from, to)
+}

@@ -128,3 +128,25 @@ internal proof fn ratios_are_in_order(a: Fraction, b: Fraction, n: Int, m: Int, 
   ratio_compares(b, m, d, n, d)
   ratio_compares(a, n, d, b.top(), b.bottom())
 }
+
+// Adding m / k - n / d to n / d gives m / k, when all three are shares of one whole.
+internal proof fn difference_is_added(
+  a: Fraction,
+  step: Fraction,
+  sum: Fraction,
+  n: Int,
+  d: Int,
+  m: Int,
+  k: Int,
+  whole: Int,
+) {
+  require a.is_ratio(n, whole * d),
+    step.is_ratio(m * d - n * k, whole * d * k),
+    sum.is_sum(a, step),
+    d > 0
+
+  claim sum.is_ratio(m, whole * k)
+
+  sum_over_one_bottom(a, step, sum, n * k, m * d - n * k, whole * d * k)
+  prove (sum.top() * (whole * k) - m * sum.bottom()) * d == 0
+}

@@ -111,3 +111,32 @@ proof fn others_have_no_weight(
     prove mix(from, to, 0, 0, 0) == 0
   }
 }
+
+proof fn kept_share_a_makeup(
+  makeup: [GroupShare],
+  kept: [Mass],
+  masses: [Mass],
+  from: Cut,
+  to: Cut,
+) {
+  require is_makeup_of(makeup, kept, from, to), are_kept_from(kept, masses)
+
+  claim is_makeup_of(makeup, masses, from, to)
+
+  textbook.kept_are_alike(kept, masses)
+  textbook.alike_weigh_the_same(kept, masses, kept, masses, from, to)
+  prove every label: Text {
+    weight_inside(in_group(kept, label), kept, from, to)
+      == weight_inside(in_group(masses, label), masses, from, to)
+  } by {
+    textbook.groups_are_kept(kept, masses, label)
+    textbook.alike_weigh_the_same(
+      in_group(kept, label),
+      in_group(masses, label),
+      kept,
+      masses,
+      from,
+      to,
+    )
+  }
+}
