@@ -169,3 +169,26 @@ test "no data passes a bound, and some comes as near to it as we ask" (
   expect percentiles.any(amount => is_at_most(amount, found.low.add(hair)))
   expect percentiles.any(amount => is_at_most(high.sub(hair), amount))
 }
+
+type Factor = Int where 1 <= it <= 1 << 50
+
+test "multiplying all amounts multiplies the mean and the bounds" (
+  first: Drawn,
+  rest: List<Drawn>,
+  sixths: Sixth,
+  factor: Factor,
+) {
+  listed = table_of([first] + rest.first_items(3))
+  scaled = Brackets(listed.map(bracket => Bracket {
+    count: bracket.count,
+    total: bracket.total * factor,
+    low: bracket.low.map(edge => edge * factor),
+    high: bracket.high.map(edge => edge * factor),
+  }))
+
+  before = Brackets(listed).percentile(Fraction(sixths, 6))
+  after = scaled.percentile(Fraction(sixths, 6))
+  expect scaled.mean() == Brackets(listed).mean().mul(Fraction(factor))
+  expect after.low == before.low.mul(Fraction(factor))
+  expect after.high == before.high.map(high => high.mul(Fraction(factor)))
+}

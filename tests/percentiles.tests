@@ -1,5 +1,9 @@
-import inequality { FloatRow, Fraction, Population, Row }
-import ./model { Exponent, Sample, decimals, people, plain_percentile, power_of_ten, tens }
+import inequality { Bracket, Brackets, FloatRow, Fraction, Population, Row }
+import sim
+import tasks
+import ./model {
+  Exponent, Sample, decimals, idle_and_busy, people, plain_percentile, power_of_ten, tens,
+}
 
 fn percentile_of_tens(n: Int, d: Int) -> Text { "{tens().percentile(Fraction(n, d))}" }
 
@@ -55,4 +59,19 @@ test "a ratio is none only if its divisor is 0" (sample: Sample, p: u8, q: u8) {
 test "a percentile of floats is in their unit" (sample: Sample, a: Exponent, w: Exponent, p: u8) {
   expect Population.of_floats(sample.float_rows(a, w)).percentile(Fraction(p, 255))
     == Fraction(plain_percentile(people(sample.rows()), p, 255)).mul(power_of_ten(a))
+}
+
+test "a p that isn't from 0 to 1 panics, even where the answer wouldn't depend on it" {
+  p = each(Fraction(-1, 100), Fraction(101, 100))
+  zero = Fraction(0)
+  population = idle_and_busy()
+  idle = population.split().groups[1]
+  table = Brackets([Bracket { count: 1, total: 1 }])
+  sim.allow_panics(6)
+  expect tasks.isolated(() => population.curve.bottom_share(p)) fails tasks.StopReport { .. }
+  expect tasks.isolated(() => population.percentile(p)) fails tasks.StopReport { .. }
+  expect tasks.isolated(() => population.percentile_ratio(p, zero)) fails tasks.StopReport { .. }
+  expect tasks.isolated(() => idle.percentile(p)) fails tasks.StopReport { .. }
+  expect tasks.isolated(() => idle.percentile_ratio(p, zero)) fails tasks.StopReport { .. }
+  expect tasks.isolated(() => table.percentile(p)) fails tasks.StopReport { .. }
 }
