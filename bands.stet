@@ -50,15 +50,16 @@ pub fn Population.bands(self, cuts: [Fraction]) -> List<Band> fails Problem {
   claim if succeeds { are_cut_at(result, cuts) and @has_bands(result, @masses()) }
 
   for at, cut in cuts {
-    invariant are_good_cuts(cuts, at)
-
     if not cut.is_inner_share() or (at > 0 and cut.compare(cuts[at - 1]) <= 0) { fail :bad_cut(at) }
   }
 
   var bands = List<Band>(), from = @boundary(Fraction(0), none)
   for at, cut in cuts + [Fraction(1)] {
-    invariant from.is_in(@masses()) and @has_bands(bands, @masses())
-    invariant bands.size == at and lead_to(bands, cuts, from.holders)
+    // The bands so far are right, and `from` is where the last of them ends.
+    invariant from.is_in(@masses())
+      and @has_bands(bands, @masses())
+      and bands.size == at
+      and lead_to(bands, cuts, from.holders)
 
     proof next_cut_is_higher(bands, cuts, from.holders, cut)
     to = @boundary(cut, from)
@@ -77,9 +78,7 @@ pub fn Population.equal_bands(self, count: Int) -> List<Band> fails Problem {
   if not (1 <= count <= max_equal_bands) { fail :bad_band_count }
   cuts = List.filled_by(count - 1, at => Fraction(at + 1, count))
   proof even_cuts_are_good(cuts, count)
-  bands = @bands(cuts)
-  proof even_cuts_give_even_bands(bands, cuts, count)
-  bands
+  @bands(cuts)
 }
 
 // Many cuts can fall in one large tier, so its tally is taken from the `previous` one if it can be.

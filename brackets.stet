@@ -205,13 +205,6 @@ pub fn Brackets.mean(self) -> Fraction {
     if fits(filling, @listed) { has_mean(filling, result) }
   } by {
     table_has_the_sums(self, filling)
-    fraction.equal_ratios(
-      result,
-      @most_equal.total(),
-      @most_equal.weight(),
-      total_of(joined(filling.groups)),
-      weight_of(joined(filling.groups)) * filling.per_amount,
-    )
   }
 
   whole = @most_equal.as_block()

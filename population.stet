@@ -185,7 +185,6 @@ pub fn Population.percentile(self, p: Fraction) -> Fraction {
 
   amount = @curve.tier_at(p).amount
   proof textbook.first_is_the_percentile(@masses(), p.top(), p.bottom(), amount.value())
-  prove Level { amount: amount.value() }.amount == amount.value()
   @units.amount_of(amount)
 }
 

@@ -172,13 +172,6 @@ pub fn amounts_follow_the_unit(
   scaled_percentile = percentile_of(scaled, p)
   proof textbook.sums_scale(masses_of(rows), masses_of(scaled), factor)
   proof textbook.percentiles_scale(masses_of(rows), masses_of(scaled), factor, p.top(), p.bottom())
-  proof fraction.ratios_scale(
-    mean,
-    scaled_mean,
-    total_of(masses_of(rows)),
-    weight_of(masses_of(rows)),
-    factor,
-  )
   proof_only(scaled_mean.is_times(mean, factor) and scaled_percentile.is_times(percentile, factor))
 }
 
@@ -268,7 +261,6 @@ pub fn bands_are_of_rows(rows: [Row], shuffled: [Row], cuts: [Fraction]) -> Proo
 
   whole = Population(shuffled)
   bands = whole.bands(cuts)
-  prove are_valid(masses_of(shuffled)) and textbook.are_kept_from(whole.masses(), masses_of(rows))
   prove every band in bands { whole.has_band(band, masses_of(rows)) } by {
     population.kept_share_a_band(whole, band, masses_of(rows))
   }

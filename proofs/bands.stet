@@ -31,27 +31,6 @@ proof fn even_cuts_are_good(cuts: [Fraction], count: Int) {
   require are_even_cuts(cuts, count)
 
   claim are_good_cuts(cuts, cuts.size)
-
-  prove every at in 0..cuts.size { is_good_cut(cuts, at) } by {
-    fraction.ratio_has_its_sign(cuts[at], at + 1, count)
-    fraction.ratio_compares(cuts[at], at + 1, count, 1, 1)
-    if at > 0 {
-      fraction.ratios_are_in_order(cuts[at - 1], cuts[at], at, at + 1, count)
-    }
-  }
-}
-
-proof fn even_cuts_give_even_bands(bands: [Band], cuts: [Fraction], count: Int) {
-  require are_even_cuts(cuts, count), are_cut_at(bands, cuts)
-
-  claim are_even(bands, count)
-
-  prove every at, band in bands {
-    band.from.is_ratio(at, count) and band.to.is_ratio(at + 1, count)
-  } by {
-    prove at == 0 or band.from == cuts[at - 1]
-    prove at == cuts.size or band.to == cuts[at]
-  }
 }
 
 spec fn weight_in(weights: Tally, label: Text) -> Int {
@@ -103,8 +82,6 @@ proof fn tier_is_a_slice(masses: [Mass], tier: Tier, p: Fraction, start: Int, en
     textbook.is_parted_at(masses, end, amount + 1)
 
   claim is_slice_of(masses, start, end, amount)
-
-  textbook.below_only_grows(masses, amount, amount + 1)
 }
 
 proof fn slice_is_tallied(whole: Population, start: Int, end: Int, low: Int, high: Int) {
@@ -134,7 +111,6 @@ proof fn share_is_under_the_tier(whole: Population, tier: Tier, p: Fraction, sha
   claim share.is_ratio(held_under(masses, cut), total_of(masses) * cut.d)
 
   curve.share_fits_rows(whole.curve, masses, cut.n, cut.d, share.top(), share.bottom())
-  textbook.first_is_the_cut(masses, cut.n, cut.d, cut.amount)
   textbook.any_cut_gives_the_share(masses, cut, share.top(), share.bottom())
 }
 
@@ -248,7 +224,6 @@ proof fn mean_is_a_quotient(
 
   fraction.ratio_has_its_sign(width, span, slices)
   fraction.quotient_of_ratios(band.share, width, relative, held, total * slices, span, slices)
-  curve.positive_factor(relative.top() * (total * span) - held * relative.bottom(), slices)
   fraction.product_of_ratios(
     whole_mean,
     relative,
@@ -257,10 +232,6 @@ proof fn mean_is_a_quotient(
     weight * unit.bottom(),
     held,
     total * span,
-  )
-  curve.positive_factor(
-    band.mean.top() * (span * weight * unit.bottom()) - held * unit.top() * band.mean.bottom(),
-    total,
   )
 }
 
@@ -273,10 +244,8 @@ internal proof fn kept_share_a_band(whole: Population, band: Band, masses: [Mass
 
   kept = whole.masses()
   textbook.kept_are_alike(kept, masses)
-  unfold whole.has_band(band, kept)
   textbook.alike_share_a_cut(kept, masses, band.from.top(), band.from.bottom())
   textbook.alike_share_a_cut(kept, masses, band.to.top(), band.to.bottom())
   textbook.alike_share_the_lowest(kept, masses, cut_of(kept, band.from))
   kept_share_a_makeup(band.makeup, kept, masses, cut_of(kept, band.from), cut_of(kept, band.to))
-  unfold whole.has_band(band, masses)
 }

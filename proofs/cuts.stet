@@ -9,20 +9,6 @@ internal proof fn first_is_the_cut(masses: [Mass], n: Int, d: Int, amount: Int) 
   claim is_percentile(masses, n, d, amount) and is_cut(masses, Cut { n, d, amount })
 
   first_is_the_percentile(masses, n, d, amount)
-  percentile_is_the_cut(masses, n, d, amount)
-  below_is_bounded(masses, amount)
-}
-
-internal proof fn percentile_is_the_cut(masses: [Mass], n: Int, d: Int, amount: Int) {
-  require is_percentile(masses, n, d, amount)
-
-  claim cut_at(masses, n, d) == Cut { n, d, amount }
-
-  prove every mass in masses {
-    is_percentile(masses, n, d, mass.amount) == (mass.amount == amount)
-  }
-
-  prove cut_at(masses, n, d).amount == amount by { unfold cut_at(masses, n, d) }
 }
 
 internal proof fn any_cut_gives_the_share(masses: [Mass], cut: Cut, top: Int, bottom: Int) {
@@ -63,9 +49,7 @@ internal proof fn alike_share_a_cut(a: [Mass], b: [Mass], n: Int, d: Int) {
   claim cut_at(b, n, d) == cut and is_percentile(b, n, d, cut.amount)
   claim held_under(b, cut) == held_under(a, cut)
 
-  level = Level { amount: cut.amount }
   alike_share_percentiles(a, b, n, d)
-  percentile_is_the_cut(b, n, d, level.amount)
 }
 
 proof fn alike_share_a_tier(a: [Mass], b: [Mass], amount: Int) {
@@ -73,11 +57,6 @@ proof fn alike_share_a_tier(a: [Mass], b: [Mass], amount: Int) {
 
   claim weight_below(a, amount) == weight_below(b, amount)
   claim weight_below(a, amount + 1) == weight_below(b, amount + 1)
-
-  level = Level { amount }
-  next = Level { amount: amount + 1 }
-  prove weight_below(a, level.amount) == weight_below(b, level.amount)
-  prove weight_below(a, next.amount) == weight_below(b, next.amount)
 }
 
 internal proof fn alike_share_the_lowest(a: [Mass], b: [Mass], cut: Cut) {
@@ -85,8 +64,6 @@ internal proof fn alike_share_the_lowest(a: [Mass], b: [Mass], cut: Cut) {
 
   claim every level: Level {
     is_lowest_above(a, cut, level.amount) == is_lowest_above(b, cut, level.amount)
-  } by {
-    alike_share_a_tier(a, b, level.amount)
   }
 }
 
@@ -146,18 +123,10 @@ internal proof fn cuts_at_the_ends(masses: [Mass], cut: Cut, label: Text) {
   ends_have_none_or_all(masses, cut.amount, label)
   ends_have_none_or_all(masses, cut.amount + 1, label)
   one_amount_between(masses, cut.amount)
-  prove cut.n != 0 or weight_below(masses, cut.amount) == 0
-  prove cut.n != cut.d or weight_below(masses, cut.amount + 1) == weight_of(masses)
 }
 
 internal proof fn all_weigh_the_span(masses: [Mass], from: Cut, to: Cut) {
   claim weight_inside(masses, masses, from, to)
     == (to.n * from.d - from.n * to.d) * weight_of(masses) * weight_at(masses, from.amount)
       * weight_at(masses, to.amount)
-
-  prove weight_under(masses, masses, from)
-    == from.n * weight_of(masses) * weight_at(masses, from.amount)
-  prove weight_under(masses, masses, to) == to.n * weight_of(masses) * weight_at(masses, to.amount)
-
-  unfold weight_inside(masses, masses, from, to)
 }

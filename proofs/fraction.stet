@@ -112,23 +112,6 @@ internal proof fn sum_is_at_least(a: Fraction, b: Fraction, sum: Fraction, n: In
   )
 }
 
-internal proof fn ratios_scale(a: Fraction, scaled: Fraction, n: Int, d: Int, factor: Int) {
-  require a.is_ratio(n, d), scaled.is_ratio(n * factor, d), d != 0
-
-  claim scaled.is_times(a, factor)
-
-  prove (scaled.top() * a.bottom() - a.top() * factor * scaled.bottom()) * d == 0
-}
-
-internal proof fn ratios_are_in_order(a: Fraction, b: Fraction, n: Int, m: Int, d: Int) {
-  require a.is_ratio(n, d), b.is_ratio(m, d), n < m, d > 0
-
-  claim a.is_below(b)
-
-  ratio_compares(b, m, d, n, d)
-  ratio_compares(a, n, d, b.top(), b.bottom())
-}
-
 // Adding m / k - n / d to n / d gives m / k, when all three are shares of one whole.
 internal proof fn difference_is_added(
   a: Fraction,
@@ -148,5 +131,4 @@ internal proof fn difference_is_added(
   claim sum.is_ratio(m, whole * k)
 
   sum_over_one_bottom(a, step, sum, n * k, m * d - n * k, whole * d * k)
-  prove (sum.top() * (whole * k) - m * sum.bottom()) * d == 0
 }

@@ -111,8 +111,6 @@ proof fn balance_compares(
     if amount.bottom > 0 { amount.compares_as(found, holders, mean, edge) }
   } by {
     fraction.ratio_compares(found, start + step, unit, amount.top, amount.bottom)
-    prove amount.surplus(holders.top(), holders.bottom(), mean, edge)
-      == amount.top * unit - (start + step) * amount.bottom
   }
 }
 
@@ -127,11 +125,6 @@ proof fn far_ones_move_the_mean(gap: Int, mean_gap: Int, far: Int, weight: Int, 
     mean_gap * weight >= gap * far
 
   claim mean_gap * d >= gap * n and (mean_gap != 0 or gap == 0)
-
-  prove gap * (far * d - n * weight) >= 0
-  prove (mean_gap * weight - gap * far) * d >= 0
-
-  curve.positive_factor(mean_gap * d - gap * n, weight)
 }
 
 proof fn floor_limits_it(
@@ -151,15 +144,12 @@ proof fn floor_limits_it(
   claim width(floor, mean) != 0 or mean.is_at_least(amount.top, amount.bottom)
 
   textbook.below_is_all_or_none(group, amount.top + 1)
-  textbook.below_is_all_or_none(group, amount.top)
-  prove floor.is_at_most(amount.top, amount.bottom)
   edge = floor.top() * amount.bottom
   gap = amount.top * floor.bottom() - edge
   far = weight_of(group) - weight_below(group, amount.top)
   textbook.total_is_at_least(group, amount.top, edge, floor.bottom())
   held = total_of(group) * floor.bottom() - edge * weight_of(group)
   prove width(floor, mean) * amount.bottom * weight_of(group) == held * mean.bottom()
-  prove (held - gap * far) * mean.bottom() >= 0
   far_ones_move_the_mean(
     gap * mean.bottom(),
     width(floor, mean) * amount.bottom,
@@ -168,9 +158,6 @@ proof fn floor_limits_it(
     p.bottom() - p.top(),
     p.bottom(),
   )
-  if width(floor, mean) == 0 {
-    fraction.ratio_compares(mean, floor.top(), floor.bottom(), amount.top, amount.bottom)
-  }
 }
 
 proof fn ceiling_limits_it(
@@ -191,7 +178,6 @@ proof fn ceiling_limits_it(
 
   textbook.below_is_all_or_none(group, amount.top + 1)
   textbook.below_is_all_or_none(group, amount.top)
-  prove top.is_at_least(amount.top, amount.bottom)
   edge = top.top() * amount.bottom
   gap = edge - amount.top * top.bottom()
   far = weight_below(group, amount.top + 1)
@@ -207,9 +193,6 @@ proof fn ceiling_limits_it(
     p.top(),
     p.bottom(),
   )
-  if width(mean, top) == 0 {
-    fraction.ratio_compares(mean, top.top(), top.bottom(), amount.top, amount.bottom)
-  }
 }
 
 proof fn inside_is_possible(
@@ -230,7 +213,6 @@ proof fn inside_is_possible(
   floor_limits_it(group, amount, p, mean, floor)
   if ceiling is some(top) { ceiling_limits_it(group, amount, p, mean, top) }
   if p.top() == p.bottom() {
-    textbook.below_is_all_or_none(group, amount.top + 1)
     prove weight_below(group, amount.top + 1) == weight_of(group)
     textbook.mean_is_under(group, amount.top)
     fraction.ratio_compares(
@@ -249,11 +231,7 @@ proof fn counts_of_a_prefix(filling: Filling, brackets: [Bracket], count: Int) {
   claim weight_of(joined(filling.groups[..count]))
     == count_of(brackets[..count]) * filling.per_count
 
-  if count > 0 {
-    counts_of_a_prefix(filling, brackets, count - 1)
-    prove joined(filling.groups[..count])
-      == joined(filling.groups[..count - 1]) + filling.groups[count - 1]
-  }
+  if count > 0 { counts_of_a_prefix(filling, brackets, count - 1) }
 }
 
 proof fn joining_keeps_over(lower: [Mass], groups: [[Mass]]) {
@@ -283,11 +261,9 @@ proof fn bracket_is_in_the_middle(filling: Filling, brackets: [Bracket], at: Int
   claim textbook.all_have_weight(lower) and textbook.all_have_weight(upper)
 
   textbook.joining_in_two(filling.groups, at + 1)
-  prove joined(filling.groups[..at + 1]) == lower + filling.groups[at]
   textbook.joining_keeps_under(filling.groups[..at], filling.groups[at])
   joining_keeps_over(filling.groups[at], filling.groups[at + 1..])
   joining_keeps_weight(filling.groups[..at])
-  joining_keeps_weight(filling.groups[at + 1..])
 }
 
 proof fn percentile_is_inside(
@@ -315,11 +291,7 @@ proof fn percentile_is_inside(
   counts_of_a_prefix(filling, bounded.listed, at)
   bracket_is_in_the_middle(filling, bounded.listed, at)
   textbook.first_is_the_percentile(joined(filling.groups), p.top(), p.bottom(), amount)
-  textbook.below_is_all_or_none(lower, amount)
-  prove left * filling.per_count
-    == p.top() * weight_of(joined(filling.groups)) - weight_of(lower) * p.bottom()
   prove left * filling.per_count <= weight_of(group) * p.bottom()
-  prove left * filling.per_count > 0 or weight_of(lower) == 0
   textbook.percentile_is_in_the_middle(
     lower,
     group,
@@ -345,9 +317,6 @@ proof fn share_is_a_cut(share: Fraction, left: Int, d: Int, weight: Int, low: In
   claim low * share.bottom() <= share.top() * weight <= high * share.bottom()
 
   prove (left - low * d) * share.bottom() >= 0 and (high * d - left) * share.bottom() >= 0
-
-  curve.positive_factor(share.top() * weight - low * share.bottom(), d)
-  curve.positive_factor(high * share.bottom() - share.top() * weight, d)
 }
 
 proof fn percentile_is_bounded(
@@ -384,7 +353,6 @@ proof fn percentile_is_bounded(
     }
   } by {
     group = filling.groups[at]
-    prove has_sums(group, bracket.count, bracket.total, filling)
     percentile_is_inside(bounded, filling, at, p, left, inside, level.amount)
     prove every mass in group { is_within(mass, floor, ceiling, filling.per_amount) } by {
       limits_hold(filling, bounded.listed, at, mass, floor, ceiling)

@@ -29,7 +29,6 @@ proof fn weight_is_inside(own: [Mass], masses: [Mass], from: Boundary, to: Bound
     == weight_below(own, low) * from.slices.value() + weight_at(own, low) * from.taken.value()
   prove weight_under(own, masses, to.cut())
     == weight_below(own, high) * to.slices.value() + weight_at(own, high) * to.taken.value()
-  unfold weight_inside(own, masses, from.cut(), to.cut())
 }
 
 // Whether this is the makeup, as far as some labels go.
@@ -98,17 +97,12 @@ proof fn others_have_no_weight(
     }
   } by {
     own = in_group(masses, label)
-    prove weight_in(passed, label) == 0 and weight_in(to.tied, label) == 0
     if low < high {
       textbook.below_only_grows(own, low, low + 1)
       textbook.below_only_grows(own, low + 1, high)
     }
 
     weight_is_inside(own, masses, from, to)
-    prove weight_at(own, low) == 0
-      and weight_at(own, high) == 0
-      and weight_below(own, high) == weight_below(own, low)
-    prove mix(from, to, 0, 0, 0) == 0
   }
 }
 

@@ -76,9 +76,6 @@ internal proof fn alike_share_percentiles(a: [Mass], b: [Mass], n: Int, d: Int) 
     is_percentile(a, n, d, level.amount) == is_percentile(b, n, d, level.amount)
   } by {
     first_is_the_percentile(a, n, d, level.amount)
-    first_is_the_percentile(b, n, d, level.amount)
-    next = Level { amount: level.amount + 1 }
-    prove weight_below(a, next.amount) == weight_below(b, next.amount)
   }
 }
 
@@ -104,9 +101,7 @@ internal proof fn percentiles_scale(masses: [Mass], scaled: [Mass], factor: Int,
       }
     }
   } by {
-    sums_scale(masses, scaled, factor)
     below_scales(masses, scaled, factor, before.amount)
-    prove are_valid(scaled)
     first_is_the_percentile(masses, n, d, before.amount)
     first_is_the_percentile(scaled, n, d, before.amount * factor)
   }
@@ -137,9 +132,6 @@ proof fn lower_fills_first(lower: [Mass], upper: [Mass], amount: Int) {
   claim 0 <= weight_below(lower, amount) <= weight_of(lower)
   claim 0 <= weight_below(upper, amount) <= weight_of(upper)
   claim weight_below(upper, amount) == 0 or weight_below(lower, amount) == weight_of(lower)
-
-  below_is_all_or_none(lower, amount)
-  below_is_all_or_none(upper, amount)
 }
 
 // `left` is what the lower holders leave of the cut, times d.
@@ -184,7 +176,6 @@ internal proof fn total_is_at_most(masses: [Mass], amount: Int, top: Int, bottom
   if masses.last() is some(last) {
     total_is_at_most(masses[..masses.size - 1], amount, top, bottom)
     prove (top - last.amount * bottom) * last.weight >= 0
-    prove last.amount > amount or (amount - last.amount) * bottom * last.weight >= 0
   }
 }
 
@@ -197,6 +188,5 @@ internal proof fn total_is_at_least(masses: [Mass], amount: Int, top: Int, botto
   if masses.last() is some(last) {
     total_is_at_least(masses[..masses.size - 1], amount, top, bottom)
     prove (last.amount * bottom - top) * last.weight >= 0
-    prove last.amount < amount or (last.amount - amount) * bottom * last.weight >= 0
   }
 }

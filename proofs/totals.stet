@@ -40,7 +40,6 @@ internal proof fn nothing_is_under_the_first(
 
   claim whole.has_share_under(band.from, sum) and whole.has_group_under(band.from, label, sum)
 
-  unfold whole.has_band(band, whole.masses())
   textbook.cuts_at_the_ends(whole.masses(), cut_of(whole.masses(), band.from), label)
 }
 
@@ -55,7 +54,6 @@ internal proof fn one_more_share(whole: Population, band: Band, before: Fraction
 
   from = cut_of(masses, band.from)
   to = cut_of(masses, band.to)
-  unfold whole.has_band(band, masses)
   fraction.difference_is_added(
     before,
     band.share,
@@ -97,10 +95,7 @@ internal proof fn one_more_weight(
   from = cut_of(masses, band.from)
   to = cut_of(masses, band.to)
   inside = weight_inside(own, masses, from, to)
-  unfold whole.has_band(band, masses)
-  prove share.is_ratio(inside, weight_inside(masses, masses, from, to)) by {
-    unfold is_makeup_of(band.makeup, masses, from, to)
-  }
+  prove share.is_ratio(inside, weight_inside(masses, masses, from, to))
 
   textbook.cuts_at_the_ends(masses, from, label)
   textbook.all_weigh_the_span(masses, from, to)
@@ -143,7 +138,6 @@ proof fn span_cancels(
   claim product.is_ratio(n, d * k)
 
   fraction.product_of_ratios(share, width, product, n, span * d, span, k)
-  curve.positive_factor(product.top() * (d * k) - n * product.bottom(), span)
 }
 
 internal proof fn all_is_under_the_last(whole: Population, band: Band, label: Text, sum: Fraction) {
@@ -157,11 +151,6 @@ internal proof fn all_is_under_the_last(whole: Population, band: Band, label: Te
   }
 
   cut = cut_of(masses, band.to)
-  unfold whole.has_band(band, masses)
   textbook.cuts_at_the_ends(masses, cut, label)
   curve.positive_factor(sum.top() - sum.bottom(), total_of(masses) * cut.d)
-  curve.positive_factor(
-    sum.top() * weight_of(masses) - weight_of(in_group(masses, label)) * sum.bottom(),
-    slices_of(masses, cut),
-  )
 }
