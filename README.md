@@ -60,7 +60,7 @@ demo/main.stet is a longer program to start from.
 | `population.curve` | Its Lorenz curve. |
 | `curve.points()` | The points where the curve bends, from (0, 0) to (1, 1). |
 | `curve.bottom_share(p)`, `top_share(p)` | The share that's held by the bottom or top `p` of the population. `p` has to be from 0 to 1, which `p.is_share()` tests. |
-| `curve.gini()` | The Gini index. |
+| `curve.gini()` | The Gini index, with no n / (n - 1) correction. |
 | `curve.theil()`, `mean_log_deviation()` | Theil's T and L indexes, as floats, in natural logarithms. L is none if anyone holds nothing. |
 | `curve.rank(other)` | `:more_equal` if the curve is nowhere lower and somewhere higher, or `:less_equal`, `:same`, or `:crossing` with each place where they change sides. |
 | `population.split()` | Each group's shares and curve, and how much of each index lies within and between groups. Gini has a third part, for groups whose amounts overlap. |
@@ -84,7 +84,7 @@ The constructors fail with a `Problem` for a negative or non-finite number, for 
 **Brackets.** Give the edges if you have them, since the bounds are then tighter. A missing edge is taken from the nearest edge or mean of a bracket on that side, or is 0 at the bottom. Counts may be in any unit, such as thousands or percent, so the bounds don't assume whole people. But if you give edges, or ask for the mean or a percentile, `total / count` has to be the bracket's mean in the amounts' unit, so counts in thousands need totals in thousands. A mismatch is only refused if it puts a mean on the wrong side of an edge. A Theil index's `high` is none if the index could be any size: for T when the top is open, and for L when someone could hold nothing. If your counts are whole people, the top bracket's total is a safe `high` for it.
 
 ## What's proved
-These hold for every call that returns. That no call panics or runs forever isn't proved. The laws are in proved.stet and on the functions. The definitions that they use are in textbook.stet, meaning.stet, filling.stet and at the end of groups.stet.
+These hold for every call that returns. That no call panics or runs forever isn't proved. The laws are in proved.stet and on the functions. The definitions that they use are in textbook.stet, meaning.stet, filling.stet and at the ends of groups.stet, bands.stet and units.stet.
 
 **Rows of whole numbers**
 - They're refused exactly when one has a negative number or nothing is held, and the `Problem` has the right reason and row.
@@ -92,13 +92,20 @@ These hold for every call that returns. That no call panics or runs forever isn'
 - `points` has the origin, and then one point for each amount that anyone has, at the right place. `bottom_share` and `top_share` are exactly what that fraction of the holders has.
 - One population is called more equal exactly when no bottom fraction of its holders has a smaller share, and some fraction has a larger one. The same goes for less equal. They're said to cross exactly when each is ahead somewhere.
 - A split has one group for each label that has any weight, with the shares and the curve of just that label's rows. The Gini parts within and between groups follow their definitions, the three parts add up to the index, and none is negative.
+- The weight, total, mean and percentiles follow their definitions, for a population and for each of its groups. A ratio is one percentile divided by the other, and is none exactly when the divisor is 0.
+- Multiplying all amounts alike multiplies a population's mean and percentiles by the same.
+- Each band's lowest and highest amount, mean, share and makeup are those of the rows between its cuts, in whatever order the rows are given. A makeup lists just the groups that have weight there, once each.
+
+**Bands, of whole numbers or floats**
+- A list of cuts is refused exactly when one is bad, with the index of the first, and an `n` exactly when it isn't from 1 to 100,000. Otherwise the bands go from 0 to 1, and meet at the cuts.
+- Their shares add up to 1, and each group's weight in them to its whole weight.
 
 **Any two curves, however they were made**
 - The ranking is right at every point, between corners too.
 - A `:crossing` list is never empty. It has every place where the curves change sides, once each and from left to right, and no place where they only touch. `from` and `to` lie on both curves, the curves run together between them, and `was_higher` is right.
 
 **Brackets**
-- For any data that fits a table that was accepted, the Gini index and every bottom and top share are within the bounds. Data fits if it has the table's counts and totals, keeps to its edges, and nobody has more than anyone in a later bracket. That includes missing edges, empty brackets, an open top, and counts and amounts that are fractions.
+- For any data that fits a table that was accepted, the mean is the table's, and the Gini index, every bottom and top share and every percentile are within the bounds. Data fits if it has the table's counts and totals, keeps to its edges, and nobody has more than anyone in a later bracket. That includes missing edges, empty brackets, an open top, and counts and amounts that are fractions.
 
 **Rows of floats**
 - The first row with a negative or non-finite number is refused with the right reason, even if its weight is 0. No other row is refused for those reasons.
@@ -111,15 +118,17 @@ These hold for every call that returns. That no call panics or runs forever isn'
 ## What's only tested
 The tests compare these with the textbook definitions on generated data, and try extreme numbers.
 - Everything about the Theil indexes: their values, their parts in a split, and their bounds from brackets. The indexes match their definitions to 14 digits, unless they're below about 1e-300, and their parts add up apart from rounding. The bounds are widened by one part in 10^13, so that rounding doesn't leave a true value outside them.
-- Turning rows of floats into whole numbers, and so that their curves and groups are the right ones, and that they're refused for holding nothing only when they do.
+- Turning rows of floats into whole numbers, and so that their curves, groups, sums, percentiles and bands are the right ones and in the right units, and that they're refused for holding nothing only when they do.
 - Which tables of brackets are refused, and why. Every pair of small brackets is tried, and some longer tables.
 - That the bounds from brackets aren't too wide: some data reaches the most equal ones, and some reaches the others when the edges are known. With an edge missing between two brackets, the upper Gini and Theil bounds can be higher than any data reaches.
+- That a table's bounds on a percentile are the tightest, and that `high` is none only if there's no limit. The tests search for data that comes within a millionth of each bound.
+- That multiplying all amounts alike does the same to the amounts of groups, bands and tables, and changes no band's share or makeup.
 - That `most_equal` has the right points.
-- The order of a split's groups, the wording of each `Problem`, and how a fraction prints or becomes a float.
+- The order of a split's groups and of a makeup, the wording of each `Problem`, and how a fraction prints or becomes a float.
 
 ## Speed
 With a million different amounts, building a population takes about 1.5 s, an index or a ranking under 1 s, and a split 3 to 4 s. bench/main.stet measures these.
 
-A hundred bands take about a fifth of a split's time, a hundred thousand about as long as a split, and a thousand percentiles a few milliseconds. A table's percentile takes time in proportion to its brackets.
+With those rows in 50 groups, a hundred bands take about a fifth of a split's time, and a thousand percentiles a few milliseconds. test/fast_amounts.stet checks that neither takes longer than a split, with ties too. A hundred thousand bands take 1 to 3 s, which grows with the number of groups in each. A table's percentile takes time in proportion to its brackets.
 
 The upper Gini bound of a table is an exact fraction that gains digits with each bracket, so its time grows faster than the table does. With no edges, 10,000 brackets take about 0.1 s, and 100,000 about 4 s. With edges it's faster.
