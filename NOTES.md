@@ -9,11 +9,12 @@ None.
 3. A population is called more equal only if its curve is nowhere lower and somewhere higher.
 4. Curves that cross are never ranked, and every crossing is reported at its exact place.
 5. The parts of a split among groups add up to the whole, and none is negative. Gini's add up exactly, and Theil's apart from rounding.
-6. The true figure for any data that fits the brackets lies within their bounds.
+6. The true figure for any data that fits the brackets lies within their bounds. That goes for bounds in percent too, so a low one is rounded down and a high one up.
 7. Data that has no answer is refused with the reason. It never gives a wrong number, an overflow or a NaN.
-8. Bands add up exactly: their shares to 1, and each group's weight in them to its whole weight. The order of the rows never changes a band.
+8. Bands add up exactly: their shares to 1, their figures in percent to 100%, and each group's weight in them to its whole weight. The order of the rows never changes a band.
 9. Multiplying all amounts alike multiplies every mean and percentile by the same, and changes no share or makeup.
 10. The true percentile of any data that fits a table is within its bounds.
+11. A figure in percent differs from the exact one by less than 1 in its last place, however large or small the numbers behind it.
 
 ## Other rules
 - A negative amount is refused, even as a debt.
@@ -32,3 +33,6 @@ None.
 - A cut may divide a row's weight. Among holders who have the same amount, it divides each group in the same proportion.
 - A band's lowest and highest amounts, and its makeup, only count what has some weight in it.
 - A table's bounds on a percentile are the tightest that hold, even with edges missing. Data may only come ever nearer to one, and there's no high bound if the percentile could be any size.
+- A figure in percent has its whole part, a point and exactly the places that were asked for, and "%". With 0 places it has no point. There can be from 0 to 6 places.
+- Bands' figures are rounded down, and then those that lost the most are rounded up instead, until they add up to 100%. Of two that lost the same, the richer band goes up first.
+- If the cuts or the number of bands are bad, they're the reason for the refusal, even if the number of places is bad too.
