@@ -10,6 +10,7 @@ import math
 import ./curve { Block, Curve }
 import ./entropy { divergence }
 import ./fraction { Fraction }
+import ./percent { Places, checked_places }
 import ./problem { Problem }
 import ./textbook {
   Cut, Level, Mass, Pair, Sums, all_gaps, are_all_valid, are_apart, are_valid, gaps_within,
@@ -25,6 +26,9 @@ pub data Bounds { low: Fraction, high: Fraction }
 
 // The same for a Theil index. `high` is none if the index could be any size.
 pub data TheilBounds { low: F64, high: F64? }
+
+// The same in percent, such as "33.3%" and "66.7%".
+pub data PercentBounds { low: Text, high: Text }
 
 // Some holders who each have the same amount, as shares of the population and of the total.
 data Part { holders: Fraction, share: Fraction }
@@ -319,6 +323,36 @@ fn Brackets.least_bottom_share(self, holders: Fraction) -> Fraction {
 
   proof everyone_has_it_all(self, Walk { holders, left, held })
   held
+}
+
+// Returns the bounds of `gini` in percent, with from 0 to 6 decimal places.
+pub fn Brackets.gini_in_percent(self, places: Int) -> PercentBounds fails Problem {
+  checked = checked_places(places)
+  @gini().in_percent(checked)
+}
+
+// The same for `bottom_share`.
+pub fn Brackets.bottom_share_in_percent(self, holders: Fraction, places: Int) -> PercentBounds
+    fails Problem {
+  require holders.is_share()
+
+  checked = checked_places(places)
+  @bottom_share(holders).in_percent(checked)
+}
+
+// The same for `top_share`.
+pub fn Brackets.top_share_in_percent(self, holders: Fraction, places: Int) -> PercentBounds
+    fails Problem {
+  require holders.is_share()
+
+  checked = checked_places(places)
+  @top_share(holders).in_percent(checked)
+}
+
+// Each bound is rounded away from the other, since the nearest figure could leave the truth
+// outside.
+fn Bounds.in_percent(self, places: Places) -> PercentBounds {
+  PercentBounds { low: percent.rounded_down(@low, places), high: percent.rounded_up(@high, places) }
 }
 
 // Returns bounds on Theil's T index. It has no upper bound if the top bracket has no high edge,

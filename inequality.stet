@@ -27,5 +27,6 @@ pub type Brackets = brackets.Brackets
 pub type Bounds = brackets.Bounds
 pub type TheilBounds = brackets.TheilBounds
 pub type PercentileBounds = brackets.PercentileBounds
+pub type PercentBounds = brackets.PercentBounds
 pub type Fraction = fraction.Fraction
 pub type Problem = problem.Problem

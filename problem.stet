@@ -1,4 +1,5 @@
 internal const max_equal_bands = 100_000
+internal const max_places = 6
 
 // Why some data or a request was refused. A number is a position in the caller's list, counted
 // from 0.
@@ -11,6 +12,7 @@ pub type Problem =
   | out_of_order(Int)
   | bad_cut(Int)
   | bad_band_count
+  | bad_places
 
 pub Problem is Shown {
   fn text(self) -> Text {
@@ -24,6 +26,7 @@ pub Problem is Shown {
       :out_of_order(at) => "the bracket at index {at} is below an earlier one, or overlaps it"
       :bad_cut(at) => "the cut at index {at} has to be above the one before, above 0 and below 1"
       :bad_band_count => "the number of bands has to be from 1 to {max_equal_bands.with_commas()}"
+      :bad_places => "the number of decimal places has to be from 0 to {max_places}"
     }
   }
 }

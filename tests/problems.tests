@@ -13,6 +13,7 @@ test text {
   :out_of_order(6)       => "the bracket at index 6 is below an earlier one, or overlaps it"
   :bad_cut(7)            => "the cut at index 7 has to be above the one before, above 0 and below 1"
   :bad_band_count        => "the number of bands has to be from 1 to 100,000"
+  :bad_places            => "the number of decimal places has to be from 0 to 6"
 }
 
 test "a row whose weight is 0 is still checked" {

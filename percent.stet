@@ -1,0 +1,43 @@
+// Writing shares in percent, with a fixed number of decimal places.
+//
+// A step is 1 in the last place, so with 1 place, 31.6% is 316 steps of the 1,000 in the whole.
+
+import big { Integer }
+import ./fraction { Fraction }
+import ./problem { Problem, max_places }
+
+internal type Places = Int where 0 <= it <= max_places
+
+// A share as whole steps, and `rest / per_step` of another. That isn't put in lowest terms, which
+// would take far longer than the rounding.
+data Measured { steps: Int, rest: Integer, per_step: Integer }
+
+internal fn checked_places(places: Int) -> Places fails Problem {
+  Places.of(places) else fail :bad_places
+}
+
+internal fn rounded_down(share: Fraction, places: Places) -> Text {
+  figure(measure(share, places).steps, places)
+}
+
+internal fn rounded_up(share: Fraction, places: Places) -> Text {
+  measured = measure(share, places)
+  figure(if measured.rest.is_zero() { measured.steps } else { measured.steps + 1 }, places)
+}
+
+fn measure(share: Fraction, places: Places) -> Measured {
+  require share.is_share()
+
+  division = share.numerator.mul_int(steps_in_whole(places)).div_rem_floor(share.denominator)
+    else panic("a denominator is never 0")
+  steps = division.quotient.to_int() else panic("a share is at most the whole")
+  Measured { steps, rest: division.remainder, per_step: share.denominator }
+}
+
+fn steps_in_whole(places: Places) -> Int { 100 * 10.pow(places) }
+
+fn figure(steps: Int, places: Places) -> Text {
+  if places == 0 { return "{steps}%" }
+  per_percent = 10.pow(places)
+  "{steps / per_percent}.{(steps % per_percent).zero_pad(places)}%"
+}
