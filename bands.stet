@@ -49,10 +49,7 @@ pub fn Population.bands(self, cuts: [Fraction]) -> List<Band> fails Problem {
 
   claim if succeeds { are_cut_at(result, cuts) and @has_bands(result, @masses()) }
 
-  for at, cut in cuts {
-    if not cut.is_inner_share() or (at > 0 and cut.compare(cuts[at - 1]) <= 0) { fail :bad_cut(at) }
-  }
-
+  check_cuts(cuts)
   var bands = List<Band>(), from = @boundary(Fraction(0), none)
   for at, cut in cuts + [Fraction(1)] {
     // The bands so far are right, and `from` is where the last of them ends.
@@ -75,10 +72,38 @@ pub fn Population.equal_bands(self, count: Int) -> List<Band> fails Problem {
   claim if 1 <= count <= 100_000 { succeeds } else { fails :bad_band_count }
   claim if succeeds { are_even(result, count) and @has_bands(result, @masses()) }
 
+  @bands(even_cuts(count))
+}
+
+// Returns each band's share of the total in percent, with from 0 to 6 decimal places. The figures
+// add up to 100%, so one may not be the nearest, but it's off by less than 1 in its last place.
+pub fn Population.bands_in_percent(self, cuts: [Fraction], places: Int) -> List<Text>
+    fails Problem {
+  check_cuts(cuts)
+  checked = checked_places(places)
+
+  // The curve has the shares. `bands` would also work out each makeup, which can take far longer.
+  ends = [Fraction(0)] + cuts + [Fraction(1)]
+  percent.rounded_parts(ends.map(end => @curve.bottom_share(end)), checked)
+}
+
+// The same for `count` bands of equal weight.
+pub fn Population.equal_bands_in_percent(self, count: Int, places: Int) -> List<Text>
+    fails Problem {
+  @bands_in_percent(even_cuts(count), places)
+}
+
+fn check_cuts(cuts: [Fraction]) fails Problem {
+  for at, cut in cuts {
+    if not cut.is_inner_share() or (at > 0 and cut.compare(cuts[at - 1]) <= 0) { fail :bad_cut(at) }
+  }
+}
+
+fn even_cuts(count: Int) -> List<Fraction> fails Problem {
   if not (1 <= count <= max_equal_bands) { fail :bad_band_count }
   cuts = List.filled_by(count - 1, at => Fraction(at + 1, count))
   proof even_cuts_are_good(cuts, count)
-  @bands(cuts)
+  cuts
 }
 
 // Many cuts can fall in one large tier, so its tally is taken from the `previous` one if it can be.

@@ -25,6 +25,31 @@ internal fn rounded_up(share: Fraction, places: Places) -> Text {
   figure(if measured.rest.is_zero() { measured.steps } else { measured.steps + 1 }, places)
 }
 
+// Returns a figure for each part between two `ends`, which go up from 0 to 1. The figures add up to
+// 100%, which the nearest ones may not.
+internal fn rounded_parts(ends: [Fraction], places: Places) -> List<Text> {
+  parts = List.filled_by(ends.size - 1, at => measure(ends[at + 1].sub(ends[at]), places))
+  apportion(parts, steps_in_whole(places)).map(steps => figure(steps, places))
+}
+
+// Gives each part its whole steps, and one more to those with the largest rests, until they add up
+// to `whole`. The sort is stable, so a tie goes to the later part, and parts that rise still do.
+fn apportion(parts: [Measured], whole: Int) -> List<Int> {
+  var steps = parts.map(part => part.steps), inexact = List<Size>()
+  for at, part in parts {
+    if not part.rest.is_zero() { inexact.push(at) }
+  }
+
+  inexact.sort_with((a, b) => parts[a].has_smaller_rest(parts[b]))
+  missing = whole - steps.sum()
+  for at in inexact[inexact.size - missing..] { steps[at] += 1 }
+  steps
+}
+
+fn Measured.has_smaller_rest(self, other: Measured) -> Bool {
+  @rest.mul(other.per_step).compare(other.rest.mul(@per_step)) < 0
+}
+
 fn measure(share: Fraction, places: Places) -> Measured {
   require share.is_share()
 

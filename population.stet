@@ -6,6 +6,7 @@ import big { Integer }
 import ./curve { Block, Curve, Tier, are_blocks_of, describes }
 import ./fraction { Fraction, is_quotient_if_any }
 import ./groups { Split, is_split_of }
+import ./percent { checked_places }
 import ./problem { Problem, max_equal_bands }
 import ./textbook {
   Cut, Level, Mass, all_have_weight, are_kept_from, are_valid, cut_at, has_weight, held_between,
