@@ -34,6 +34,7 @@ fn time_rows(count: Int) {
   )
   _ = timed("100 bands", () => population.equal_bands(100))
   _ = timed("100,000 bands", () => population.equal_bands(100_000))
+  _ = timed("100,000 bands in percent", () => population.equal_bands_in_percent(100_000, 6))
 
   other = Population(random_rows(count, 2, count / 10))
   _ = timed("split into groups of 10", () => other.split())
@@ -64,6 +65,7 @@ fn time_brackets(count: Int) {
 
   brackets = timed("{count} brackets", () => Brackets(listed))
   _ = timed("  gini", () => brackets.gini())
+  _ = timed("  gini in percent", () => brackets.gini_in_percent(6))
   _ = timed("  theil", () => brackets.theil())
   _ = timed("  top share", () => brackets.top_share(Fraction(1, 100)))
   _ = timed("  percentile", () => brackets.percentile(Fraction(99, 100)))

@@ -18,6 +18,16 @@ fn band_of_ten(at: Int) -> Band {
   }
 }
 
+// With 6 places, the band at `at` has `(200 * at + 110) * 100 / (n + 1)` in its last place.
+fn are_shares_of_ten(figures: [Text]) -> Bool {
+  steps = figures.filter_map(figure => figure.replace(".", "").replace("%", "").to_int())
+  for at, found in steps {
+    if (found * (n + 1) - (200 * at + 110) * 100).abs() >= n + 1 { return false }
+  }
+
+  steps.size == n / 10 and steps.sum() == 100_000_000
+}
+
 fn main() -> u8 {
   amounts = List.filled_by(n, at => at * 7919 % n + 1)
   population = Population(amounts.map(amount => Row {
@@ -40,6 +50,7 @@ fn main() -> u8 {
     ("median", population.percentile(Fraction(1, 2)) == Fraction(n / 2)),
     ("high group's median", split.groups[0].percentile(Fraction(1, 2)) == Fraction(3 * n / 4)),
     ("bands", bands == List.filled_by(100_000, band_of_ten)),
+    ("bands in percent", are_shares_of_ten(population.equal_bands_in_percent(100_000, 6))),
   ]
 
   for (name, is_right) in checks {
