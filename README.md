@@ -1,5 +1,5 @@
 # inequality
-A Stet package that measures how unevenly something is spread, such as income, traffic or storage. It builds the Lorenz curve of weighted data, gives its Gini and Theil indexes, splits them among groups, and says whether two populations can be ranked. It also gives the amounts behind the shares: means, percentiles and bands such as tenths. If you only have counts and totals by bracket, it gives bounds.
+A Stet package that measures how unevenly something is spread, such as income, traffic or storage. It builds the Lorenz curve of weighted data, gives its Gini and Theil indexes, splits them among groups, and says whether two populations can be ranked. It also gives the amounts behind the shares: means, percentiles and bands such as tenths. If you only have counts and totals by bracket, it gives bounds. Bands' shares and a table's bounds also come in percent, ready for a report.
 
 Add it to a project with `stet add PATH_TO_THIS_FOLDER local/inequality`, and then:
 
@@ -26,6 +26,8 @@ fn main() {
     Console.print("{band.lowest} to {band.highest}, {first.share} {first.label}")
   }
 
+  Console.print(town.equal_bands_in_percent(2, 1).join(" and "))  // 33.3% and 66.7%
+
   other = Population.of_amounts([1, 1, 1, 7])
   match town.curve.rank(other.curve) {
     :more_equal => Console.print("the town is more equal")
@@ -42,6 +44,9 @@ fn main() {
   bounds = county.gini()
   Console.print("{bounds.low} to {bounds.high}")  // 3/10 to 9/20
   Console.print("{county.percentile(Fraction(1, 2)).low}")  // the median is at least 5
+
+  figures = county.gini_in_percent(1)
+  Console.print("{figures.low} to {figures.high}")  // 30.0% to 45.0%
 }
 ```
 demo/main.stet is a longer program to start from.
@@ -57,6 +62,7 @@ demo/main.stet is a longer program to start from.
 | `population.percentile_ratio(p, q)` | The percentile at `p` divided by that at `q`, or none if that's 0. P90/P10 is `percentile_ratio(Fraction(9, 10), Fraction(1, 10))`. |
 | `population.bands(cuts)` | The `Band`s between these shares of the weight, such as 1/2, 9/10 and 99/100, the poorest first. No cuts give one band. |
 | `population.equal_bands(n)` | The same, for `n` bands of equal weight. `n` can be from 1 to 100,000. |
+| `population.bands_in_percent(cuts, places)`, `equal_bands_in_percent(n, places)` | Each of those bands' share of the total, as text such as `31.6%`. The figures add up to 100%. |
 | `population.curve` | Its Lorenz curve. |
 | `curve.points()` | The points where the curve bends, from (0, 0) to (1, 1). |
 | `curve.bottom_share(p)`, `top_share(p)` | The share that's held by the bottom or top `p` of the population. `p` has to be from 0 to 1, which `p.is_share()` tests. |
@@ -67,6 +73,7 @@ demo/main.stet is a longer program to start from.
 | `group.weight()`, `total()`, `mean()`, `percentile(p)`, `percentile_ratio(p, q)` | The same as a population's, for the rows of one of a split's `groups`, even if it holds nothing. |
 | `Brackets(brackets)` | A table, from `Bracket { count, total, low, high }`, the lowest first. The edges are optional. |
 | `brackets.gini()`, `theil()`, `mean_log_deviation()`, `bottom_share(p)`, `top_share(p)` | A `low` and a `high` bound. |
+| `brackets.gini_in_percent(places)`, `bottom_share_in_percent(p, places)`, `top_share_in_percent(p, places)` | Those bounds as text, with `low` rounded down and `high` up. |
 | `brackets.mean()` | The exact mean. |
 | `brackets.percentile(p)` | The tightest `low` and `high` bounds that hold for all data that fits. `high` is none if the percentile could be any size. Data may only come ever nearer to a bound. |
 | `brackets.most_equal` | The curve if everyone had their bracket's mean. The true curve is nowhere above it. |
@@ -80,6 +87,10 @@ Nothing is rounded in a ranking, so rounding that's already in your floats count
 The constructors fail with a `Problem` for a negative or non-finite number, for data in which nothing is held, and for brackets that overlap, are out of order or have a mean outside their edges.
 
 **Bands.** A band has `from` and `to`, the shares of the weight where it begins and ends; the `lowest` and `highest` amount that has any weight in it; its `mean`; its `share` of the total; and its `makeup`. That lists each group that has any weight in it, in a split's order, with its `label` and its `share` of the band's weight. A cut may divide a row, so there can be more bands than rows. Among holders who have the same amount, it divides each group in the same proportion. Each cut has to be above the one before, above 0 and below 1, or the call fails with `:bad_cut` and the index of the first that isn't. A bad `n` fails with `:bad_band_count`.
+
+**Percent.** `places` can be from 0 to 6, and any other number fails with `:bad_places`. A figure has exactly that many places, as in `0.50%`, `100.00%` or `54%`. It differs from the exact one by less than 1 in its last place, so one that fits is given exactly. It isn't always the nearest:
+- A table's bounds are rounded outward, so that they still hold. A share that's known to be 1/3 is from 33.3% to 33.4%.
+- Bands' figures add up to exactly 100%. They're rounded down, and then those that lost the most are rounded up instead, the richer band first in a tie. So three equal shares are 33.3%, 33.3% and 33.4%, and a band's figure can change in its last place if you move the other cuts. A larger share never gets a smaller figure.
 
 **Brackets.** Give the edges if you have them, since the bounds are then tighter. A missing edge is taken from the nearest edge or mean of a bracket on that side, or is 0 at the bottom. Counts may be in any unit, such as thousands or percent, so the bounds don't assume whole people. But if you give edges, or ask for the mean or a percentile, `total / count` has to be the bracket's mean in the amounts' unit, so counts in thousands need totals in thousands. A mismatch is only refused if it puts a mean on the wrong side of an edge. A Theil index's `high` is none if the index could be any size: for T when the top is open, and for L when someone could hold nothing. If your counts are whole people, the top bracket's total is a safe `high` for it.
 
@@ -129,6 +140,6 @@ The tests compare these with the textbook definitions on generated data, and try
 ## Speed
 With a million different amounts, building a population takes about 1.5 s, an index or a ranking under 1 s, and a split 3 to 4 s. bench/main.stet measures these.
 
-With those rows in 50 groups, a hundred bands take about a fifth of a split's time, and a thousand percentiles a few milliseconds. test/fast_amounts.stet checks that neither takes longer than a split, with ties too. A hundred thousand bands take 1 to 3 s, which grows with the number of groups in each. A table's percentile takes time in proportion to its brackets.
+With those rows in 50 groups, a hundred bands take about a fifth of a split's time, and a thousand percentiles a few milliseconds. test/fast_amounts.stet checks that neither takes longer than a split, with ties too. A hundred thousand bands take 1 to 3 s, which grows with the number of groups in each. In percent they take under 1 s, however many groups there are, or about 5 s with floats that span the whole range. A table's percentile takes time in proportion to its brackets.
 
 The upper Gini bound of a table is an exact fraction that gains digits with each bracket, so its time grows faster than the table does. With no edges, 10,000 brackets take about 0.1 s, and 100,000 about 4 s. With edges it's faster.

@@ -61,8 +61,8 @@ fn main() {
     Bracket { count: 150, total: 14_000_000 },
   ])
 
-  bounds = county.gini()
-  Console.print("The county's Gini index is from {percent(bounds.low)} to {percent(bounds.high)}.")
+  bounds = county.gini_in_percent(1)
+  Console.print("The county's Gini index is from {bounds.low} to {bounds.high}.")
 
   median = county.percentile(Fraction(1, 2))
   if median.high is some(high) { Console.print("Its median is from {median.low} to {high}.") }
