@@ -10,7 +10,7 @@ import math
 import ./curve { Block, Curve }
 import ./entropy { divergence }
 import ./fraction { Fraction }
-import ./percent { Places, checked_places }
+import ./percent { Places, checked_places, excess, is_rounded_down, is_rounded_up }
 import ./problem { Problem }
 import ./textbook {
   Cut, Level, Mass, Pair, Sums, all_gaps, are_all_valid, are_apart, are_valid, gaps_within,
@@ -327,6 +327,9 @@ fn Brackets.least_bottom_share(self, holders: Fraction) -> Fraction {
 
 // Returns the bounds of `gini` in percent, with from 0 to 6 decimal places.
 pub fn Brackets.gini_in_percent(self, places: Int) -> PercentBounds fails Problem {
+  claim if 0 <= places <= 6 { succeeds } else { fails :bad_places }
+  claim if succeeds { result.are_rounded_from(@gini(), places) }
+
   checked = checked_places(places)
   @gini().in_percent(checked)
 }
@@ -335,6 +338,9 @@ pub fn Brackets.gini_in_percent(self, places: Int) -> PercentBounds fails Proble
 pub fn Brackets.bottom_share_in_percent(self, holders: Fraction, places: Int) -> PercentBounds
     fails Problem {
   require holders.is_share()
+
+  claim if 0 <= places <= 6 { succeeds } else { fails :bad_places }
+  claim if succeeds { result.are_rounded_from(@bottom_share(holders), places) }
 
   checked = checked_places(places)
   @bottom_share(holders).in_percent(checked)
@@ -345,6 +351,9 @@ pub fn Brackets.top_share_in_percent(self, holders: Fraction, places: Int) -> Pe
     fails Problem {
   require holders.is_share()
 
+  claim if 0 <= places <= 6 { succeeds } else { fails :bad_places }
+  claim if succeeds { result.are_rounded_from(@top_share(holders), places) }
+
   checked = checked_places(places)
   @top_share(holders).in_percent(checked)
 }
@@ -352,6 +361,8 @@ pub fn Brackets.top_share_in_percent(self, holders: Fraction, places: Int) -> Pe
 // Each bound is rounded away from the other, since the nearest figure could leave the truth
 // outside.
 fn Bounds.in_percent(self, places: Places) -> PercentBounds {
+  claim result.are_rounded_from(self, places)
+
   PercentBounds { low: percent.rounded_down(@low, places), high: percent.rounded_up(@high, places) }
 }
 

@@ -69,6 +69,15 @@ pub spec fn Bounds.has(self, top: Int, bottom: Int) -> Bool {
   @low.is_at_most(top, bottom) and @high.is_at_least(top, bottom)
 }
 
+// The same for the figures, as a reader sees them.
+pub spec fn PercentBounds.has(self, top: Int, bottom: Int, places: Int) -> Bool {
+  bottom > 0 and excess(@low, places, top, bottom) <= 0 <= excess(@high, places, top, bottom)
+}
+
+pub spec fn PercentBounds.are_rounded_from(self, exact: Bounds, places: Int) -> Bool {
+  is_rounded_down(@low, places, exact.low) and is_rounded_up(@high, places, exact.high)
+}
+
 pub spec fn has_mean(filling: Filling, mean: Fraction) -> Bool {
   masses = joined(filling.groups)
   weight_of(masses) > 0 and mean.is_ratio(total_of(masses), weight_of(masses) * filling.per_amount)

@@ -2,6 +2,8 @@
 //
 // A step is 1 in the last place, so with 1 place, 31.6% is 316 steps of the 1,000 in the whole.
 
+part proofs/percent
+
 import big { Integer }
 import ./fraction { Fraction }
 import ./problem { Problem, max_places }
@@ -13,14 +15,20 @@ internal type Places = Int where 0 <= it <= max_places
 data Measured { steps: Int, rest: Integer, per_step: Integer }
 
 internal fn checked_places(places: Int) -> Places fails Problem {
+  claim if 0 <= places <= 6 { succeeds and result == places } else { fails :bad_places }
+
   Places.of(places) else fail :bad_places
 }
 
 internal fn rounded_down(share: Fraction, places: Places) -> Text {
+  claim is_rounded_down(result, places, share)
+
   figure(measure(share, places).steps, places)
 }
 
 internal fn rounded_up(share: Fraction, places: Places) -> Text {
+  claim is_rounded_up(result, places, share)
+
   measured = measure(share, places)
   figure(if measured.rest.is_zero() { measured.steps } else { measured.steps + 1 }, places)
 }
@@ -53,6 +61,8 @@ fn Measured.has_smaller_rest(self, other: Measured) -> Bool {
 fn measure(share: Fraction, places: Places) -> Measured {
   require share.is_share()
 
+  claim result.is_measure_of(share.top(), share.bottom(), all_steps(places))
+
   division = share.numerator.mul_int(steps_in_whole(places)).div_rem_floor(share.denominator)
     else panic("a denominator is never 0")
   steps = division.quotient.to_int() else panic("a share is at most the whole")
@@ -62,7 +72,66 @@ fn measure(share: Fraction, places: Places) -> Measured {
 fn steps_in_whole(places: Places) -> Int { 100 * 10.pow(places) }
 
 fn figure(steps: Int, places: Places) -> Text {
+  require steps >= 0
+
+  claim is_figure(result, places) and steps_in(result, places) == steps
+
   if places == 0 { return "{steps}%" }
   per_percent = 10.pow(places)
   "{steps / per_percent}.{(steps % per_percent).zero_pad(places)}%"
+}
+
+// The claims above are written in terms of these definitions, which are never compiled.
+
+// Whether the text is a whole part with no padding, a point and the places if there are any, and %.
+internal spec fn is_figure(text: [u8], places: Int) -> Bool {
+  opaque
+
+  whole = whole_part(text, places)
+  after = decimals(text, places)
+  text == whole + (if places == 0 { [] } else { ['.'] }) + after + ['%']
+    and after.size == places
+    and (whole.size == 1 or (whole.size > 1 and whole[0] != '0'))
+    and every digit in whole + after { '0' <= digit <= '9' }
+}
+
+// The steps that a reader sees in a figure.
+internal spec fn steps_in(text: [u8], places: Int) -> Int {
+  opaque
+
+  value_of_digits(whole_part(text, places), 10) * 10.power(places)
+    + value_of_digits(decimals(text, places), 10)
+}
+
+spec fn whole_part(text: [u8], places: Int) -> [u8] {
+  text[..max(text.size - if places <= 0 { 1 } else { places + 2 }, 0)]
+}
+
+spec fn decimals(text: [u8], places: Int) -> [u8] {
+  if 0 <= places < text.size { text[text.size - 1 - places..text.size - 1] } else { [] }
+}
+
+// The steps in 100%.
+internal spec fn all_steps(places: Int) -> Int { 100 * 10.power(places) }
+
+// How many steps a figure is above top / bottom, times `bottom`.
+internal spec fn excess(text: [u8], places: Int, top: Int, bottom: Int) -> Int {
+  steps_in(text, places) * bottom - top * all_steps(places)
+}
+
+internal spec fn is_rounded_down(text: [u8], places: Int, share: Fraction) -> Bool {
+  is_figure(text, places)
+    and -share.bottom() < excess(text, places, share.top(), share.bottom()) <= 0
+}
+
+internal spec fn is_rounded_up(text: [u8], places: Int, share: Fraction) -> Bool {
+  is_figure(text, places)
+    and 0 <= excess(text, places, share.top(), share.bottom()) < share.bottom()
+}
+
+// Whether this is top / bottom of `whole` steps.
+spec fn Measured.is_measure_of(self, top: Int, bottom: Int, whole: Int) -> Bool {
+  @per_step.value() == bottom
+    and 0 <= @rest.value() < bottom
+    and @steps * bottom + @rest.value() == top * whole
 }

@@ -2,12 +2,13 @@
 // returns true if its law held. Nothing imports this file.
 
 import ./brackets {
-  Bounds, Bracket, Brackets, Filling, PercentileBounds, cuts_at, fits, gini_bottom, gini_top,
-  has_mean, share_bottom, share_top,
+  Bounds, Bracket, Brackets, Filling, PercentBounds, PercentileBounds, cuts_at, fits, gini_bottom,
+  gini_top, has_mean, share_bottom, share_top,
 }
 import ./curve { Curve, Point, Ranking, are_lorenz_points }
 import ./fraction { Fraction, gcd_is_right }
 import ./groups { Split, is_split_of }
+import ./percent
 import ./population { Population, Row, are_cut_at, masses_of }
 import ./textbook {
   Cut, Level, Mass, all_gaps, are_valid, in_group, is_bottom_share, is_ever_ahead, is_percentile,
@@ -398,6 +399,22 @@ pub fn percentile_bounds_of(listed: [Bracket], p: Fraction) -> PercentileBounds 
   claim if succeeds { result.hold_for(listed, p) }
 
   Brackets(listed).percentile(p)
+}
+
+// Bounds in percent have all that the exact ones do, so rounding never leaves the truth outside.
+pub proof fn figures_keep_the_truth(
+  figures: PercentBounds,
+  exact: Bounds,
+  places: Int,
+  top: Int,
+  bottom: Int,
+) {
+  require figures.are_rounded_from(exact, places), exact.has(top, bottom)
+
+  claim figures.has(top, bottom, places)
+
+  percent.stays_on_its_side(figures.low, places, exact.low, top, bottom)
+  percent.stays_on_its_side(figures.high, places, exact.high, top, bottom)
 }
 
 // All data that fits has the table's mean.
