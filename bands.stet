@@ -79,21 +79,49 @@ pub fn Population.equal_bands(self, count: Int) -> List<Band> fails Problem {
 // add up to 100%, so one may not be the nearest, but it's off by less than 1 in its last place.
 pub fn Population.bands_in_percent(self, cuts: [Fraction], places: Int) -> List<Text>
     fails Problem {
+  claim if not are_good_cuts(cuts, cuts.size) {
+    fails :bad_cut(at) and is_first_bad_cut(cuts, at)
+  } else if 0 <= places <= 6 {
+    succeeds
+  } else {
+    fails :bad_places
+  }
+
+  claim if succeeds and @bands(cuts) returns bands { are_figures_of(result, bands, places) }
+
   check_cuts(cuts)
   checked = checked_places(places)
 
   // The curve has the shares. `bands` would also work out each makeup, which can take far longer.
-  ends = [Fraction(0)] + cuts + [Fraction(1)]
-  percent.rounded_parts(ends.map(end => @curve.bottom_share(end)), checked)
+  ends = [Fraction(0)] + cuts.map(cut => @curve.bottom_share(cut)) + [Fraction(1)]
+  figures = percent.rounded_parts(ends, checked)
+  proof figures_fit_the_bands(self, cuts, ends, figures, places)
+  figures
 }
 
 // The same for `count` bands of equal weight.
 pub fn Population.equal_bands_in_percent(self, count: Int, places: Int) -> List<Text>
     fails Problem {
+  claim if not (1 <= count <= 100_000) {
+    fails :bad_band_count
+  } else if 0 <= places <= 6 {
+    succeeds
+  } else {
+    fails :bad_places
+  }
+
+  claim if succeeds and @equal_bands(count) returns bands { are_figures_of(result, bands, places) }
+
   @bands_in_percent(even_cuts(count), places)
 }
 
 fn check_cuts(cuts: [Fraction]) fails Problem {
+  claim if fails {
+    fails :bad_cut(at) and is_first_bad_cut(cuts, at)
+  } else {
+    are_good_cuts(cuts, cuts.size)
+  }
+
   for at, cut in cuts {
     if not cut.is_inner_share() or (at > 0 and cut.compare(cuts[at - 1]) <= 0) { fail :bad_cut(at) }
   }
@@ -271,6 +299,13 @@ pub spec fn are_cut_at(bands: [Band], cuts: [Fraction]) -> Bool {
 spec fn are_even(bands: [Band], count: Int) -> Bool {
   bands.size == count and every at, band in bands {
     band.from.is_ratio(at, count) and band.to.is_ratio(at + 1, count)
+  }
+}
+
+// Whether each band has a figure that's off by less than 1 in its last place, and they make 100%.
+spec fn are_figures_of(figures: [Text], bands: [Band], places: Int) -> Bool {
+  figures.size == bands.size and percent.make_a_whole(figures, places) and every at, band in bands {
+    percent.is_near(figures[at], places, band.share.top(), band.share.bottom())
   }
 }
 

@@ -36,21 +36,53 @@ internal fn rounded_up(share: Fraction, places: Places) -> Text {
 // Returns a figure for each part between two `ends`, which go up from 0 to 1. The figures add up to
 // 100%, which the nearest ones may not.
 internal fn rounded_parts(ends: [Fraction], places: Places) -> List<Text> {
-  parts = List.filled_by(ends.size - 1, at => measure(ends[at + 1].sub(ends[at]), places))
-  apportion(parts, steps_in_whole(places)).map(steps => figure(steps, places))
+  proved require ends.size >= 2, ends[0].is_ratio(0, 1), ends[ends.size - 1].is_ratio(1, 1)
+
+  claim result.size == ends.size - 1 and make_a_whole(result, places)
+  claim every at, text in result { is_near_part(text, places, ends[at], ends[at + 1]) }
+
+  shares = List.filled_by(ends.size - 1, at => ends[at + 1].sub(ends[at]))
+  parts = shares.map(share => measure(share, places))
+  proof parts_surround_the_end(parts, shares, ends, all_steps(places), parts.size)
+  prove parts[..parts.size] == parts
+  given = apportion(parts, steps_in_whole(places))
+  figures = given.map(steps => figure(steps, places))
+  prove every at, text in figures { is_near_part(text, places, ends[at], ends[at + 1]) } by {
+    part_is_near(text, places, parts[at], shares[at], ends[at], ends[at + 1])
+  }
+
+  figures
 }
 
 // Gives each part its whole steps, and one more to those with the largest rests, until they add up
 // to `whole`. The sort is stable, so a tie goes to the later part, and parts that rise still do.
 fn apportion(parts: [Measured], whole: Int) -> List<Int> {
+  proved require least_of(parts) <= whole <= most_of(parts)
+
+  claim result.size == parts.size and result.sum() == whole
+  claim every at, part in parts { part.rounds_to(result[at]) }
+
   var steps = parts.map(part => part.steps), inexact = List<Size>()
   for at, part in parts {
+    invariant inexact.size == parts[..at].count(each => each.is_inexact())
+    invariant inexact.all_distinct(each => each)
+    invariant every each in inexact { each < at and parts[each].is_inexact() }
+
     if not part.rest.is_zero() { inexact.push(at) }
   }
 
   inexact.sort_with((a, b) => parts[a].has_smaller_rest(parts[b]))
   missing = whole - steps.sum()
-  for at in inexact[inexact.size - missing..] { steps[at] += 1 }
+  raised = inexact[inexact.size - missing..]
+  for done, at in raised {
+    invariant steps.size == parts.size and steps.sum() == least_of(parts) + done
+    invariant every k, part in parts {
+      steps[k] == part.steps + if raised[..done].has(k) { 1 } else { 0 }
+    }
+
+    steps[at] += 1
+  }
+
   steps
 }
 
@@ -127,6 +159,39 @@ internal spec fn is_rounded_down(text: [u8], places: Int, share: Fraction) -> Bo
 internal spec fn is_rounded_up(text: [u8], places: Int, share: Fraction) -> Bool {
   is_figure(text, places)
     and 0 <= excess(text, places, share.top(), share.bottom()) < share.bottom()
+}
+
+// Whether a figure differs from top / bottom by less than 1 in its last place.
+internal spec fn is_near(text: [u8], places: Int, top: Int, bottom: Int) -> Bool {
+  is_figure(text, places) and -bottom < excess(text, places, top, bottom) < bottom
+}
+
+// The same for `to` minus `from`.
+internal spec fn is_near_part(text: [u8], places: Int, from: Fraction, to: Fraction) -> Bool {
+  is_near(
+    text,
+    places,
+    to.top() * from.bottom() - from.top() * to.bottom(),
+    to.bottom() * from.bottom(),
+  )
+}
+
+// Whether the figures add up to exactly 100%.
+internal spec fn make_a_whole(figures: [Text], places: Int) -> Bool {
+  figures.sum(text => steps_in(text, places)) == all_steps(places)
+}
+
+// What the parts add up to if they're all rounded down, or all up.
+spec fn least_of(parts: [Measured]) -> Int { parts.sum(part => part.steps) }
+
+spec fn most_of(parts: [Measured]) -> Int {
+  least_of(parts) + parts.count(part => part.is_inexact())
+}
+
+spec fn Measured.is_inexact(self) -> Bool { @rest.value() != 0 }
+
+spec fn Measured.rounds_to(self, steps: Int) -> Bool {
+  steps == @steps or (steps == @steps + 1 and @is_inexact())
 }
 
 // Whether this is top / bottom of `whole` steps.

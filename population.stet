@@ -1,6 +1,6 @@
 // Populations whose amounts are all known.
 
-part bands, proofs/bands, proofs/makeup, proofs/totals
+part bands, proofs/bands, proofs/figures, proofs/makeup, proofs/totals
 
 import big { Integer }
 import ./curve { Block, Curve, Tier, are_blocks_of, describes }
