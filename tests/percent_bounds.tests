@@ -1,6 +1,8 @@
 // A table's bounds in percent.
 
 import inequality { Bounds, Bracket, Brackets, Fraction, PercentBounds }
+import sim
+import tasks
 import ./model { Amount, Places, Weight, last_place, shown }
 
 fn span(bounds: PercentBounds) -> Text { "{bounds.low} to {bounds.high}" }
@@ -44,6 +46,14 @@ test "there can't be fewer than 0 places, or more than 6" {
   expect county().gini_in_percent(places) fails :bad_places
   expect county().bottom_share_in_percent(Fraction(1, 2), places) fails :bad_places
   expect county().top_share_in_percent(Fraction(1, 2), places) fails :bad_places
+}
+
+test "a p that isn't from 0 to 1 panics, as it does for the exact bounds" {
+  p = each(Fraction(-1, 100), Fraction(101, 100))
+  table = county()
+  sim.allow_panics(2)
+  expect tasks.isolated(() => table.bottom_share_in_percent(p, 1)) fails tasks.StopReport { .. }
+  expect tasks.isolated(() => table.top_share_in_percent(p, 1)) fails tasks.StopReport { .. }
 }
 
 fn is_just_under(low: Fraction, high: Fraction, places: Places) -> Bool {
