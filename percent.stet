@@ -44,7 +44,6 @@ internal fn rounded_parts(ends: [Fraction], places: Places) -> List<Text> {
   shares = List.filled_by(ends.size - 1, at => ends[at + 1].sub(ends[at]))
   parts = shares.map(share => measure(share, places))
   proof parts_surround_the_end(parts, shares, ends, all_steps(places), parts.size)
-  prove parts[..parts.size] == parts
   given = apportion(parts, steps_in_whole(places))
   figures = given.map(steps => figure(steps, places))
   prove every at, text in figures { is_near_part(text, places, ends[at], ends[at + 1]) } by {
@@ -64,7 +63,6 @@ fn apportion(parts: [Measured], whole: Int) -> List<Int> {
 
   var steps = parts.map(part => part.steps), inexact = List<Size>()
   for at, part in parts {
-    invariant inexact.size == parts[..at].count(each => each.is_inexact())
     invariant inexact.all_distinct(each => each)
     invariant every each in inexact { each < at and parts[each].is_inexact() }
 
@@ -75,6 +73,7 @@ fn apportion(parts: [Measured], whole: Int) -> List<Int> {
   missing = whole - steps.sum()
   raised = inexact[inexact.size - missing..]
   for done, at in raised {
+    // Each pass makes up one of the missing steps.
     invariant steps.size == parts.size and steps.sum() == least_of(parts) + done
     invariant every k, part in parts {
       steps[k] == part.steps + if raised[..done].has(k) { 1 } else { 0 }

@@ -54,7 +54,7 @@ proof fn each_figure_fits_its_band(
       share_is_under_the_band(whole, bands[at - 1], ends[at])
     }
 
-    if at < cuts.size { prove band.to == cuts[at] }
+    // The same goes for where the band ends.
     share_is_under_the_band(whole, band, ends[at + 1])
     part_is_the_band(whole, band, ends[at], ends[at + 1], figures[at], places)
   }
@@ -75,7 +75,6 @@ proof fn share_is_under_the_band(whole: Population, band: Band, share: Fraction)
     textbook.cuts_at_the_ends(masses, cut, "")
   } else {
     textbook.first_is_the_percentile(masses, cut.n, cut.d, cut.amount)
-    textbook.first_is_the_cut(masses, cut.n, cut.d, cut.amount)
     curve.share_fits_rows(whole.curve, masses, cut.n, cut.d, share.top(), share.bottom())
     textbook.any_cut_gives_the_share(masses, cut, share.top(), share.bottom())
   }
@@ -96,7 +95,6 @@ proof fn part_is_the_band(
 
   claim percent.is_near(text, places, band.share.top(), band.share.bottom())
 
-  unfold whole.has_band(band, masses)
   a = cut_of(masses, band.from)
   b = cut_of(masses, band.to)
   difference_is_the_share(

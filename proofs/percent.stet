@@ -43,7 +43,6 @@ proof fn parts_surround_the_end(
     last = count - 1
     part = parts[last]
     parts_surround_the_end(parts, shares, ends, whole, last)
-    prove parts[..count] == parts[..last] + [part]
     bounds_are_added(
       ends[last],
       shares[last],
@@ -91,8 +90,6 @@ proof fn gaps_are_added(from: Fraction, share: Fraction, to: Fraction, whole: In
   claim if first >= 0 and second >= 0 { both >= 0 }
   claim if first <= 0 and second <= 0 { both <= 0 }
 
-  prove both * (from.bottom() * share.bottom())
-    == (first * share.bottom() + second * from.bottom()) * to.bottom()
   sum_has_the_sign(both, first, second, from.bottom(), share.bottom(), to.bottom())
 }
 
