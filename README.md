@@ -95,7 +95,7 @@ The constructors fail with a `Problem` for a negative or non-finite number, for 
 **Brackets.** Give the edges if you have them, since the bounds are then tighter. A missing edge is taken from the nearest edge or mean of a bracket on that side, or is 0 at the bottom. Counts may be in any unit, such as thousands or percent, so the bounds don't assume whole people. But if you give edges, or ask for the mean or a percentile, `total / count` has to be the bracket's mean in the amounts' unit, so counts in thousands need totals in thousands. A mismatch is only refused if it puts a mean on the wrong side of an edge. A Theil index's `high` is none if the index could be any size: for T when the top is open, and for L when someone could hold nothing. If your counts are whole people, the top bracket's total is a safe `high` for it.
 
 ## What's proved
-These hold for every call that returns. That no call panics or runs forever isn't proved. The laws are in proved.stet and on the functions. The definitions that they use are in textbook.stet, meaning.stet, filling.stet and at the ends of groups.stet, bands.stet and units.stet.
+These hold for every call that returns. That no call panics or runs forever isn't proved. The laws are in proved.stet and on the functions. The definitions that they use are in textbook.stet, meaning.stet, filling.stet and at the ends of groups.stet, bands.stet, percent.stet and units.stet.
 
 **Rows of whole numbers**
 - They're refused exactly when one has a negative number or nothing is held, and the `Problem` has the right reason and row.
@@ -118,6 +118,12 @@ These hold for every call that returns. That no call panics or runs forever isn'
 **Brackets**
 - For any data that fits a table that was accepted, the mean is the table's, and the Gini index, every bottom and top share and every percentile are within the bounds. Data fits if it has the table's counts and totals, keeps to its edges, and nobody has more than anyone in a later bracket. That includes missing edges, empty brackets, an open top, and counts and amounts that are fractions.
 
+**Figures in percent**
+- A number of places is refused exactly when it isn't from 0 to 6, and cuts and an `n` just as they are for `bands` and `equal_bands`.
+- Each figure has the right form, and the number that it spells differs from the band's exact share, or the table's exact bound, by less than 1 in its last place.
+- There's one figure for each band, and they add up to exactly 100%.
+- A table's low figure is never above its exact bound, or its high one below, so they hold for any data that fits too.
+
 **Rows of floats**
 - The first row with a negative or non-finite number is refused with the right reason, even if its weight is 0. No other row is refused for those reasons.
 - The Gini parts add up to the index, and none is negative.
@@ -134,6 +140,7 @@ The tests compare these with the textbook definitions on generated data, and try
 - That the bounds from brackets aren't too wide: some data reaches the most equal ones, and some reaches the others when the edges are known. With an edge missing between two brackets, the upper Gini and Theil bounds can be higher than any data reaches.
 - That a table's bounds on a percentile are the tightest, and that `high` is none only if there's no limit. The tests search for data that comes within a millionth of each bound.
 - That multiplying all amounts alike does the same to the amounts of groups, bands and tables, and changes no band's share or makeup.
+- Which bands' figures are rounded up, and so that a larger share never gets a smaller figure, and that neither the unit nor the order of the rows changes one.
 - That `most_equal` has the right points.
 - The order of a split's groups and of a makeup, the wording of each `Problem`, and how a fraction prints or becomes a float.
 
