@@ -95,52 +95,57 @@ The constructors fail with a `Problem` for a negative or non-finite number, for 
 **Brackets.** Give the edges if you have them, since the bounds are then tighter. A missing edge is taken from the nearest edge or mean of a bracket on that side, or is 0 at the bottom. Counts may be in any unit, such as thousands or percent, so the bounds don't assume whole people. But if you give edges, or ask for the mean or a percentile, `total / count` has to be the bracket's mean in the amounts' unit, so counts in thousands need totals in thousands. A mismatch is only refused if it puts a mean on the wrong side of an edge. A Theil index's `high` is none if the index could be any size: for T when the top is open, and for L when someone could hold nothing. If your counts are whole people, the top bracket's total is a safe `high` for it.
 
 ## What's proved
-These hold for every call that returns. That no call panics or runs forever isn't proved. The laws are in proved.stet and on the functions. The definitions that they use are in textbook.stet, meaning.stet, filling.stet and at the ends of groups.stet, bands.stet, percent.stet and units.stet.
+These hold for every call that returns. It isn't proved that no call panics or runs forever. Rows of floats are first turned into whole numbers, and that step is only tested, so for floats the proofs start from its result.
+
+The laws are in proved.stet and on the functions. Most of the definitions that they use are in textbook.stet, meaning.stet and filling.stet.
 
 **Rows of whole numbers**
 - They're refused exactly when one has a negative number or nothing is held, and the `Problem` has the right reason and row.
-- The Gini index is exactly the mean gap between two holders divided by twice the mean amount. It's from 0 to 1, and multiplying all amounts alike doesn't change its value.
+- The Gini index is exactly the mean gap between two holders, divided by twice the mean amount. The two are picked at random, and may be the same one. The index is from 0 to 1, and multiplying all amounts alike doesn't change its value.
 - `points` has the origin, and then one point for each amount that anyone has, at the right place. `bottom_share` and `top_share` are exactly what that fraction of the holders has.
 - One population is called more equal exactly when no bottom fraction of its holders has a smaller share, and some fraction has a larger one. The same goes for less equal. They're said to cross exactly when each is ahead somewhere.
-- A split has one group for each label that has any weight, with the shares and the curve of just that label's rows. The Gini parts within and between groups follow their definitions, the three parts add up to the index, and none is negative.
+- A split has one group for each label that has any weight, with the shares and the curve of just that label's rows.
+- The Gini part within groups is the sum of each group's index, times its shares of the holders and of the total. The part between groups is the index if everyone had their group's mean. With the overlap they add up to the index, and none of the three is negative.
 - The weight, total, mean and percentiles follow their definitions, for a population and for each of its groups. A ratio is one percentile divided by the other, and is none exactly when the divisor is 0.
 - Multiplying all amounts alike multiplies a population's mean and percentiles by the same.
 - Each band's lowest and highest amount, mean, share and makeup are those of the rows between its cuts, in whatever order the rows are given. A makeup lists just the groups that have weight there, once each.
 
 **Bands, of whole numbers or floats**
-- A list of cuts is refused exactly when one is bad, with the index of the first, and an `n` exactly when it isn't from 1 to 100,000. Otherwise the bands go from 0 to 1, and meet at the cuts.
-- Their shares add up to 1, and each group's weight in them to its whole weight.
+- A list of cuts is refused exactly when one is bad, and the refusal names the first. An `n` is refused exactly when it isn't from 1 to 100,000. Otherwise the bands go from 0 to 1, and meet at the cuts.
+- The bands' shares add up to 1. A group's weights in the bands add up to its whole weight.
 
 **Any two curves, however they were made**
 - The ranking is right at every point, between corners too.
-- A `:crossing` list is never empty. It has every place where the curves change sides, once each and from left to right, and no place where they only touch. `from` and `to` lie on both curves, the curves run together between them, and `was_higher` is right.
+- A `:crossing` list is never empty. It has every place where the curves change sides, once each and from left to right, and no place where they only touch.
+- At each crossing, the curves meet at `from`, run together, and part at `to`, which may be the same point. `was_higher` is true exactly when the curve that you called `rank` on was the higher one just before.
 
 **Brackets**
-- For any data that fits a table that was accepted, the mean is the table's, and the Gini index, every bottom and top share and every percentile are within the bounds. Data fits if it has the table's counts and totals, keeps to its edges, and nobody has more than anyone in a later bracket. That includes missing edges, empty brackets, an open top, and counts and amounts that are fractions.
+- If a table is accepted, any data that fits it has the table's mean. That data's Gini index, bottom and top shares and percentiles are all within the bounds. This covers missing edges, empty brackets, an open top, and weights and amounts that are fractions.
+- Data fits if it has the table's counts and totals, no amount is negative, nobody is on the wrong side of any bracket's edge, and nobody has more than anyone in a later bracket. **So the bounds may not hold if the lowest bracket includes losses or debts.**
 
 **Figures in percent**
-- A number of places is refused exactly when it isn't from 0 to 6, and cuts and an `n` just as they are for `bands` and `equal_bands`.
-- Each figure has the right form, and the number that it spells differs from the band's exact share, or the table's exact bound, by less than 1 in its last place.
+- A number of places is refused exactly when it isn't from 0 to 6. Cuts and an `n` are refused just as they are for `bands` and `equal_bands`.
+- Each figure has the form given under Percent, above. It differs from the band's exact share, or the table's exact bound, by less than 1 in its last place.
 - There's one figure for each band, and they add up to exactly 100%.
-- A table's low figure is never above its exact bound, or its high one below, so they hold for any data that fits too.
+- A table's low bound is rounded down and its high bound up, so the figures also hold for any data that fits.
 
 **Rows of floats**
 - The first row with a negative or non-finite number is refused with the right reason, even if its weight is 0. No other row is refused for those reasons.
 - The Gini parts add up to the index, and none is negative.
 
 **Fractions**
-- Adding, subtracting, multiplying, dividing and comparing is exact. That a common factor leaves no remainder is checked on every call.
+- Adding, subtracting, multiplying, dividing and comparing are exact. Reducing a fraction is checked on every call, and would panic rather than change its value.
 - If the gcd in Stet's `big` module is right, fractions are in lowest terms, and `==` compares their values. That gcd is only tested.
 
 ## What's only tested
 The tests compare these with the textbook definitions on generated data, and try extreme numbers.
 - Everything about the Theil indexes: their values, their parts in a split, and their bounds from brackets. The indexes match their definitions to 14 digits, unless they're below about 1e-300, and their parts add up apart from rounding. The bounds are widened by one part in 10^13, so that rounding doesn't leave a true value outside them.
-- Turning rows of floats into whole numbers, and so that their curves, groups, sums, percentiles and bands are the right ones and in the right units, and that they're refused for holding nothing only when they do.
+- Turning rows of floats into whole numbers. Every answer for such rows depends on that, as do its units and a refusal for holding nothing.
 - Which tables of brackets are refused, and why. Every pair of small brackets is tried, and some longer tables.
 - That the bounds from brackets aren't too wide: some data reaches the most equal ones, and some reaches the others when the edges are known. With an edge missing between two brackets, the upper Gini and Theil bounds can be higher than any data reaches.
 - That a table's bounds on a percentile are the tightest, and that `high` is none only if there's no limit. The tests search for data that comes within a millionth of each bound.
 - That multiplying all amounts alike does the same to the amounts of groups, bands and tables, and changes no band's share or makeup.
-- Which bands' figures are rounded up, and so that a larger share never gets a smaller figure, and that neither the unit nor the order of the rows changes one.
+- Which bands' figures are rounded up. So it's only tested that a larger share never gets a smaller figure, and that neither the unit nor the order of the rows changes one.
 - That `most_equal` has the right points.
 - The order of a split's groups and of a makeup, the wording of each `Problem`, and how a fraction prints or becomes a float.
 
