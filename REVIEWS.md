@@ -17,3 +17,23 @@
 6. **A published table can be refused for its own rounding.** (3, 29) from 10 to 20 fails with `:impossible_bracket`, though a total of 30 would pass.
 7. **Many bands over a large tie take a lot of memory.** Each band in the tie lists every group in it. With a million rows in 3,000 groups, and 40% of them at 0, 10,000 bands took 5 s, and the program peaked at 3.4 GB. I didn't run the 100,000 that are allowed, which would list ten times as much. Only the calls in percent skip the makeup.
 8. **A `p` outside 0 to 1 panics,** as in `percentile(Fraction(50))` for the median, where a bad cut is refused with a reason. That includes `bottom_share_in_percent` and `top_share_in_percent`, whose names invite 10 for 10%.
+
+## 2027-01-09, at ec57f6b: a second look, no bug found
+
+**What I tried,** where the review above didn't look, from a project that took the package by `stet add`:
+- `Fraction` by itself, since its gcd is only tested: 9,000 pairs against Python, with up to 60,000 digits, either sign, long carries and ties in `to_float`. All matched.
+- 28,000 floats, with every power of 2 and of 10 and their neighbors. Each counted as the decimal that it prints as.
+- 7,660 tables whose data lies right on the bounds, with counts and totals up to 2^63 - 1 and means a hair from an edge. Against 120-digit logarithms, the Theil and Gini bounds always held, and with every edge given they were tight.
+- 3,956 nearly equal or very uneven populations, with weights from 1e-25 to 1e25. The Theil indexes and their parts were within about 2 parts in 10^15.
+- All of those again in JavaScript and WebAssembly builds of the caller, which printed the same as the native one.
+- `stet release` of the package and of the caller, 32 tasks that read one population, and forging a `Fraction` or replacing a curve, which doesn't compile.
+- A million float rows in 300,000 groups: a split took 4 s, and 100 bands 1 s, or 11 s with 40% at 0 (item 7 above). With 100,000 brackets, no edges and counts up to 10^8, the Gini bounds took 9 s, and multiplying the upper one by 100 took 14 s. With 10,000 brackets each took 0.2 s.
+
+**For the owner to decide,** besides the eight above. Each follows from a rule in README.md or NOTES.md, so none is a bug.
+
+9. **Dividing the weights by their sum can change the median.** The floats 10, 20 and 1,000, with weights 1, 2 and 3, have a median of 20. With weights `1.0 / 6.0`, `2.0 / 6.0` and `3.0 / 6.0` it's 1,000, and so is the bottom half's `highest`. It takes a cut that falls exactly between two amounts. README.md warns of rounding in floats only for rankings.
+10. **A table with rounded counts gets narrow bounds that miss the truth, with no warning.** If 99,000 holders have 10 and 1,400 have 1,000, the top 1% has 42.0%. In thousands, which README.md allows, that's (99, 990) up to 20 and (1, 1400) from 20, and the package says 58.5% to 58.6%. A count has to be whole, so 1.4 can't be given without rescaling the table.
+11. **Ranking two tables by `most_equal` can give an answer that's false of their data.** It's a table's only curve, so it's what a user would try. With high edges of 10 and 30, the table (2, 10), (2, 40) is `:more_equal` than (2, 8), (2, 42). But they can come from 0, 10, 10, 30 and from 4, 4, 21, 21, whose curves cross, and the first has the higher Gini index, 45% against 34%. Should tables have a ranking of their own, or README.md a warning?
+12. **One band can print as two figures in the same report.** For the amounts 103, 203 and 694, to 0 places, the top third is 70% among three equal bands, and 69% with a single cut at 2/3.
+13. **Labels that look the same can turn inequality within a group into inequality between groups.** The amounts 10 and 90, both in "Zürich", have 2/5 within and 0 between. If one label has a trailing space, or a "u" with a combining mark, it's 0 within and 2/5 between.
+14. **One holder with nothing removes the whole split of the mean log deviation.** That happened with one 0 among two million holders. The part between groups goes too, though it's finite if every group holds something.
