@@ -9,7 +9,7 @@ None.
 3. A population is called more equal only if its curve is nowhere lower and somewhere higher.
 4. Curves that cross are never ranked, and every crossing is reported at its exact place.
 5. The parts of a split among groups add up to the whole, and none is negative. Gini's add up exactly, and Theil's apart from rounding.
-6. The true figure for any data that fits the brackets lies within their bounds. That goes for bounds in percent too, so a low one is rounded down and a high one up.
+6. The true figure for any data that fits the brackets lies within their bounds. That goes for bounds in percent too, so a low one is rounded down and a high one up. Counts and totals are taken as exact, so the data behind a rounded table may not fit it.
 7. Data that has no answer is refused with the reason. It never gives a wrong number, an overflow or a NaN.
 8. Bands add up exactly: their shares to 1, their figures in percent to 100%, and each group's weight in them to its whole weight. The order of the rows never changes a band.
 9. Multiplying all amounts alike multiplies every mean and percentile by the same, and changes no share or makeup.

@@ -1,5 +1,5 @@
 # inequality
-A Stet package that measures how unevenly something is spread, such as income, traffic or storage. It builds the Lorenz curve of weighted data, gives its Gini and Theil indexes, splits them among groups, and says whether two populations can be ranked. It also gives the amounts behind the shares: means, percentiles and bands such as tenths. If you only have counts and totals by bracket, it gives bounds. Bands' shares and a table's bounds also come in percent, ready for a report.
+A Stet package that measures how unevenly something is spread, such as income, traffic or storage. It builds the Lorenz curve of weighted data, gives its Gini and Theil indexes, splits them among groups, and says whether two populations can be ranked. It also gives the amounts behind the shares: means, percentiles and bands such as tenths. If you only have counts and totals by bracket, it gives bounds. Those take the counts and totals as exact, so a table that was rounded can get bounds that miss the truth, or be refused (see Rounded tables, below). Bands' shares and a table's bounds also come in percent, ready for a report.
 
 Add it to a project with `stet add PATH_TO_THIS_FOLDER local/inequality`, and then:
 
@@ -71,7 +71,7 @@ demo/main.stet is a longer program to start from.
 | `curve.rank(other)` | `:more_equal` if the curve is nowhere lower and somewhere higher, or `:less_equal`, `:same`, or `:crossing` with each place where they change sides. |
 | `population.split()` | Each group's shares and curve, and how much of each index lies within and between groups. Gini has a third part, for groups whose amounts overlap. |
 | `group.weight()`, `total()`, `mean()`, `percentile(p)`, `percentile_ratio(p, q)` | The same as a population's, for the rows of one of a split's `groups`, even if it holds nothing. |
-| `Brackets(brackets)` | A table, from `Bracket { count, total, low, high }`, the lowest first. The edges are optional. |
+| `Brackets(brackets)` | A table, from `Bracket { count, total, low, high }`, the lowest first. The counts and totals are taken as exact, and the edges are optional. |
 | `brackets.gini()`, `theil()`, `mean_log_deviation()`, `bottom_share(p)`, `top_share(p)` | A `low` and a `high` bound. |
 | `brackets.gini_in_percent(places)`, `bottom_share_in_percent(p, places)`, `top_share_in_percent(p, places)` | Those bounds as text, with `low` rounded down and `high` up. |
 | `brackets.mean()` | The exact mean. |
@@ -92,7 +92,11 @@ The constructors fail with a `Problem` for a negative or non-finite number, for 
 - A table's bounds are rounded outward, so that they still hold. A share that's known to be 1/3 is from 33.3% to 33.4%.
 - Bands' figures add up to exactly 100%. They're rounded down, and then those that lost the most are rounded up instead, the richer band first in a tie. So three equal shares are 33.3%, 33.3% and 33.4%, and a band's figure can change in its last place if you move the other cuts. A larger share never gets a smaller figure.
 
-**Brackets.** Give the edges if you have them, since the bounds are then tighter. A missing edge is taken from the nearest edge or mean of a bracket on that side, or is 0 at the bottom. Counts may be in any unit, such as thousands or percent, so the bounds don't assume whole people. But if you give edges, or ask for the mean or a percentile, `total / count` has to be the bracket's mean in the amounts' unit, so counts in thousands need totals in thousands. A mismatch is only refused if it puts a mean on the wrong side of an edge. A Theil index's `high` is none if the index could be any size: for T when the top is open, and for L when someone could hold nothing. If your counts are whole people, the top bracket's total is a safe `high` for it.
+**Brackets.** Give the edges if you have them, since the bounds are then tighter. A missing edge is taken from the nearest edge or mean of a bracket on that side, or is 0 at the bottom. Counts may be in any unit, such as thousands or percent, so the bounds don't assume whole people. But in any unit, counts and totals are taken as exact: a count of 1 in thousands means 1,000, and not 1,400 rounded. And if you give edges, or ask for the mean or a percentile, `total / count` has to be the bracket's mean in the amounts' unit, so counts in thousands need totals in thousands. A mismatch is only refused if it puts a mean on the wrong side of an edge. A Theil index's `high` is none if the index could be any size: for T when the top is open, and for L when someone could hold nothing. If your counts are whole people, the top bracket's total is a safe `high` for it.
+
+**Rounded tables.** A table can't show that it was rounded, as a published one in thousands or percent usually was. So give the unrounded counts and totals if you can get them, in a unit that's small enough to make them whole. Multiplying rounded ones by 1,000 doesn't help. With only rounded ones, treat every answer as an estimate, since two things can go wrong:
+- **The truth can be outside the bounds,** however narrow they are, and most of all in a thin top bracket. If 99,000 holders have 10 and 1,400 have 1,000, the top 1% has 42.0%. With an edge at 20, the exact table gives 42.0% to 58.3%. In thousands the top count is 1, and the bounds are 58.5% to 58.6%. To see how much the rounding matters, go back to single units and try the least and the most that a thin bracket's count and total could have been. Here, top counts of 500 and 1,499 give bounds from 39.2% to 59.0% between them. Or merge the thin bracket with the one beside it: add their counts and their totals, and keep the outer edges. That gives wider bounds, in which the rounding matters less. Neither is a guarantee.
+- **The table can be refused,** with `:impossible_bracket` or `:out_of_order` and the bracket's index. With 400 holders at the top, the count rounds to 0 though the total doesn't, and you have to merge that bracket. Rounding can also push a mean past an edge, as with a count of 3 and a total of 29, from 10 to 20. Leave that edge out of both the brackets that share it, or merge them. If two means are then out of order, merge their brackets.
 
 ## What's proved
 These hold for every call that returns. It isn't proved that no call panics or runs forever. Rows of floats are first turned into whole numbers, and that step is only tested, so for floats the proofs start from its result.
@@ -121,7 +125,7 @@ The laws are in proved.stet and on the functions. Most of the definitions that t
 
 **Brackets**
 - If a table is accepted, any data that fits it has the table's mean. That data's Gini index, bottom and top shares and percentiles are all within the bounds. This covers missing edges, empty brackets, an open top, and weights and amounts that are fractions.
-- Data fits if it has the table's counts and totals, no amount is negative, nobody is on the wrong side of any bracket's edge, and nobody has more than anyone in a later bracket. **So the bounds may not hold if the lowest bracket includes losses or debts.**
+- Data fits if it has exactly the table's counts and totals, no amount is negative, nobody is on the wrong side of any bracket's edge, and nobody has more than anyone in a later bracket. **So the bounds may not hold if the table was rounded, or if the lowest bracket includes losses or debts.**
 
 **Figures in percent**
 - A number of places is refused exactly when it isn't from 0 to 6. Cuts and an `n` are refused just as they are for `bands` and `equal_bands`.

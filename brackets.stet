@@ -19,6 +19,9 @@ import ./textbook {
 
 // `count` holders, in any unit, who have `total` between them. Each has from `low` to `high`,
 // including both. An edge that's left out is taken from the brackets beside this one.
+//
+// The count and the total are taken as exact. If they were rounded, the truth can be outside the
+// table's bounds, or the table can be refused.
 pub data Bracket { count: Int, total: Int, low: Int? = none, high: Int? = none }
 
 // The true value is from `low` to `high`, including both.

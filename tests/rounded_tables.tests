@@ -1,0 +1,42 @@
+// A table's counts and totals are taken as exact. These are the limits that README.md gives for a
+// table that was rounded, and the ways around them.
+
+import inequality { Bracket, Brackets, Fraction, Population, Row }
+
+fn top_percent(brackets: [Bracket]) -> Text {
+  bounds = Brackets(brackets).top_share_in_percent(Fraction(1, 100), 1)
+  "{bounds.low} to {bounds.high}"
+}
+
+fn up_to_20(count: Int, total: Int) -> Bracket { Bracket { count, total, high: 20 } }
+fn from_20(count: Int, total: Int) -> Bracket { Bracket { count, total, low: 20 } }
+
+test "rounding a thin top bracket can put the truth outside the bounds" {
+  truth = Population([Row { amount: 10, weight: 99_000 }, Row { amount: 1000, weight: 1400 }])
+  expect truth.bands_in_percent([Fraction(99, 100)], 1)[1] == "42.0%"
+
+  expect top_percent([up_to_20(99_000, 990_000), from_20(1400, 1_400_000)]) == "42.0% to 58.3%"
+  expect top_percent([up_to_20(99, 990), from_20(1, 1400)]) == "58.5% to 58.6%"
+}
+
+test "the counts that round to the same thousand show how far the bounds can move" {
+  lower = up_to_20(99_000, 990_000)
+  expect top_percent([lower, from_20(1000, 1_400_000)]) == "58.5% to 58.6%"
+  expect top_percent([lower, from_20(500, 1_400_000)]) == "58.7% to 59.0%"
+  expect top_percent([lower, from_20(1499, 1_400_000)]) == "39.2% to 58.2%"
+}
+
+test "a count that was rounded to 0 is refused, until its bracket is merged" {
+  expect Brackets([up_to_20(99, 990), from_20(0, 400)]) fails :impossible_bracket(1)
+  expect Brackets([Bracket { count: 99, total: 990 + 400 }]) succeeds
+}
+
+test "a mean that was rounded past an edge is refused, until no bracket has that edge" {
+  rounded = Bracket { count: 3, total: 29, low: 10, high: 20 }
+  expect Brackets([rounded]) fails :impossible_bracket(0)
+
+  lower = Bracket { count: 5, total: 20, high: 10 }
+  opened = Bracket { ..rounded, low: none }
+  expect Brackets([lower, opened]) fails :out_of_order(1)
+  expect Brackets([Bracket { ..lower, high: none }, opened]) succeeds
+}
