@@ -20,6 +20,7 @@ None.
 - A negative amount is refused, even as a debt.
 - The Gini index has no n / (n - 1) correction, so a weight of 2 means the same as two rows.
 - A bracket's count needn't be whole people, so all bounds allow for a count that's split in any way.
+- Tables aren't ranked. A table's most equal curve ranks as any curve does, which doesn't rank the data behind the table.
 - Any gap counts in a ranking, even one that comes from rounding in the caller's floats.
 - The upper Gini and Theil bounds may be loose where edges are missing.
 - A row whose weight is 0 counts for nothing, but its amount is still checked.

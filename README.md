@@ -76,7 +76,7 @@ demo/main.stet is a longer program to start from.
 | `brackets.gini_in_percent(places)`, `bottom_share_in_percent(p, places)`, `top_share_in_percent(p, places)` | Those bounds as text, with `low` rounded down and `high` up. |
 | `brackets.mean()` | The exact mean. |
 | `brackets.percentile(p)` | The tightest `low` and `high` bounds that hold for all data that fits. `high` is none if the percentile could be any size. Data may only come ever nearer to a bound. |
-| `brackets.most_equal` | The curve if everyone had their bracket's mean. The true curve is nowhere above it. |
+| `brackets.most_equal` | The curve if everyone had their bracket's mean. The true curve is nowhere above it. Ranking it doesn't rank the data behind the table (see Comparing tables, below). |
 
 Amounts, weights, shares, crossing points and Gini indexes are exact `Fraction`s of any size. Amounts and weights are in your own units. A fraction prints as `4/15`, and has `to_float`, `compare`, `add`, `sub`, `mul` and `div`. Dividing by 0 panics, as does asking for a share or a percentile at a `p` that isn't from 0 to 1.
 
@@ -97,6 +97,10 @@ The constructors fail with a `Problem` for a negative or non-finite number, for 
 **Rounded tables.** A table can't show that it was rounded, as a published one in thousands or percent usually was. So give the unrounded counts and totals if you can get them, in a unit that's small enough to make them whole. Multiplying rounded ones by 1,000 doesn't help. With only rounded ones, treat every answer as an estimate, since two things can go wrong:
 - **The truth can be outside the bounds,** however narrow they are, and most of all in a thin top bracket. If 99,000 holders have 10 and 1,400 have 1,000, the top 1% has 42.0%. With an edge at 20, the exact table gives 42.0% to 58.3%. In thousands the top count is 1, and the bounds are 58.5% to 58.6%. To see how much the rounding matters, go back to single units and try the least and the most that a thin bracket's count and total could have been. Here, top counts of 500 and 1,499 give bounds from 39.2% to 59.0% between them. Or merge the thin bracket with the one beside it: add their counts and their totals, and keep the outer edges. That gives wider bounds, in which the rounding matters less. Neither is a guarantee.
 - **The table can be refused,** with `:impossible_bracket` or `:out_of_order` and the bracket's index. With 400 holders at the top, the count rounds to 0 though the total doesn't, and you have to merge that bracket. Rounding can also push a mean past an edge, as with a count of 3 and a total of 29, from 10 to 20. Leave that edge out of both the brackets that share it, or merge them. If two means are then out of order, merge their brackets.
+
+**Comparing tables.** Tables aren't ranked. `most_equal` is only a limit on the true curve, so ranking it, against another table's or a population's, doesn't rank the data behind the table. The amounts 0, 10, 10, 30 and 4, 4, 21, 21 have curves that cross, and the first has the higher Gini index. But in brackets up to 10 and up to 30, the first's `most_equal` is `:more_equal` than the second's. Compare the bounds on one figure instead, from tables that weren't rounded:
+- If one table's `high` is below the other's `low`, its data has the lower figure. That goes for an index, or for a share or a percentile at the same `p`. It says nothing of other figures, so the data with the lower Gini index needn't be more equal: the curves may still cross.
+- If the bounds overlap, they don't say which is lower. Those two tables' Gini bounds overlap, at 30.0% to 45.0% and 34.0% to 48.7%.
 
 ## What's proved
 These hold for every call that returns. It isn't proved that no call panics or runs forever. Rows of floats are first turned into whole numbers, and that step is only tested, so for floats the proofs start from its result.

@@ -41,6 +41,9 @@ data Extremes { poor: Part, rich: Part, pair: ProofOnly<Pair> }
 
 pub type Brackets {
   // The curve if everyone had their bracket's mean. The true curve is nowhere above it.
+  //
+  // Ranking this curve doesn't rank the data behind the table: it can be more equal than another
+  // table's where the true curves cross. To compare two tables, see if their bounds overlap.
   pub readonly most_equal: Curve,
   listed: List<Bracket>,
   // The least and the most that a holder can have, in each of the brackets that were listed.
