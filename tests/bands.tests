@@ -35,6 +35,20 @@ test "a cut among equal amounts divides each group in the same proportion" {
     == ["5/6 'north', 1/6 'south'", "2/3 'north', 1/3 'south'"]
 }
 
+test "bands inside one tie have its makeup, and those that reach past it have their own" {
+  population = Population([
+    Row { amount: 0, group: "a" },
+    Row { amount: 5, weight: 2, group: "a" },
+    Row { amount: 5, weight: 4, group: "b" },
+    Row { amount: 9, group: "c" },
+  ])
+
+  bands = population.bands([Fraction(1, 4), Fraction(3, 8), Fraction(3, 4)])
+  expect bands.map(makeup)
+    == ["2/3 'a', 1/3 'b'", "1/3 'a', 2/3 'b'", "1/3 'a', 2/3 'b'", "1/6 'a', 1/3 'b', 1/2 'c'"]
+  expect bands[1].share == Fraction(5, 39) and bands[2].share == Fraction(5, 13)
+}
+
 test "a group with no weight in a band isn't listed there" {
   expect idle_and_busy().bands([Fraction(3, 4)]).map(makeup) == ["1 'idle'", "1 'busy'"]
 }
