@@ -11,7 +11,7 @@ None.
 5. The parts of a split among groups add up to the whole, and none is negative. Gini's add up exactly, and Theil's apart from rounding.
 6. The true figure for any data that fits the brackets lies within their bounds. That goes for bounds in percent too, so a low one is rounded down and a high one up. Counts and totals are taken as exact, so the data behind a rounded table may not fit it.
 7. Data that has no answer is refused with the reason. It never gives a wrong number, an overflow or a NaN.
-8. Bands add up exactly: their shares to 1, their figures in percent to 100%, and each group's weight in them to its whole weight. The order of the rows never changes a band.
+8. Bands add up exactly: their shares to 1, their figures in percent to 100%, and each group's weight in them to its whole weight. Each has the makeup of the rows between its cuts, however many lie in one tie. The order of the rows never changes a band.
 9. Multiplying all amounts alike multiplies every mean and percentile by the same, and changes no share or makeup.
 10. The true percentile of any data that fits a table is within its bounds.
 11. A figure in percent differs from the exact one by less than 1 in its last place, however large or small the numbers behind it.
@@ -32,6 +32,7 @@ None.
 - The percentile at p is the least amount that anyone has, such that those with that much or less have at least p of the weight. A p outside 0 to 1 panics. A ratio of two is none if the divisor is 0.
 - Each cut between bands has to be above the one before, above 0 and below 1, and a refusal names the first that isn't. There can be from 1 to 100,000 equal bands.
 - A cut may divide a row's weight. Among holders who have the same amount, it divides each group in the same proportion.
+- Bands take time and memory for each row and each band, and never for each group in each band of a tie. A million rows in 3,000 groups give 100,000 bands in under 2 GB and 10 seconds, with equal bands or a list of cuts, and a tie at any amount.
 - A band's lowest and highest amounts, and its makeup, only count what has some weight in it.
 - A table's bounds on a percentile are the tightest that hold, even with edges missing. Data may only come ever nearer to one, and there's no high bound if the percentile could be any size.
 - A figure in percent has its whole part, a point and exactly the places that were asked for, and "%". With 0 places it has no point. There can be from 0 to 6 places.

@@ -86,7 +86,7 @@ Nothing is rounded in a ranking, so rounding that's already in your floats count
 
 The constructors fail with a `Problem` for a negative or non-finite number, for data in which nothing is held, and for brackets that overlap, are out of order or have a mean outside their edges.
 
-**Bands.** A band has `from` and `to`, the shares of the weight where it begins and ends; the `lowest` and `highest` amount that has any weight in it; its `mean`; its `share` of the total; and its `makeup`. That lists each group that has any weight in it, in a split's order, with its `label` and its `share` of the band's weight. A cut may divide a row, so there can be more bands than rows. Among holders who have the same amount, it divides each group in the same proportion. Each cut has to be above the one before, above 0 and below 1, or the call fails with `:bad_cut` and the index of the first that isn't. A bad `n` fails with `:bad_band_count`.
+**Bands.** A band has `from` and `to`, the shares of the weight where it begins and ends; the `lowest` and `highest` amount that has any weight in it; its `mean`; its `share` of the total; and its `makeup`. That lists each group that has any weight in it, in a split's order, with its `label` and its `share` of the band's weight. It's a `Frozen` list, since the bands inside one tie share it. Read it as any list, and write `band.makeup.value` to compare it with a plain one. A cut may divide a row, so there can be more bands than rows. Among holders who have the same amount, it divides each group in the same proportion. Each cut has to be above the one before, above 0 and below 1, or the call fails with `:bad_cut` and the index of the first that isn't. A bad `n` fails with `:bad_band_count`.
 
 **Percent.** `places` can be from 0 to 6, and any other number fails with `:bad_places`. A figure has exactly that many places, as in `0.50%`, `100.00%` or `54%`. It differs from the exact one by less than 1 in its last place, so one that fits is given exactly. It isn't always the nearest:
 - A table's bounds are rounded outward, so that they still hold. A share that's known to be 1/3 is from 33.3% to 33.4%.
@@ -155,11 +155,16 @@ The tests compare these with the textbook definitions on generated data, and try
 - That multiplying all amounts alike does the same to the amounts of groups, bands and tables, and changes no band's share or makeup.
 - Which bands' figures are rounded up. So it's only tested that a larger share never gets a smaller figure, and that neither the unit nor the order of the rows changes one.
 - That `most_equal` has the right points.
+- The time and memory that bands take.
 - The order of a split's groups and of a makeup, the wording of each `Problem`, and how a fraction prints or becomes a float.
 
 ## Speed
 With a million different amounts, building a population takes about 1.5 s, an index or a ranking under 1 s, and a split 3 to 4 s. bench/main.stet measures these.
 
-With those rows in 50 groups, a hundred bands take about a fifth of a split's time, and a thousand percentiles a few milliseconds. test/fast_amounts.stet checks that neither takes longer than a split, with ties too. A hundred thousand bands take 1 to 3 s, which grows with the number of groups in each. In percent they take under 1 s, however many groups there are, or about 5 s with floats that span the whole range. A table's percentile takes time in proportion to its brackets.
+With those rows in 50 groups, a hundred bands take about a fifth of a split's time, and a thousand percentiles a few milliseconds. test/fast_amounts.stet checks that neither takes longer than a split, with ties too. A hundred thousand bands take 1 to 3 s, however many of them lie in one tie. In percent they take under 1 s, however many groups there are. With floats that span the whole range they take 20 s or more, or about 5 s in percent. A table's percentile takes time in proportion to its brackets.
+
+A million rows take about 0.4 GB. Each band adds about 1 KB, and its makeup. The bands inside a tie share one makeup, so a row is in at most three that take memory. So with 3,000 groups and 40% of the rows tied, 100,000 bands take 0.5 GB in all, and test/large_tie.stet checks that they stay under 2 GB and 10 s. With many ties and a group for each row, they take 1 GB. Two things can need far more memory than the rows do:
+- **Very many groups, together with very long numbers,** since each share in a makeup is exact. The numbers can come from float weights that differ by hundreds of powers of ten, or from cuts with thousands of digits. A million rows in groups of their own took 2 GB when some weighed 1e300 and the rest 1. With 100,000 groups, one cut of 10,000 digits took 0.9 GB.
+- **Keeping something of your own for each group of each band,** such as `band.makeup.map(…)` for them all. That isn't shared, and with 3,000 groups and 40% tied, the makeups have 120 million entries. Go through one band at a time.
 
 The upper Gini bound of a table is an exact fraction that gains digits with each bracket, so its time grows faster than the table does. With no edges, 10,000 brackets take about 0.1 s, and 100,000 about 4 s. With edges it's faster.

@@ -13,8 +13,9 @@ pub data Band {
   mean: Fraction,
   // Its share of the total.
   share: Fraction,
-  // Each group that has any weight in it, in a split's order.
-  makeup: List<GroupShare>,
+  // Each group that has any weight in it, in a split's order. The bands inside one tie share a
+  // list, which reads as any other does.
+  makeup: Frozen<List<GroupShare>>,
 }
 
 // A group's share of a band's weight.
@@ -32,7 +33,7 @@ data Boundary {
   tier: Tier,
   start: Size,
   end: Size,
-  tied: Tally,
+  tied: Frozen<Tally>,
   // Each group in the tier has `taken / slices` of its weight under the boundary.
   taken: Integer,
   slices: Integer,
@@ -51,16 +52,30 @@ pub fn Population.bands(self, cuts: [Fraction]) -> List<Band> fails Problem {
 
   check_cuts(cuts)
   var bands = List<Band>(), from = @boundary(Fraction(0), none)
+
+  // The bands inside one tier all have the same makeup, and there may be very many of them, with
+  // very many groups. So they share this, which is the last band's if that was inside a tier.
+  var tier_makeup: Frozen<List<GroupShare>>? = none
   for at, cut in cuts + [Fraction(1)] {
     // The bands so far are right, and `from` is where the last of them ends.
     invariant from.is_in(@masses())
       and @has_bands(bands, @masses())
       and bands.size == at
       and lead_to(bands, cuts, from.holders)
+    invariant if tier_makeup is some(same) { is_makeup_at(same, @masses(), from.cut().amount) }
 
     proof next_cut_is_higher(bands, cuts, from.holders, cut)
     to = @boundary(cut, from)
-    bands.push(@band(from, to))
+    is_inside_tier = from.start == to.start
+    makeup = if is_inside_tier and tier_makeup is some(same) {
+      same
+    } else {
+      Frozen.of(@makeup(from, to))
+    }
+
+    proof if is_inside_tier { inside_has_the_tiers_makeup(makeup, @masses(), from, to) }
+    tier_makeup = if is_inside_tier { makeup } else { none }
+    bands.push(@band(from, to, makeup))
     from = to
   }
 
@@ -134,7 +149,7 @@ fn even_cuts(count: Int) -> List<Fraction> fails Problem {
   cuts
 }
 
-// Many cuts can fall in one large tier, so its tally is taken from the `previous` one if it can be.
+// Many cuts can fall in one large tier, so a boundary shares the `previous` one's tally if it can.
 fn Population.boundary(self, holders: Fraction, previous: read Boundary?) -> Boundary {
   require holders.is_share()
   proved require if previous is some(last) { last.is_in(@masses()) } else { true }
@@ -150,7 +165,7 @@ fn Population.boundary(self, holders: Fraction, previous: read Boundary?) -> Bou
   } else {
     fresh = tally(@holders[start..end], Tally())
     proof slice_is_tallied(self, start, end, tier.amount.value(), tier.amount.value() + 1)
-    fresh
+    Frozen.of(fresh)
   }
 
   share = @curve.bottom_share(holders)
@@ -161,8 +176,14 @@ fn Population.boundary(self, holders: Fraction, previous: read Boundary?) -> Bou
   Boundary { holders, share, tier, start, end, tied, taken, slices }
 }
 
-fn Population.band(self, from: Boundary, to: Boundary) -> Band {
+fn Population.band(
+  self,
+  from: Boundary,
+  to: Boundary,
+  take makeup: Frozen<List<GroupShare>>,
+) -> Band {
   proved require from.is_in(@masses()), to.is_in(@masses()), from.holders.is_below(to.holders)
+  proved require is_makeup_of(makeup, @masses(), from.cut(), to.cut())
 
   claim result.from == from.holders and result.to == to.holders and @has_band(result, @masses())
 
@@ -179,7 +200,7 @@ fn Population.band(self, from: Boundary, to: Boundary) -> Band {
     highest: @units.amount_of(to.tier.amount),
     mean: whole_mean.mul(relative),
     share,
-    makeup: @makeup(from, to),
+    makeup,
   }
 
   proof lowest_is_above(@masses(), from, Level { amount: lowest.value() })

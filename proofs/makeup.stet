@@ -106,6 +106,74 @@ proof fn others_have_no_weight(
   }
 }
 
+// Whether this is the makeup of all who have one amount.
+spec fn is_makeup_at(makeup: [GroupShare], masses: [Mass], amount: Int) -> Bool {
+  opaque
+
+  makeup.all_distinct(part => part.label)
+    and (every part in makeup { part.is_part_at(masses, amount) })
+    and every label: Text {
+      weight_at(in_group(masses, label), amount) == 0 or makeup.any(part => part.label == label)
+    }
+}
+
+spec fn GroupShare.is_part_at(self, masses: [Mass], amount: Int) -> Bool {
+  weight = weight_at(in_group(masses, @label), amount)
+  weight != 0 and @share.is_ratio(weight, weight_at(masses, amount))
+}
+
+// A band inside one tier takes the same proportion of each group there, however wide it is.
+proof fn inside_has_the_tiers_makeup(
+  makeup: [GroupShare],
+  masses: [Mass],
+  from: Boundary,
+  to: Boundary,
+) {
+  spec amount = from.cut().amount
+
+  require from.is_in(masses), to.is_in(masses), from.holders.is_below(to.holders)
+  require are_valid(masses), from.start == to.start
+
+  claim to.cut().amount == amount
+  claim is_makeup_of(makeup, masses, from.cut(), to.cut()) == is_makeup_at(makeup, masses, amount)
+
+  a = from.cut()
+  b = to.cut()
+  factor = (b.n * a.d - a.n * b.d) * weight_of(masses) * weight_at(masses, amount)
+  prove a.amount == b.amount
+  prove weight_at(masses, amount) > 0 and weight_of(masses) > 0
+  prove factor > 0
+  inside_is_in_proportion(masses, masses, a, b, factor)
+  prove every label: Text {
+    (weight_inside(in_group(masses, label), masses, a, b) == 0)
+      == (weight_at(in_group(masses, label), amount) == 0)
+  } by {
+    inside_is_in_proportion(in_group(masses, label), masses, a, b, factor)
+  }
+
+  prove every part in makeup {
+    part.is_part_of(masses, a, b) == part.is_part_at(masses, amount)
+  } by {
+    own = in_group(masses, part.label)
+    inside_is_in_proportion(own, masses, a, b, factor)
+    factor_cancels(part.share, weight_at(own, amount), weight_at(masses, amount), factor)
+  }
+}
+
+proof fn inside_is_in_proportion(own: [Mass], masses: [Mass], from: Cut, to: Cut, factor: Int) {
+  require from.amount == to.amount
+  require factor
+    == (to.n * from.d - from.n * to.d) * weight_of(masses) * weight_at(masses, from.amount)
+
+  claim weight_inside(own, masses, from, to) == weight_at(own, from.amount) * factor
+}
+
+proof fn factor_cancels(share: Fraction, top: Int, bottom: Int, factor: Int) {
+  require factor > 0
+
+  claim share.is_ratio(top * factor, bottom * factor) == share.is_ratio(top, bottom)
+}
+
 proof fn kept_share_a_makeup(
   makeup: [GroupShare],
   kept: [Mass],

@@ -12,9 +12,9 @@ fn band_of_ten(at: Int) -> Band {
     highest: Fraction(10 * at + 10),
     mean: Fraction(20 * at + 11, 2),
     share: Fraction(200 * at + 110, n * (n + 1)),
-    makeup: [
+    makeup: Frozen.of([
       GroupShare { label: if 10 * at < n / 2 { "low" } else { "high" }, share: Fraction(1) },
-    ],
+    ]),
   }
 }
 

@@ -116,7 +116,7 @@ fn plain_band(rows: [Row], from: Int, to: Int) -> Band {
     highest: Fraction(inside[inside.size - 1]),
     mean: Fraction(inside.sum(), inside.size),
     share: Fraction(inside.sum(), slices.sum()),
-    makeup: plain_makeup(rows, inside),
+    makeup: Frozen.of(plain_makeup(rows, inside)),
   }
 }
 
