@@ -13,6 +13,7 @@ pub type Problem =
   | bad_cut(Int)
   | bad_band_count
   | bad_places
+  | bad_share
 
 pub Problem is Shown {
   fn text(self) -> Text {
@@ -27,6 +28,7 @@ pub Problem is Shown {
       :bad_cut(at) => "the cut at index {at} has to be above the one before, above 0 and below 1"
       :bad_band_count => "the number of bands has to be from 1 to {max_equal_bands.with_commas()}"
       :bad_places => "the number of decimal places has to be from 0 to {max_places}"
+      :bad_share => "the share of the holders has to be from 0 to 1, so 10% is 1/10"
     }
   }
 }

@@ -1,8 +1,6 @@
 // A table's bounds in percent.
 
 import inequality { Bounds, Bracket, Brackets, Fraction, PercentBounds }
-import sim
-import tasks
 import ./model { Amount, Places, Weight, last_place, shown }
 
 fn span(bounds: PercentBounds) -> Text { "{bounds.low} to {bounds.high}" }
@@ -44,16 +42,26 @@ test "a gap that's too small for a float still counts" {
 test "there can't be fewer than 0 places, or more than 6" {
   places = each(Int.min_value(), -1, 7, Int.max_value())
   expect county().gini_in_percent(places) fails :bad_places
-  expect county().bottom_share_in_percent(Fraction(1, 2), places) fails :bad_places
-  expect county().top_share_in_percent(Fraction(1, 2), places) fails :bad_places
+
+  p = each(Fraction(1, 2), Fraction(1, 10))
+  expect county().bottom_share_in_percent(p, places) fails :bad_places
+  expect county().top_share_in_percent(p, places) fails :bad_places
 }
 
-test "a p that isn't from 0 to 1 panics, as it does for the exact bounds" {
-  p = each(Fraction(-1, 100), Fraction(101, 100))
-  table = county()
-  sim.allow_panics(2)
-  expect tasks.isolated(() => table.bottom_share_in_percent(p, 1)) fails tasks.StopReport { .. }
-  expect tasks.isolated(() => table.top_share_in_percent(p, 1)) fails tasks.StopReport { .. }
+test "a p that isn't from 0 to 1 is refused, whatever the places" {
+  p = each(Fraction(10), Fraction(101, 100), Fraction(-1, 100))
+  places = each(1, 7)
+  expect county().bottom_share_in_percent(p, places) fails :bad_share
+  expect county().top_share_in_percent(p, places) fails :bad_share
+}
+
+test "a p from 0 to 1 is accepted, including both" {
+  expect span(county().bottom_share_in_percent(Fraction(0), 1)) == "0.0% to 0.0%"
+  expect span(county().top_share_in_percent(Fraction(0), 1)) == "0.0% to 0.0%"
+  expect span(county().bottom_share_in_percent(Fraction(1), 1)) == "100.0% to 100.0%"
+  expect span(county().top_share_in_percent(Fraction(1), 1)) == "100.0% to 100.0%"
+  expect span(county().bottom_share_in_percent(Fraction(1, 10), 1)) == "0.0% to 4.0%"
+  expect span(county().top_share_in_percent(Fraction(1, 10), 1)) == "16.0% to 24.0%"
 }
 
 fn is_just_under(low: Fraction, high: Fraction, places: Places) -> Bool {

@@ -67,11 +67,13 @@ test "a p that isn't from 0 to 1 panics, even where the answer wouldn't depend o
   population = idle_and_busy()
   idle = population.split().groups[1]
   table = Brackets([Bracket { count: 1, total: 1 }])
-  sim.allow_panics(6)
+  sim.allow_panics(8)
   expect tasks.isolated(() => population.curve.bottom_share(p)) fails tasks.StopReport { .. }
   expect tasks.isolated(() => population.percentile(p)) fails tasks.StopReport { .. }
   expect tasks.isolated(() => population.percentile_ratio(p, zero)) fails tasks.StopReport { .. }
   expect tasks.isolated(() => idle.percentile(p)) fails tasks.StopReport { .. }
   expect tasks.isolated(() => idle.percentile_ratio(p, zero)) fails tasks.StopReport { .. }
   expect tasks.isolated(() => table.percentile(p)) fails tasks.StopReport { .. }
+  expect tasks.isolated(() => table.bottom_share(p)) fails tasks.StopReport { .. }
+  expect tasks.isolated(() => table.top_share(p)) fails tasks.StopReport { .. }
 }

@@ -14,6 +14,7 @@ test text {
   :bad_cut(7)            => "the cut at index 7 has to be above the one before, above 0 and below 1"
   :bad_band_count        => "the number of bands has to be from 1 to 100,000"
   :bad_places            => "the number of decimal places has to be from 0 to 6"
+  :bad_share             => "the share of the holders has to be from 0 to 1, so 10% is 1/10"
 }
 
 test "a row whose weight is 0 is still checked" {
