@@ -15,6 +15,7 @@ None.
 9. Multiplying all amounts alike multiplies every mean and percentile by the same, and changes no share or makeup.
 10. The true percentile of any data that fits a table is within its bounds.
 11. A figure in percent differs from the exact one by less than 1 in its last place, however large or small the numbers behind it.
+12. No call that gives figures in percent stops the program over a bad argument. It's refused with the reason.
 
 ## Other rules
 - A negative amount is refused, even as a debt.
@@ -37,4 +38,5 @@ None.
 - A table's bounds on a percentile are the tightest that hold, even with edges missing. Data may only come ever nearer to one, and there's no high bound if the percentile could be any size.
 - A figure in percent has its whole part, a point and exactly the places that were asked for, and "%". With 0 places it has no point. There can be from 0 to 6 places.
 - Bands' figures are rounded down, and then those that lost the most are rounded up instead, until they add up to 100%. Of two that lost the same, the richer band goes up first.
-- If the cuts or the number of bands are bad, they're the reason for the refusal, even if the number of places is bad too.
+- A table's bottom and top shares in percent refuse a p that isn't from 0 to 1. Its exact shares panic, as a curve's do.
+- If the p, the cuts or the number of bands are bad, they're the reason for the refusal, even if the number of places is bad too.

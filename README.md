@@ -73,12 +73,12 @@ demo/main.stet is a longer program to start from.
 | `group.weight()`, `total()`, `mean()`, `percentile(p)`, `percentile_ratio(p, q)` | The same as a population's, for the rows of one of a split's `groups`, even if it holds nothing. |
 | `Brackets(brackets)` | A table, from `Bracket { count, total, low, high }`, the lowest first. The counts and totals are taken as exact, and the edges are optional. |
 | `brackets.gini()`, `theil()`, `mean_log_deviation()`, `bottom_share(p)`, `top_share(p)` | A `low` and a `high` bound. |
-| `brackets.gini_in_percent(places)`, `bottom_share_in_percent(p, places)`, `top_share_in_percent(p, places)` | Those bounds as text, with `low` rounded down and `high` up. |
+| `brackets.gini_in_percent(places)`, `bottom_share_in_percent(p, places)`, `top_share_in_percent(p, places)` | Those bounds as text, with `low` rounded down and `high` up. `p` is still from 0 to 1, so 10% is `Fraction(1, 10)`. |
 | `brackets.mean()` | The exact mean. |
 | `brackets.percentile(p)` | The tightest `low` and `high` bounds that hold for all data that fits. `high` is none if the percentile could be any size. Data may only come ever nearer to a bound. |
 | `brackets.most_equal` | The curve if everyone had their bracket's mean. The true curve is nowhere above it. Ranking it doesn't rank the data behind the table (see Comparing tables, below). |
 
-Amounts, weights, shares, crossing points and Gini indexes are exact `Fraction`s of any size. Amounts and weights are in your own units. A fraction prints as `4/15`, and has `to_float`, `compare`, `add`, `sub`, `mul` and `div`. Dividing by 0 panics, as does asking for a share or a percentile at a `p` that isn't from 0 to 1.
+Amounts, weights, shares, crossing points and Gini indexes are exact `Fraction`s of any size. Amounts and weights are in your own units. A fraction prints as `4/15`, and has `to_float`, `compare`, `add`, `sub`, `mul` and `div`. Dividing by 0 panics, as does asking for an exact share or a percentile at a `p` that isn't from 0 to 1. The calls in percent refuse a bad argument instead.
 
 **Tools that interpolate give another median.** A percentile here is always an amount that someone has. The median of 10, 20, 30 and 40 is 20, where a spreadsheet, R or NumPy gives 25 by default. Other percentiles differ in the same way.
 
@@ -88,7 +88,7 @@ The constructors fail with a `Problem` for a negative or non-finite number, for 
 
 **Bands.** A band has `from` and `to`, the shares of the weight where it begins and ends; the `lowest` and `highest` amount that has any weight in it; its `mean`; its `share` of the total; and its `makeup`. That lists each group that has any weight in it, in a split's order, with its `label` and its `share` of the band's weight. It's a `Frozen` list, since the bands inside one tie share it. Read it as any list, and write `band.makeup.value` to compare it with a plain one. A cut may divide a row, so there can be more bands than rows. Among holders who have the same amount, it divides each group in the same proportion. Each cut has to be above the one before, above 0 and below 1, or the call fails with `:bad_cut` and the index of the first that isn't. A bad `n` fails with `:bad_band_count`.
 
-**Percent.** `places` can be from 0 to 6, and any other number fails with `:bad_places`. A figure has exactly that many places, as in `0.50%`, `100.00%` or `54%`. It differs from the exact one by less than 1 in its last place, so one that fits is given exactly. It isn't always the nearest:
+**Percent.** `places` can be from 0 to 6, and any other number fails with `:bad_places`. A `p` that isn't from 0 to 1 fails with `:bad_share`, even if `places` is bad too. A figure has exactly that many places, as in `0.50%`, `100.00%` or `54%`. It differs from the exact one by less than 1 in its last place, so one that fits is given exactly. It isn't always the nearest:
 - A table's bounds are rounded outward, so that they still hold. A share that's known to be 1/3 is from 33.3% to 33.4%.
 - Bands' figures add up to exactly 100%. They're rounded down, and then those that lost the most are rounded up instead, the richer band first in a tie. So three equal shares are 33.3%, 33.3% and 33.4%, and a band's figure can change in its last place if you move the other cuts. A larger share never gets a smaller figure.
 
@@ -132,7 +132,7 @@ The laws are in proved.stet and on the functions. Most of the definitions that t
 - Data fits if it has exactly the table's counts and totals, no amount is negative, nobody is on the wrong side of any bracket's edge, and nobody has more than anyone in a later bracket. **So the bounds may not hold if the table was rounded, or if the lowest bracket includes losses or debts.**
 
 **Figures in percent**
-- A number of places is refused exactly when it isn't from 0 to 6. Cuts and an `n` are refused just as they are for `bands` and `equal_bands`.
+- A `p` is refused exactly when it isn't from 0 to 1. Cuts and an `n` are refused just as they are for `bands` and `equal_bands`. If those are good, a number of places is refused exactly when it isn't from 0 to 6.
 - Each figure has the form given under Percent, above. It differs from the band's exact share, or the table's exact bound, by less than 1 in its last place.
 - There's one figure for each band, and they add up to exactly 100%.
 - A table's low bound is rounded down and its high bound up, so the figures also hold for any data that fits.
@@ -153,6 +153,7 @@ The tests compare these with the textbook definitions on generated data, and try
 - That the bounds from brackets aren't too wide: some data reaches the most equal ones, and some reaches the others when the edges are known. With an edge missing between two brackets, the upper Gini and Theil bounds can be higher than any data reaches.
 - That a table's bounds on a percentile are the tightest, and that `high` is none only if there's no limit. The tests search for data that comes within a millionth of each bound.
 - That multiplying all amounts alike does the same to the amounts of groups, bands and tables, and changes no band's share or makeup.
+- That no call in percent panics, whatever its arguments.
 - Which bands' figures are rounded up. So it's only tested that a larger share never gets a smaller figure, and that neither the unit nor the order of the rows changes one.
 - That `most_equal` has the right points.
 - The time and memory that bands take.

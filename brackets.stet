@@ -340,14 +340,20 @@ pub fn Brackets.gini_in_percent(self, places: Int) -> PercentBounds fails Proble
   @gini().in_percent(checked)
 }
 
-// The same for `bottom_share`.
+// The same for `bottom_share`. `holders` is from 0 to 1 here too, so 10% is 1/10.
 pub fn Brackets.bottom_share_in_percent(self, holders: Fraction, places: Int) -> PercentBounds
     fails Problem {
-  require holders.is_share()
+  claim if not (0 <= holders.top() <= holders.bottom()) {
+    fails :bad_share
+  } else if 0 <= places <= 6 {
+    succeeds
+  } else {
+    fails :bad_places
+  }
 
-  claim if 0 <= places <= 6 { succeeds } else { fails :bad_places }
   claim if succeeds { result.are_rounded_from(@bottom_share(holders), places) }
 
+  if not holders.is_share() { fail :bad_share }
   checked = checked_places(places)
   @bottom_share(holders).in_percent(checked)
 }
@@ -355,11 +361,17 @@ pub fn Brackets.bottom_share_in_percent(self, holders: Fraction, places: Int) ->
 // The same for `top_share`.
 pub fn Brackets.top_share_in_percent(self, holders: Fraction, places: Int) -> PercentBounds
     fails Problem {
-  require holders.is_share()
+  claim if not (0 <= holders.top() <= holders.bottom()) {
+    fails :bad_share
+  } else if 0 <= places <= 6 {
+    succeeds
+  } else {
+    fails :bad_places
+  }
 
-  claim if 0 <= places <= 6 { succeeds } else { fails :bad_places }
   claim if succeeds { result.are_rounded_from(@top_share(holders), places) }
 
+  if not holders.is_share() { fail :bad_share }
   checked = checked_places(places)
   @top_share(holders).in_percent(checked)
 }
