@@ -73,7 +73,7 @@ demo/main.stet is a longer program to start from.
 | `group.weight()`, `total()`, `mean()`, `percentile(p)`, `percentile_ratio(p, q)` | The same as a population's, for the rows of one of a split's `groups`, even if it holds nothing. |
 | `Brackets(brackets)` | A table, from `Bracket { count, total, low, high }`, the lowest first. The counts and totals are taken as exact, and the edges are optional. |
 | `brackets.gini()`, `theil()`, `mean_log_deviation()`, `bottom_share(p)`, `top_share(p)` | A `low` and a `high` bound. |
-| `brackets.gini_in_percent(places)`, `bottom_share_in_percent(p, places)`, `top_share_in_percent(p, places)` | Those bounds as text, with `low` rounded down and `high` up. `p` is still from 0 to 1, so 10% is `Fraction(1, 10)`. |
+| `brackets.gini_in_percent(places)`, `bottom_share_in_percent(p, places)`, `top_share_in_percent(p, places)` | Those bounds as text, with `low` rounded down and `high` up. `p` is from 0 to 1 here too, so 10% is `Fraction(1, 10)`. |
 | `brackets.mean()` | The exact mean. |
 | `brackets.percentile(p)` | The tightest `low` and `high` bounds that hold for all data that fits. `high` is none if the percentile could be any size. Data may only come ever nearer to a bound. |
 | `brackets.most_equal` | The curve if everyone had their bracket's mean. The true curve is nowhere above it. Ranking it doesn't rank the data behind the table (see Comparing tables, below). |
@@ -88,7 +88,7 @@ The constructors fail with a `Problem` for a negative or non-finite number, for 
 
 **Bands.** A band has `from` and `to`, the shares of the weight where it begins and ends; the `lowest` and `highest` amount that has any weight in it; its `mean`; its `share` of the total; and its `makeup`. That lists each group that has any weight in it, in a split's order, with its `label` and its `share` of the band's weight. It's a `Frozen` list, since the bands inside one tie share it. Read it as any list, and write `band.makeup.value` to compare it with a plain one. A cut may divide a row, so there can be more bands than rows. Among holders who have the same amount, it divides each group in the same proportion. Each cut has to be above the one before, above 0 and below 1, or the call fails with `:bad_cut` and the index of the first that isn't. A bad `n` fails with `:bad_band_count`.
 
-**Percent.** `places` can be from 0 to 6, and any other number fails with `:bad_places`. A `p` that isn't from 0 to 1 fails with `:bad_share`, even if `places` is bad too. A figure has exactly that many places, as in `0.50%`, `100.00%` or `54%`. It differs from the exact one by less than 1 in its last place, so one that fits is given exactly. It isn't always the nearest:
+**Percent.** A `p` that isn't from 0 to 1 fails with `:bad_share`, even if `places` is bad too. `places` can be from 0 to 6, and any other number fails with `:bad_places`. A figure has exactly that many places, as in `0.50%`, `100.00%` or `54%`. It differs from the exact one by less than 1 in its last place, so one that fits is given exactly. It isn't always the nearest:
 - A table's bounds are rounded outward, so that they still hold. A share that's known to be 1/3 is from 33.3% to 33.4%.
 - Bands' figures add up to exactly 100%. They're rounded down, and then those that lost the most are rounded up instead, the richer band first in a tie. So three equal shares are 33.3%, 33.3% and 33.4%, and a band's figure can change in its last place if you move the other cuts. A larger share never gets a smaller figure.
 
@@ -162,7 +162,7 @@ The tests compare these with the textbook definitions on generated data, and try
 ## Speed
 With a million different amounts, building a population takes about 1.5 s, an index or a ranking under 1 s, and a split 3 to 4 s. bench/main.stet measures these.
 
-With those rows in 50 groups, a hundred bands take about a fifth of a split's time, and a thousand percentiles a few milliseconds. test/fast_amounts.stet checks that neither takes longer than a split, with ties too. A hundred thousand bands take 1 to 3 s, however many of them lie in one tie. In percent they take under 1 s, however many groups there are. With floats that span the whole range they take 20 s or more, or about 5 s in percent. A table's percentile takes time in proportion to its brackets.
+With those rows in 50 groups, a hundred bands take about a fifth of a split's time, and a thousand percentiles a few milliseconds. test/fast_amounts.stet checks that neither takes longer than a split, with ties too. A hundred thousand bands take 1 to 3 s, however many of them lie in one tie. With floats that span the whole range, that's 20 s or more. In percent they take under 1 s, however many groups there are, or about 5 s with such floats. A table's percentile takes time in proportion to its brackets.
 
 A million rows take about 0.4 GB. Each band adds about 1 KB, and its makeup. The bands inside a tie share one makeup, so a row is in at most three that take memory. So with 3,000 groups and 40% of the rows tied, 100,000 bands take 0.5 GB in all, and test/large_tie.stet checks that they stay under 2 GB and 10 s. With many ties and a group for each row, they take 1 GB. Two things can need far more memory than the rows do:
 - **Very many groups, together with very long numbers,** since each share in a makeup is exact. The numbers can come from float weights that differ by hundreds of powers of ten, or from cuts with thousands of digits. A million rows in groups of their own took 2 GB when some weighed 1e300 and the rest 1. With 100,000 groups, one cut of 10,000 digits took 0.9 GB.
