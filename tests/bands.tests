@@ -1,8 +1,8 @@
 import inequality { Band, Fraction, GroupShare, Population, Row }
 import random
-import ./model {
-  Exponent, Label, Sample, decimals, idle_and_busy, north_and_south, people, power_of_ten, tens,
-}
+import ./helpers/fixtures { decimals, idle_and_busy, north_and_south, tens }
+import ./helpers/generators { Exponent, Label, Sample }
+import ./helpers/model { people, power_of_ten }
 
 fn describe(band: Band) -> Text {
   "{band.from} to {band.to}: {band.lowest} to {band.highest}, mean {band.mean}, share {band.share}"

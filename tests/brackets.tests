@@ -1,7 +1,8 @@
 import inequality { Bounds, Bracket, Brackets, Fraction, Population, TheilBounds }
-import ./model {
-  Amount, Sample, Weight, all_gaps, held_by_slices, is_close, people, plain_log_deviation,
-  plain_percentile, plain_points, plain_theil,
+import ./helpers/generators { Amount, Sample, Weight }
+import ./helpers/model {
+  all_gaps, held_by_slices, is_close, people, plain_log_deviation, plain_percentile, plain_points,
+  plain_theil,
 }
 
 fn gini(brackets: [Bracket]) -> Text {

@@ -1,5 +1,5 @@
 import inequality { Curve, FloatRow, Fraction, Population }
-import ./model { Exponent, Sample }
+import ./helpers/generators { Exponent, Sample }
 
 fn curve_of(amounts: [F64]) -> Curve {
   Population.of_floats(amounts.map(amount => FloatRow { amount })).curve

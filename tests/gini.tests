@@ -1,5 +1,6 @@
 import inequality { Fraction, Population, Row }
-import ./model { Sample, all_gaps, people, plain_points }
+import ./helpers/generators { Sample }
+import ./helpers/model { all_gaps, people, plain_points }
 
 fn gini(amounts: [Int]) -> Text { "{Population.of_amounts(amounts).curve.gini()}" }
 

@@ -1,7 +1,9 @@
 import inequality { FloatRow, Fraction, Group, Population, Row, Split }
-import ./model {
-  Exponent, Label, Sample, all_gaps, idle_and_busy, is_close, mean, north_and_south, people,
-  plain_log_deviation, plain_percentile, plain_points, plain_theil, power_of_ten,
+import ./helpers/fixtures { idle_and_busy, north_and_south }
+import ./helpers/generators { Exponent, Label, Sample }
+import ./helpers/model {
+  all_gaps, is_close, mean, people, plain_log_deviation, plain_percentile, plain_points,
+  plain_theil, power_of_ten,
 }
 
 fn split_of(a: [Int], b: [Int]) -> Split {

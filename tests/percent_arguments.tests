@@ -1,7 +1,7 @@
 // Whatever its arguments, a call in percent gives figures or a reason, and never panics.
 
 import inequality { Bracket, Brackets, Fraction, Problem }
-import ./model { tens }
+import ./helpers/fixtures { tens }
 
 // Numbers of any size are seldom valid, so there's a case for those near the limits too.
 type Number = small(Small) | any_size(Int)

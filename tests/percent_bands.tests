@@ -2,7 +2,10 @@
 
 import inequality { Band, FloatRow, Fraction, Population, Row }
 import random
-import ./model { Exponent, Places, Sample, held_by_slices, last_place, people, shown, tens }
+import ./helpers/figures { last_place, shown }
+import ./helpers/fixtures { tens }
+import ./helpers/generators { Exponent, Places, Sample }
+import ./helpers/model { held_by_slices, people }
 
 test "a share that fits in the places is given exactly" {
   cuts = [Fraction(1, 2), Fraction(9, 10)]

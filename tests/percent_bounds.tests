@@ -1,7 +1,8 @@
 // A table's bounds in percent.
 
 import inequality { Bounds, Bracket, Brackets, Fraction, PercentBounds }
-import ./model { Amount, Places, Weight, last_place, shown }
+import ./helpers/figures { last_place, shown }
+import ./helpers/generators { Amount, Places, Weight }
 
 fn span(bounds: PercentBounds) -> Text { "{bounds.low} to {bounds.high}" }
 

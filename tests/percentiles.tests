@@ -1,9 +1,9 @@
 import inequality { Bracket, Brackets, FloatRow, Fraction, Population, Row }
 import sim
 import tasks
-import ./model {
-  Exponent, Sample, decimals, idle_and_busy, people, plain_percentile, power_of_ten, tens,
-}
+import ./helpers/fixtures { decimals, idle_and_busy, tens }
+import ./helpers/generators { Exponent, Sample }
+import ./helpers/model { people, plain_percentile, power_of_ten }
 
 fn percentile_of_tens(n: Int, d: Int) -> Text { "{tens().percentile(Fraction(n, d))}" }
 

@@ -1,5 +1,6 @@
 import inequality { Fraction, Population, Ranking }
-import ./model { Sample, gaps_between, people }
+import ./helpers/generators { Sample }
+import ./helpers/model { gaps_between, people }
 
 fn rank(a: [Int], b: [Int]) -> Ranking {
   Population.of_amounts(a).curve.rank(Population.of_amounts(b).curve)

@@ -1,5 +1,6 @@
 import inequality { Fraction, Population }
-import ./model { Sample, held_by_slices, people }
+import ./helpers/generators { Sample }
+import ./helpers/model { held_by_slices, people }
 
 test "a cut through a holder takes that part of the amount" {
   curve = Population.of_amounts([10, 30, 60]).curve

@@ -1,5 +1,7 @@
 import inequality { FloatRow, Fraction, Population, Row }
-import ./model { Exponent, Sample, decimals, people, power_of_ten, tens }
+import ./helpers/fixtures { decimals, tens }
+import ./helpers/generators { Exponent, Sample }
+import ./helpers/model { people, power_of_ten }
 
 fn sums(population: Population) -> Text {
   "{population.weight()} have {population.total()}, or {population.mean()} each"

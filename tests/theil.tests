@@ -1,7 +1,8 @@
 import big { Integer }
 import inequality { Curve, FloatRow, Population, Row, TheilParts }
-import ./model { Label, Sample, is_close, people, plain_log_deviation, plain_theil }
-import ./precise { precise, precise_log_deviation, precise_theil }
+import ./helpers/generators { Label, Sample }
+import ./helpers/model { is_close, people, plain_log_deviation, plain_theil }
+import ./helpers/precise { precise, precise_log_deviation, precise_theil }
 
 fn curve_of(amounts: [Int]) -> Curve { Population.of_amounts(amounts).curve }
 

@@ -2,7 +2,7 @@
 
 import big { Integer }
 import inequality { Bracket, Brackets, Population, Row, TheilBounds }
-import ./precise { precise, precise_log_deviation, precise_theil }
+import ./helpers/precise { precise, precise_log_deviation, precise_theil }
 
 // One bracket's holders. `poor` of them are `inset` above its low edge, and `rich` more are
 // `spread` above those, and `inset` below its high edge.
