@@ -32,9 +32,13 @@ fn rows_of(ties: [Tie], lowest: u8) -> List<Row> {
   rows + [Row { amount: 1000 }]
 }
 
-type Count = Int where 100 <= it <= 300
+type ManyBands = Int where 100 <= it <= 300
 
-test "bands cost no more than their rows and their number" (ties: Ties, lowest: u8, count: Count) {
+test "bands cost no more than their rows and their number" (
+  ties: Ties,
+  lowest: u8,
+  count: ManyBands,
+) {
   rows = rows_of(ties, lowest)
   population = Population(rows)
   limit = bytes_per_row * rows.size + bytes_per_band * count

@@ -1,7 +1,7 @@
 import inequality { Band, Fraction, GroupShare, Population, Row }
 import random
 import ./helpers/fixtures { decimals, idle_and_busy, north_and_south, tens }
-import ./helpers/generators { Exponent, Label, Sample }
+import ./helpers/generators { BandCount, Exponent, Label, Sample }
 import ./helpers/model { people, power_of_ten }
 
 fn describe(band: Band) -> Text {
@@ -146,12 +146,11 @@ fn times(band: Band, factor: Fraction) -> Band {
   }
 }
 
-type Count = Int where 1 <= it <= 30
 type Factor = Int where 1 <= it <= 1 << 59
 
 test "multiplying all amounts multiplies a band's, and changes nothing else" (
   sample: Sample,
-  count: Count,
+  count: BandCount,
   factor: Factor,
   a: Exponent,
   w: Exponent,
@@ -165,7 +164,7 @@ test "multiplying all amounts multiplies a band's, and changes nothing else" (
   expect floats.equal_bands(count) == bands.map(band => times(band, unit))
 }
 
-test "bands add up exactly" (sample: Sample, count: Count) {
+test "bands add up exactly" (sample: Sample, count: BandCount) {
   population = Population(sample.rows())
   var shares = Fraction(0), holders = Map<Text, Fraction>()
   for band in population.equal_bands(count) {
@@ -180,7 +179,7 @@ test "bands add up exactly" (sample: Sample, count: Count) {
   expect holders == Map.of(population.split().groups, group => (group.label, group.holders))
 }
 
-test "the order of the rows never changes a band" (sample: Sample, count: Count, seed: u64) {
+test "the order of the rows never changes a band" (sample: Sample, count: BandCount, seed: u64) {
   var rows = sample.rows(), rng = random.new(seed)
   rng.shuffle(edit rows)
   expect Population(rows).equal_bands(count) == Population(sample.rows()).equal_bands(count)

@@ -1,5 +1,5 @@
 import inequality { Bounds, Bracket, Brackets, Fraction, Population, TheilBounds }
-import ./helpers/generators { Amount, Sample, Weight }
+import ./helpers/generators { Amount, Positive, Sample, Total, Weight, in_order_of_mean }
 import ./helpers/model {
   all_gaps, held_by_slices, is_close, people, plain_log_deviation, plain_percentile, plain_points,
   plain_theil,
@@ -272,13 +272,11 @@ test "a Theil index has no upper bound only where it could be any size" {
   expect some_have_nothing.theil().high is some(high) and is_close(high, plain_theil([0, 10, 30]))
 }
 
-type Count = Int where it >= 1
-type Total = Int where it >= 0
-
-test "counts and totals of any size give bounds that are in order" (pairs: List<(Count, Total)>) {
+test "counts and totals of any size give bounds that are in order" (
+  pairs: List<(Positive, Total)>,
+) {
   most = Int.max_value()
-  var listed = (pairs + [(1, most), (most, 1)]).map(((count, total)) => Bracket { count, total })
-  listed.sort_with((a, b) => i128(a.total) * b.count < i128(b.total) * a.count)
+  var listed = in_order_of_mean(pairs + [(1, most), (most, 1)])
   listed[listed.size - 1].high = most
   brackets = Brackets(listed)
   expect is_within(brackets.most_equal.gini(), brackets.gini())

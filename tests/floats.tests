@@ -9,12 +9,7 @@ expect curve_of([0.1, 0.2, 0.3]).gini() == Fraction(2, 9)
 expect curve_of([-0.0, 2.5e300]).gini() == Fraction(1, 2)
 
 test "decimals give the same curve as their digits" (sample: Sample, a: Exponent, w: Exponent) {
-  rows = sample.rows().map(row => FloatRow {
-    amount: F64.from_decimal(row.amount, a),
-    weight: F64.from_decimal(row.weight, w),
-  })
-
-  expect Population.of_floats(rows).curve.points() == sample.curve().points()
+  expect Population.of_floats(sample.float_rows(a, w)).curve.points() == sample.curve().points()
 }
 
 test "the smallest float isn't lost beside the largest" {

@@ -2,6 +2,7 @@
 
 import inequality { Bracket, Brackets, Fraction, Problem }
 import ./helpers/fixtures { tens }
+import ./helpers/generators { Positive }
 
 // Numbers of any size are seldom valid, so there's a case for those near the limits too.
 type Number = small(Small) | any_size(Int)
@@ -15,7 +16,6 @@ fn Number.value(self) -> Int {
 }
 
 data Ratio { top: Number, bottom: Positive }
-type Positive = Int where it >= 1
 
 fn Ratio.fraction(self) -> Fraction { Fraction(@top.value(), @bottom) }
 

@@ -4,7 +4,7 @@ import inequality { Band, FloatRow, Fraction, Population, Row }
 import random
 import ./helpers/figures { last_place, shown }
 import ./helpers/fixtures { tens }
-import ./helpers/generators { Exponent, Places, Sample }
+import ./helpers/generators { BandCount, Exponent, Places, Positive, Sample }
 import ./helpers/model { held_by_slices, people }
 
 test "a share that fits in the places is given exactly" {
@@ -66,8 +66,6 @@ test "bad cuts and a bad number of bands are refused, whatever the places" {
   expect tens().equal_bands_in_percent(count, places) fails :bad_band_count
 }
 
-type Count = Int where 1 <= it <= 30
-
 // Hands out the whole, 1% at a time, to whichever band is owed the most.
 fn plain_percents(amounts: [Int], count: Int) -> List<Text> {
   under = List.filled_by(count + 1, at => held_by_slices(amounts, count, at * amounts.size))
@@ -83,7 +81,7 @@ fn plain_percents(amounts: [Int], count: Int) -> List<Text> {
   given.map(percent => "{percent}%")
 }
 
-test "the bands that are owed the most are rounded up" (sample: Sample, count: Count) {
+test "the bands that are owed the most are rounded up" (sample: Sample, count: BandCount) {
   expect Population(sample.rows()).equal_bands_in_percent(count, 0)
     == plain_percents(people(sample.rows()), count)
 }
@@ -114,15 +112,13 @@ fn are_right(figures: [Text], bands: [Band], places: Places) -> Bool {
 
 test "the figures are near the shares, keep their order and add up" (
   sample: Sample,
-  count: Count,
+  count: BandCount,
   places: Places,
 ) {
   population = Population(sample.rows())
   figures = population.equal_bands_in_percent(count, places)
   expect are_right(figures, population.equal_bands(count), places)
 }
-
-type Positive = Int where it >= 1
 
 test "so they do for floats and cuts of any size" (
   drawn: List<(u32, Exponent, Exponent)>,
@@ -143,7 +139,7 @@ test "so they do for floats and cuts of any size" (
 
 test "neither the unit nor the order of the rows changes a figure" (
   sample: Sample,
-  count: Count,
+  count: BandCount,
   places: Places,
   a: Exponent,
   w: Exponent,

@@ -2,7 +2,7 @@
 
 import inequality { Bounds, Bracket, Brackets, Fraction, PercentBounds }
 import ./helpers/figures { last_place, shown }
-import ./helpers/generators { Amount, Places, Weight }
+import ./helpers/generators { Amount, Places, Positive, Total, Weight, in_order_of_mean }
 
 fn span(bounds: PercentBounds) -> Text { "{bounds.low} to {bounds.high}" }
 
@@ -105,15 +105,11 @@ test "the figures are just around the exact bounds" (
   expect has_right_figures(Brackets(listed), Fraction(twelfths, 12), places)
 }
 
-type Count = Int where it >= 1
-type Total = Int where it >= 0
-
 test "so they are for counts and totals of any size" (
-  pairs: List<(Count, Total)>,
-  part: Count,
+  pairs: List<(Positive, Total)>,
+  part: Positive,
   places: Places,
 ) {
-  var listed = (pairs + [(1, 1)]).map(((count, total)) => Bracket { count, total })
-  listed.sort_with((a, b) => i128(a.total) * b.count < i128(b.total) * a.count)
+  listed = in_order_of_mean(pairs + [(1, 1)])
   expect has_right_figures(Brackets(listed), Fraction(1, part), places)
 }

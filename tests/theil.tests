@@ -1,6 +1,6 @@
 import big { Integer }
 import inequality { Curve, FloatRow, Population, Row, TheilParts }
-import ./helpers/generators { Label, Sample }
+import ./helpers/generators { Label, Positive, Sample }
 import ./helpers/model { is_close, people, plain_log_deviation, plain_theil }
 import ./helpers/precise { precise, precise_log_deviation, precise_theil }
 
@@ -41,8 +41,6 @@ fn has_precise_indexes(rows: [Row]) -> Bool {
   is_right_to_14_digits(curve.theil(), precise_theil(rows))
     and is_right_to_14_digits(curve.mean_log_deviation(), precise_log_deviation(rows))
 }
-
-type Positive = Int where it >= 1
 
 test "both indexes have 14 digits, for any rows" (
   first: Positive,
