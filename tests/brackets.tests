@@ -1,36 +1,29 @@
 import inequality { Bounds, Bracket, Brackets, Fraction, Population, TheilBounds }
+import ./helpers/figures { exact_span }
+import ./helpers/fixtures { closed_county }
 import ./helpers/generators { Amount, Positive, Sample, Total, Weight, in_order_of_mean }
 import ./helpers/model {
   all_gaps, held_by_slices, is_close, people, plain_log_deviation, plain_percentile, plain_points,
   plain_theil,
 }
 
-fn gini(brackets: [Bracket]) -> Text {
-  bounds = Brackets(brackets).gini()
-  "{bounds.low} to {bounds.high}"
-}
+fn gini(brackets: [Bracket]) -> Text { exact_span(Brackets(brackets).gini()) }
 
-// The extremes are 5, 5, 20, 20 and 0, 10, 10, 30.
-const closed: List<Bracket> = [
-  Bracket { count: 2, total: 10, low: 0, high: 10 },
-  Bracket { count: 2, total: 40, low: 10, high: 30 },
-]
-
-expect gini(closed) == "3/10 to 9/20"
+expect gini(closed_county()) == "3/10 to 9/20"
 expect gini([Bracket { count: 5, total: 10 }]) == "0 to 1"
 expect gini([Bracket { count: 5, total: 10, low: 2, high: 2 }]) == "0 to 0"
 
 test "an edge that's left out comes from a neighbor's edge, or else from its mean" {
   bottom = Bracket { count: 2, total: 10 }
   top = Bracket { count: 2, total: 40, high: 30 }
-  expect gini([bottom, Bracket { ..top, low: 10 }]) == gini(closed)
-  expect gini([Bracket { ..bottom, high: 10 }, top]) == gini(closed)
-  expect gini([bottom, Bracket { count: 0, total: 0, low: 10 }, top]) == gini(closed)
+  expect gini([bottom, Bracket { ..top, low: 10 }]) == gini(closed_county())
+  expect gini([Bracket { ..bottom, high: 10 }, top]) == gini(closed_county())
+  expect gini([bottom, Bracket { count: 0, total: 0, low: 10 }, top]) == gini(closed_county())
   expect gini([bottom, top]) == "3/10 to 99/200"
 }
 
 test "with an open top, the upper bound is approached as fewer and fewer hold the excess" {
-  expect gini([closed[0], Bracket { count: 2, total: 40 }]) == "3/10 to 11/20"
+  expect gini([closed_county()[0], Bracket { count: 2, total: 40 }]) == "3/10 to 11/20"
   near = Population.of_amounts(List.filled(1000, 0) + List.filled(2999, 10) + [20_010])
   expect 0.5498 < near.curve.gini().to_float() < 0.55
 }
@@ -42,12 +35,12 @@ test "brackets that no data could fit are refused, with the reason" {
   expect gini([Bracket { count: -1, total: 5 }]) fails :negative(0)
   expect gini([Bracket { count: 1, total: -5 }]) fails :negative(0)
   expect gini([Bracket { count: 1, total: 5, low: -1 }]) fails :negative(0)
-  expect gini([closed[0], Bracket { count: 0, total: 5 }]) fails :impossible_bracket(1)
+  expect gini([closed_county()[0], Bracket { count: 0, total: 5 }]) fails :impossible_bracket(1)
   expect gini([Bracket { count: 2, total: 9, low: 5 }]) fails :impossible_bracket(0)
   expect gini([Bracket { count: 2, total: 11, high: 5 }]) fails :impossible_bracket(0)
   expect gini([Bracket { count: 0, total: 0, low: 6, high: 5 }]) fails :impossible_bracket(0)
-  expect gini(closed.reversed()) fails :out_of_order(1)
-  expect gini([closed[0], Bracket { ..closed[1], low: 9 }]) fails :out_of_order(1)
+  expect gini(closed_county().reversed()) fails :out_of_order(1)
+  expect gini([closed_county()[0], Bracket { ..closed_county()[1], low: 9 }]) fails :out_of_order(1)
   expect gini([Bracket { count: 1, total: 5 }, Bracket { count: 2, total: 9 }]) fails :out_of_order(
     1
   )
@@ -141,7 +134,7 @@ test "the true shares are within the bounds" (sample: Sample, edges: List<Edge>,
 }
 
 test "a share is known exactly where two brackets meet, and at the ends" {
-  brackets = Brackets([closed[0], Bracket { count: 2, total: 40 }])
+  brackets = Brackets([closed_county()[0], Bracket { count: 2, total: 40 }])
   expect brackets.bottom_share(Fraction(1, 2))
     == Bounds { low: Fraction(1, 5), high: Fraction(1, 5) }
   expect brackets.bottom_share(Fraction(1)) == Bounds { low: Fraction(1), high: Fraction(1) }
@@ -228,8 +221,8 @@ test "people at the means reach the most equal bounds" (
 // Half of the holders have a fifth of the total, so T is (ln(2/5) + 4 ln(8/5)) / 5, and L is
 // ln(5/4).
 test "the lower Theil bounds of a table are as worked out by hand" {
-  expect is_close(Brackets(closed).theil().low, 0.19274475702175743)
-  expect Brackets(closed).mean_log_deviation() is some(bounds)
+  expect is_close(Brackets(closed_county()).theil().low, 0.19274475702175743)
+  expect Brackets(closed_county()).mean_log_deviation() is some(bounds)
     and is_close(bounds.low, 0.22314355131420976)
 }
 
@@ -265,9 +258,9 @@ test "a Theil index has no upper bound only where it could be any size" {
   expect open.theil() == TheilBounds { low: 0.0, high: none }
   expect open.mean_log_deviation()?.high is some(high) and is_close(high, 2.0.ln())
   expect Brackets([Bracket { count: 2, total: 20, low: 10 }]).theil().high == 0.0
-  expect Brackets(closed).mean_log_deviation() is some(bounds) and bounds.high is none
+  expect Brackets(closed_county()).mean_log_deviation() is some(bounds) and bounds.high is none
 
-  some_have_nothing = Brackets([Bracket { count: 1, total: 0 }, closed[1]])
+  some_have_nothing = Brackets([Bracket { count: 1, total: 0 }, closed_county()[1]])
   expect some_have_nothing.mean_log_deviation() is none
   expect some_have_nothing.theil().high is some(high) and is_close(high, plain_theil([0, 10, 30]))
 }

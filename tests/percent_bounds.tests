@@ -1,23 +1,18 @@
 // A table's bounds in percent.
 
 import inequality { Bounds, Bracket, Brackets, Fraction, PercentBounds }
-import ./helpers/figures { last_place, shown }
+import ./helpers/figures { last_place, shown, span }
+import ./helpers/fixtures { county }
 import ./helpers/generators { Amount, Places, Positive, Total, Weight, in_order_of_mean }
-
-fn span(bounds: PercentBounds) -> Text { "{bounds.low} to {bounds.high}" }
-
-fn county() -> Brackets {
-  Brackets([Bracket { count: 2, total: 10, high: 10 }, Bracket { count: 2, total: 40, high: 30 }])
-}
 
 fn three() -> Brackets { Brackets([Bracket { count: 3, total: 3, low: 0, high: 3 }]) }
 
 test "a bound that fits in the places is given exactly" {
-  expect span(county().gini_in_percent(1)) == "30.0% to 45.0%"
-  expect span(county().bottom_share_in_percent(Fraction(1, 2), 1)) == "20.0% to 20.0%"
-  expect span(county().top_share_in_percent(Fraction(1, 4), 1)) == "40.0% to 60.0%"
-  expect span(county().gini_in_percent(0)) == "30% to 45%"
-  expect span(county().gini_in_percent(6)) == "30.000000% to 45.000000%"
+  expect span(Brackets(county()).gini_in_percent(1)) == "30.0% to 45.0%"
+  expect span(Brackets(county()).bottom_share_in_percent(Fraction(1, 2), 1)) == "20.0% to 20.0%"
+  expect span(Brackets(county()).top_share_in_percent(Fraction(1, 4), 1)) == "40.0% to 60.0%"
+  expect span(Brackets(county()).gini_in_percent(0)) == "30% to 45%"
+  expect span(Brackets(county()).gini_in_percent(6)) == "30.000000% to 45.000000%"
 }
 
 test "one that doesn't is rounded" {
@@ -42,27 +37,27 @@ test "a gap that's too small for a float still counts" {
 
 test "there can't be fewer than 0 places, or more than 6" {
   places = each(Int.min_value(), -1, 7, Int.max_value())
-  expect county().gini_in_percent(places) fails :bad_places
+  expect Brackets(county()).gini_in_percent(places) fails :bad_places
 
   p = each(Fraction(1, 2), Fraction(1, 10))
-  expect county().bottom_share_in_percent(p, places) fails :bad_places
-  expect county().top_share_in_percent(p, places) fails :bad_places
+  expect Brackets(county()).bottom_share_in_percent(p, places) fails :bad_places
+  expect Brackets(county()).top_share_in_percent(p, places) fails :bad_places
 }
 
 test "a p that isn't from 0 to 1 is refused, whatever the places" {
   p = each(Fraction(10), Fraction(101, 100), Fraction(-1, 100))
   places = each(1, 7)
-  expect county().bottom_share_in_percent(p, places) fails :bad_share
-  expect county().top_share_in_percent(p, places) fails :bad_share
+  expect Brackets(county()).bottom_share_in_percent(p, places) fails :bad_share
+  expect Brackets(county()).top_share_in_percent(p, places) fails :bad_share
 }
 
 test "a p from 0 to 1 is accepted, including both" {
-  expect span(county().bottom_share_in_percent(Fraction(0), 1)) == "0.0% to 0.0%"
-  expect span(county().top_share_in_percent(Fraction(0), 1)) == "0.0% to 0.0%"
-  expect span(county().bottom_share_in_percent(Fraction(1), 1)) == "100.0% to 100.0%"
-  expect span(county().top_share_in_percent(Fraction(1), 1)) == "100.0% to 100.0%"
-  expect span(county().bottom_share_in_percent(Fraction(1, 10), 1)) == "0.0% to 4.0%"
-  expect span(county().top_share_in_percent(Fraction(1, 10), 1)) == "16.0% to 24.0%"
+  expect span(Brackets(county()).bottom_share_in_percent(Fraction(0), 1)) == "0.0% to 0.0%"
+  expect span(Brackets(county()).top_share_in_percent(Fraction(0), 1)) == "0.0% to 0.0%"
+  expect span(Brackets(county()).bottom_share_in_percent(Fraction(1), 1)) == "100.0% to 100.0%"
+  expect span(Brackets(county()).top_share_in_percent(Fraction(1), 1)) == "100.0% to 100.0%"
+  expect span(Brackets(county()).bottom_share_in_percent(Fraction(1, 10), 1)) == "0.0% to 4.0%"
+  expect span(Brackets(county()).top_share_in_percent(Fraction(1, 10), 1)) == "16.0% to 24.0%"
 }
 
 fn is_just_under(low: Fraction, high: Fraction, places: Places) -> Bool {

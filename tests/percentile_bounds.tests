@@ -1,8 +1,8 @@
 import inequality { Bracket, Brackets, Fraction }
+import ./helpers/figures { percentile_span }
 
 fn bounds(listed: [Bracket], n: Int, d: Int) -> Text {
-  found = Brackets(listed).percentile(Fraction(n, d))
-  if found.high is some(high) { "{found.low} to {high}" } else { "{found.low} up" }
+  percentile_span(Brackets(listed).percentile(Fraction(n, d)))
 }
 
 test "a bracket's mean narrows the bounds within its edges" {

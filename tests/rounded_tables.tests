@@ -2,10 +2,10 @@
 // table that was rounded, and the ways around them.
 
 import inequality { Bracket, Brackets, Fraction, Population, Row }
+import ./helpers/figures { span }
 
 fn top_percent(brackets: [Bracket]) -> Text {
-  bounds = Brackets(brackets).top_share_in_percent(Fraction(1, 100), 1)
-  "{bounds.low} to {bounds.high}"
+  span(Brackets(brackets).top_share_in_percent(Fraction(1, 100), 1))
 }
 
 fn up_to_20(count: Int, total: Int) -> Bracket { Bracket { count, total, high: 20 } }

@@ -1,24 +1,13 @@
 // Tables aren't ranked. This is what README.md says can and can't be concluded from two of them.
 
-import inequality { Bracket, Brackets, Fraction, Population }
-
-// Two holders have up to 10, and two more have up to 30.
-fn with_totals(lower: Int, upper: Int) -> Brackets {
-  Brackets([
-    Bracket { count: 2, total: lower, high: 10 },
-    Bracket { count: 2, total: upper, high: 30 },
-  ])
-}
-
-fn gini(brackets: Brackets) -> Text {
-  bounds = brackets.gini_in_percent(1)
-  "{bounds.low} to {bounds.high}"
-}
+import inequality { Brackets, Fraction, Population }
+import ./helpers/figures { span }
+import ./helpers/fixtures { county }
 
 test "ranking two tables' most equal curves doesn't rank their data" {
-  expect with_totals(10, 40).most_equal.rank(with_totals(8, 42).most_equal) == :more_equal
-  expect gini(with_totals(10, 40)) == "30.0% to 45.0%"
-  expect gini(with_totals(8, 42)) == "34.0% to 48.7%"
+  expect Brackets(county(10, 40)).most_equal.rank(Brackets(county(8, 42)).most_equal) == :more_equal
+  expect span(Brackets(county(10, 40)).gini_in_percent(1)) == "30.0% to 45.0%"
+  expect span(Brackets(county(8, 42)).gini_in_percent(1)) == "34.0% to 48.7%"
 
   first = Population.of_amounts([0, 10, 10, 30]).curve
   second = Population.of_amounts([4, 4, 21, 21]).curve
@@ -28,7 +17,7 @@ test "ranking two tables' most equal curves doesn't rank their data" {
 }
 
 test "Gini bounds that don't overlap order the indexes, but the curves may still cross" {
-  expect with_totals(10, 20).gini().high.compare(with_totals(2, 40).gini().low) < 0
+  expect Brackets(county(10, 20)).gini().high.compare(Brackets(county(2, 40)).gini().low) < 0
 
   first = Population.of_amounts([0, 10, 10, 10]).curve
   second = Population.of_amounts([1, 1, 20, 20]).curve

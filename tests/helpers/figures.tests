@@ -1,8 +1,17 @@
-// Reading figures in percent.
+// Writing bounds as text, and reading figures in percent.
 
-import inequality { Fraction }
+import inequality { Bounds, Fraction, PercentBounds, PercentileBounds }
 import ./generators { Places }
 import ./model { power_of_ten }
+
+pub fn exact_span(bounds: Bounds) -> Text { low_to_high(bounds.low, bounds.high) }
+pub fn span(bounds: PercentBounds) -> Text { low_to_high(bounds.low, bounds.high) }
+
+pub fn percentile_span(bounds: PercentileBounds) -> Text {
+  if bounds.high is some(high) { low_to_high(bounds.low, high) } else { "{bounds.low} up" }
+}
+
+fn low_to_high<T: Shown>(low: T, high: T) -> Text { "{low} to {high}" }
 
 // The share that 1 in a figure's last place stands for.
 pub fn last_place(places: Places) -> Fraction { power_of_ten(-2 - places) }
