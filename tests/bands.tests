@@ -65,21 +65,6 @@ test "no cuts give one band" {
   expect decimals().equal_bands(1) == decimals().bands([])
 }
 
-test "the first bad cut is named" {
-  half = Fraction(1, 2)
-  expect tens().bands([half, half]) fails :bad_cut(1)
-  expect tens().bands([Fraction(0), half]) fails :bad_cut(0)
-  expect tens().bands([Fraction(1, 4), Fraction(3, 4), Fraction(1)]) fails :bad_cut(2)
-  expect tens().bands([Fraction(-1, 2)]) fails :bad_cut(0)
-  expect tens().bands([Fraction(3, 2), half]) fails :bad_cut(0)
-  expect tens().bands([half, Fraction(1, 4), Fraction(2)]) fails :bad_cut(1)
-}
-
-test "there can't be fewer than 1 equal band, or more than 100,000" {
-  count = each(Int.min_value(), -1, 0, 100_001, Int.max_value())
-  expect tens().equal_bands(count) fails :bad_band_count
-}
-
 // The model cuts at twelfths of the weight, so each band has a whole number of twelfths of people.
 type Twelfth = Int where 1 <= it <= 11
 

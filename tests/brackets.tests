@@ -28,24 +28,6 @@ test "with an open top, the upper bound is approached as fewer and fewer hold th
   expect 0.5498 < near.curve.gini().to_float() < 0.55
 }
 
-test "brackets that no data could fit are refused, with the reason" {
-  expect gini([]) fails :no_holders
-  expect gini([Bracket { count: 0, total: 0 }]) fails :no_holders
-  expect gini([Bracket { count: 3, total: 0 }]) fails :nothing_held
-  expect gini([Bracket { count: -1, total: 5 }]) fails :negative(0)
-  expect gini([Bracket { count: 1, total: -5 }]) fails :negative(0)
-  expect gini([Bracket { count: 1, total: 5, low: -1 }]) fails :negative(0)
-  expect gini([closed_county()[0], Bracket { count: 0, total: 5 }]) fails :impossible_bracket(1)
-  expect gini([Bracket { count: 2, total: 9, low: 5 }]) fails :impossible_bracket(0)
-  expect gini([Bracket { count: 2, total: 11, high: 5 }]) fails :impossible_bracket(0)
-  expect gini([Bracket { count: 0, total: 0, low: 6, high: 5 }]) fails :impossible_bracket(0)
-  expect gini(closed_county().reversed()) fails :out_of_order(1)
-  expect gini([closed_county()[0], Bracket { ..closed_county()[1], low: 9 }]) fails :out_of_order(1)
-  expect gini([Bracket { count: 1, total: 5 }, Bracket { count: 2, total: 9 }]) fails :out_of_order(
-    1
-  )
-}
-
 // An edge between two brackets, and whether each of them states it.
 data Edge { amount: Amount, ends_lower: Bool, starts_upper: Bool, ties_go_up: Bool }
 

@@ -39,12 +39,3 @@ test "the largest numbers don't overflow" {
   rows = [Row { amount: most, weight: 1 }] + List.filled(4, Row { amount: 0, weight: most })
   expect "{Population(rows).curve.gini()}" == "36893488147419103228/36893488147419103229"
 }
-
-test "data with no curve is refused, with the reason" {
-  expect gini([]) fails :no_holders
-  expect Population([Row { amount: 5, weight: 0 }]) fails :no_holders
-  expect gini([0, 0]) fails :nothing_held
-  expect Population([Row { amount: 0 }, Row { amount: 5, weight: 0 }]) fails :nothing_held
-  expect gini([4, -1, 3]) fails :negative(1)
-  expect Population([Row { amount: 5, weight: -1 }]) fails :negative(0)
-}

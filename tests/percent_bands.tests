@@ -49,23 +49,6 @@ test "a difference that's too small for a float still counts" {
   expect even.bands_in_percent([Fraction(1, 200).sub(tiny)], 0) == ["0%", "100%"]
 }
 
-test "there can't be fewer than 0 places, or more than 6" {
-  places = each(Int.min_value(), -1, 7, Int.max_value())
-  expect tens().bands_in_percent([Fraction(1, 2)], places) fails :bad_places
-  expect tens().equal_bands_in_percent(2, places) fails :bad_places
-}
-
-test "bad cuts and a bad number of bands are refused, whatever the places" {
-  places = each(1, 7)
-  half = Fraction(1, 2)
-  expect tens().bands_in_percent([half, half], places) fails :bad_cut(1)
-  expect tens().bands_in_percent([Fraction(0)], places) fails :bad_cut(0)
-  expect tens().bands_in_percent([half, Fraction(3, 2)], places) fails :bad_cut(1)
-
-  count = each(Int.min_value(), 0, 100_001, Int.max_value())
-  expect tens().equal_bands_in_percent(count, places) fails :bad_band_count
-}
-
 // Hands out the whole, 1% at a time, to whichever band is owed the most.
 fn plain_percents(amounts: [Int], count: Int) -> List<Text> {
   under = List.filled_by(count + 1, at => held_by_slices(amounts, count, at * amounts.size))

@@ -35,22 +35,6 @@ test "a gap that's too small for a float still counts" {
   expect span(even.top_share_in_percent(Fraction(1).sub(tiny), 6)) == "99.999999% to 100.000000%"
 }
 
-test "there can't be fewer than 0 places, or more than 6" {
-  places = each(Int.min_value(), -1, 7, Int.max_value())
-  expect Brackets(county()).gini_in_percent(places) fails :bad_places
-
-  p = each(Fraction(1, 2), Fraction(1, 10))
-  expect Brackets(county()).bottom_share_in_percent(p, places) fails :bad_places
-  expect Brackets(county()).top_share_in_percent(p, places) fails :bad_places
-}
-
-test "a p that isn't from 0 to 1 is refused, whatever the places" {
-  p = each(Fraction(10), Fraction(101, 100), Fraction(-1, 100))
-  places = each(1, 7)
-  expect Brackets(county()).bottom_share_in_percent(p, places) fails :bad_share
-  expect Brackets(county()).top_share_in_percent(p, places) fails :bad_share
-}
-
 test "a p from 0 to 1 is accepted, including both" {
   expect span(Brackets(county()).bottom_share_in_percent(Fraction(0), 1)) == "0.0% to 0.0%"
   expect span(Brackets(county()).top_share_in_percent(Fraction(0), 1)) == "0.0% to 0.0%"

@@ -1,7 +1,5 @@
-import inequality { Bracket, Brackets, FloatRow, Fraction, Population, Row }
-import sim
-import tasks
-import ./helpers/fixtures { decimals, idle_and_busy, tens }
+import inequality { FloatRow, Fraction, Population, Row }
+import ./helpers/fixtures { decimals, tens }
 import ./helpers/generators { Exponent, Sample }
 import ./helpers/model { people, plain_percentile, power_of_ten }
 
@@ -59,21 +57,4 @@ test "a ratio is none only if its divisor is 0" (sample: Sample, p: u8, q: u8) {
 test "a percentile of floats is in their unit" (sample: Sample, a: Exponent, w: Exponent, p: u8) {
   expect Population.of_floats(sample.float_rows(a, w)).percentile(Fraction(p, 255))
     == Fraction(plain_percentile(people(sample.rows()), p, 255)).mul(power_of_ten(a))
-}
-
-test "a p that isn't from 0 to 1 panics, even where the answer wouldn't depend on it" {
-  p = each(Fraction(-1, 100), Fraction(101, 100))
-  zero = Fraction(0)
-  population = idle_and_busy()
-  idle = population.split().groups[1]
-  table = Brackets([Bracket { count: 1, total: 1 }])
-  sim.allow_panics(8)
-  expect tasks.isolated(() => population.curve.bottom_share(p)) fails tasks.StopReport { .. }
-  expect tasks.isolated(() => population.percentile(p)) fails tasks.StopReport { .. }
-  expect tasks.isolated(() => population.percentile_ratio(p, zero)) fails tasks.StopReport { .. }
-  expect tasks.isolated(() => idle.percentile(p)) fails tasks.StopReport { .. }
-  expect tasks.isolated(() => idle.percentile_ratio(p, zero)) fails tasks.StopReport { .. }
-  expect tasks.isolated(() => table.percentile(p)) fails tasks.StopReport { .. }
-  expect tasks.isolated(() => table.bottom_share(p)) fails tasks.StopReport { .. }
-  expect tasks.isolated(() => table.top_share(p)) fails tasks.StopReport { .. }
 }

@@ -1,6 +1,8 @@
 // Which data is refused, for what reason, and in what words.
 
 import inequality { Bracket, Brackets, FloatRow, Population, Problem, Row }
+import ./helpers/fixtures { closed_county, of_float_amounts }
+import ./helpers/refusal { refusal }
 
 fn text(problem: Problem) -> Text { "{problem}" }
 
@@ -17,6 +19,29 @@ test text {
   :bad_share             => "the share of the holders has to be from 0 to 1, so 10% is 1/10"
 }
 
+test "rows with no curve are refused, with the reason" {
+  expect Population.of_amounts([]) fails :no_holders
+  expect Population([Row { amount: 5, weight: 0 }]) fails :no_holders
+  expect Population.of_amounts([0, 0]) fails :nothing_held
+  expect Population([Row { amount: 0 }, Row { amount: 5, weight: 0 }]) fails :nothing_held
+  expect Population.of_amounts([4, -1, 3]) fails :negative(1)
+  expect Population([Row { amount: 5, weight: -1 }]) fails :negative(0)
+}
+
+test "floats with no curve are refused, with the reason" {
+  expect of_float_amounts([1.0, F64.nan()]) fails :not_finite(1)
+  expect of_float_amounts([1.0, 2.0, -0.5]) fails :negative(2)
+  expect of_float_amounts([]) fails :no_holders
+  expect of_float_amounts([0.0]) fails :nothing_held
+  expect with_float_weight(F64.infinity()) fails :not_finite(0)
+  expect with_float_weight(-1.0) fails :negative(0)
+  expect with_float_weight(0.0) fails :no_holders
+}
+
+fn with_float_weight(weight: F64) -> Population {
+  Population.of_floats([FloatRow { amount: 1.0, weight }])
+}
+
 test "a row whose weight is 0 is still checked" {
   expect Population([Row { amount: 1 }, Row { amount: -1, weight: 0 }]) fails :negative(1)
 
@@ -27,6 +52,25 @@ test "a row whose weight is 0 is still checked" {
 
   amount = each(F64.nan(), F64.infinity(), -F64.infinity())
   expect Population.of_floats([good, FloatRow { ..weightless, amount }]) fails :not_finite(1)
+}
+
+test "brackets that no data could fit are refused, with the reason" {
+  closed = closed_county()
+  expect Brackets([]) fails :no_holders
+  expect Brackets([Bracket { count: 0, total: 0 }]) fails :no_holders
+  expect Brackets([Bracket { count: 3, total: 0 }]) fails :nothing_held
+  expect Brackets([Bracket { count: -1, total: 5 }]) fails :negative(0)
+  expect Brackets([Bracket { count: 1, total: -5 }]) fails :negative(0)
+  expect Brackets([Bracket { count: 1, total: 5, low: -1 }]) fails :negative(0)
+  expect Brackets([closed[0], Bracket { count: 0, total: 5 }]) fails :impossible_bracket(1)
+  expect Brackets([Bracket { count: 2, total: 9, low: 5 }]) fails :impossible_bracket(0)
+  expect Brackets([Bracket { count: 2, total: 11, high: 5 }]) fails :impossible_bracket(0)
+  expect Brackets([Bracket { count: 0, total: 0, low: 6, high: 5 }]) fails :impossible_bracket(0)
+  expect Brackets(closed.reversed()) fails :out_of_order(1)
+  expect Brackets([closed[0], Bracket { ..closed[1], low: 9 }]) fails :out_of_order(1)
+
+  falling = [Bracket { count: 1, total: 5 }, Bracket { count: 2, total: 9 }]
+  expect Brackets(falling) fails :out_of_order(1)
 }
 
 test "a negative number anywhere in a bracket is refused as negative" {
@@ -82,11 +126,6 @@ fn plain_problem(brackets: [Bracket]) -> Problem? {
   none
 }
 
-fn problem_of(brackets: [Bracket]) -> Problem? {
-  _ = Brackets(brackets) catch problem { return problem }
-  none
-}
-
 test "every small pair of brackets is refused only if no data fits, and for the right reason" {
   edges: List<Int?> = [none, 0, 1, 2]
   var small = List<Bracket>()
@@ -100,7 +139,7 @@ test "every small pair of brackets is refused only if no data fits, and for the 
 
   for first in small {
     for second in small {
-      expect problem_of([first, second]) == plain_problem([first, second])
+      expect refusal(() => Brackets([first, second])) == plain_problem([first, second])
     }
   }
 }
@@ -121,6 +160,6 @@ test "longer tables are refused only if no data fits, too" (drawn: List<Nearby>)
       high: bracket.high.map(step => at + 1 + step),
     })
 
-    expect problem_of(listed) == plain_problem(listed)
+    expect refusal(() => Brackets(listed)) == plain_problem(listed)
   }
 }

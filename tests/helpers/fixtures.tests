@@ -14,6 +14,10 @@ pub fn decimals() -> Population {
   ])
 }
 
+pub fn of_float_amounts(amounts: [F64]) -> Population {
+  Population.of_floats(amounts.map(amount => FloatRow { amount }))
+}
+
 pub fn north_and_south() -> Population {
   Population([
     Row { amount: 0, group: "north" },
