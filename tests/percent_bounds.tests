@@ -3,7 +3,8 @@
 import inequality { Bounds, Bracket, Brackets, Fraction, PercentBounds }
 import ./helpers/figures { last_place, shown, span }
 import ./helpers/fixtures { county }
-import ./helpers/generators { Amount, Places, Positive, Total, Weight, in_order_of_mean }
+import ./helpers/generators { Amount, Places, Positive, Total, Weight }
+import ./helpers/tables { in_order_of_mean }
 
 fn three() -> Brackets { Brackets([Bracket { count: 3, total: 3, low: 0, high: 3 }]) }
 

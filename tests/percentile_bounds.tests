@@ -1,5 +1,10 @@
+// A table's mean, and its bounds on percentiles.
+
 import inequality { Bracket, Brackets, Fraction }
 import ./helpers/figures { percentile_span }
+import ./helpers/generators { Sample }
+import ./helpers/model { people, plain_percentile }
+import ./helpers/tables { Edge, tabulate }
 
 fn bounds(listed: [Bracket], n: Int, d: Int) -> Text {
   percentile_span(Brackets(listed).percentile(Fraction(n, d)))
@@ -45,6 +50,24 @@ test "an empty bracket at either end holds no percentile, but limits the others"
   expect bounds(listed, 1, 1) == "5 to 9"
 }
 
+test "the mean is exact, and the true percentiles are within the bounds" (
+  sample: Sample,
+  edges: List<Edge>,
+  cut: u16,
+) {
+  amounts = people(sample.rows())
+  brackets = tabulate(amounts, edges)
+  expect brackets.mean() == Fraction(amounts.sum(), amounts.size)
+
+  all = 3 * amounts.size
+  for taken in [0, Int(cut) % all, all / 2, all - 1, all] {
+    amount = Fraction(plain_percentile(amounts, taken, all))
+    bounds = brackets.percentile(Fraction(taken, all))
+    expect bounds.low.compare(amount) <= 0
+    if bounds.high is some(high) { expect amount.compare(high) <= 0 }
+  }
+}
+
 // The rest searches for data that fits a table, and knows nothing of how the bounds are found.
 
 data Holding { bracket: Int, amount: Fraction, weight: Fraction }
@@ -81,7 +104,7 @@ fn percentile(holdings: [Holding], cut: Fraction) -> Fraction {
   panic("a cut is within the whole weight")
 }
 
-fn at_the_means(listed: [Bracket]) -> List<Holding> {
+fn mean_holdings(listed: [Bracket]) -> List<Holding> {
   var holdings = List<Holding>()
   for at, bracket in listed {
     if bracket.count == 0 { continue }
@@ -97,7 +120,7 @@ fn at_the_means(listed: [Bracket]) -> List<Holding> {
 
 // Lists the data in which everyone has their bracket's mean, or one bracket has two of the amounts.
 fn candidates(listed: [Bracket], amounts: [Fraction]) -> List<List<Holding>> {
-  means = at_the_means(listed)
+  means = mean_holdings(listed)
   var found: List<List<Holding>> = [means]
   for at, whole in means {
     for low in amounts.filter(amount => amount.compare(whole.amount) < 0) {
@@ -156,7 +179,7 @@ test "no data passes a bound, and some comes as near to it as we ask" (
   high = found.high else huge
 
   amounts = [Fraction(0), huge]
-    + at_the_means(listed).map(holding => holding.amount)
+    + mean_holdings(listed).map(holding => holding.amount)
     + listed.filter_map(bracket => Fraction(try bracket.low))
     + listed.filter_map(bracket => Fraction(try bracket.high))
     + [found.low, high].flat_map(bound => [bound.sub(hair), bound.add(hair)])

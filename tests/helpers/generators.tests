@@ -1,6 +1,6 @@
 // The types that tests draw their inputs from.
 
-import inequality { Bracket, Curve, FloatRow, Population, Row }
+import inequality { Curve, FloatRow, Population, Row }
 
 // With so few values, ties, zeros and curves that touch are common.
 pub type Amount = Int where 0 <= it <= 12
@@ -34,10 +34,3 @@ pub type Places = Int where 0 <= it <= 6
 pub type BandCount = Int where 1 <= it <= 30
 pub type Positive = Int where it >= 1
 pub type Total = Int where it >= 0
-
-// Brackets with these counts and totals and no edges, in order of their means.
-pub fn in_order_of_mean(sums: [(Positive, Total)]) -> List<Bracket> {
-  var listed = sums.map(((count, total)) => Bracket { count, total })
-  listed.sort_with((a, b) => i128(a.total) * b.count < i128(b.total) * a.count)
-  listed
-}
