@@ -4,6 +4,7 @@
 
 import inequality { Fraction, Population, Row }
 import random
+import ./timing { time_of }
 
 fn population_with(amounts: Int) -> Population {
   var rng = random.new(1)
@@ -12,12 +13,6 @@ fn population_with(amounts: Int) -> Population {
     weight: 1 + rng.below(1000),
     group: "group {rng.below(50)}",
   }))
-}
-
-fn time_of<T: Owned>(work: fn() -> T fails inequality.Problem) -> Duration {
-  start = Clock.monotonic()
-  _ = work()
-  Clock.monotonic() - start
 }
 
 fn main() -> u8 {

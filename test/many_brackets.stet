@@ -6,6 +6,7 @@
 
 import inequality { Bracket, Brackets, Fraction }
 import random
+import ./timing { time_of }
 
 const n = 20_000
 
@@ -17,23 +18,17 @@ fn histogram() -> Brackets {
   }))
 }
 
-// Takes the best of three runs, since other work on the machine can hold up any one.
-fn time_of<T: Owned>(work: fn() -> T) -> Duration {
-  var best: Duration = forever
-  for _ in 0..3 {
-    start = Clock.monotonic()
-    _ = work()
-    best = min(best, Clock.monotonic() - start)
-  }
-
-  best
-}
-
 fn main() -> u8 {
   brackets = histogram()
   high = brackets.gini().high
-  yardstick = time_of(() => Fraction.of_big(high.numerator, high.denominator))
-  taken = time_of(() => brackets.gini())
+
+  // The best of three runs counts, since other work on the machine can hold up any one.
+  var yardstick: Duration = forever, taken: Duration = forever
+  for _ in 0..3 {
+    yardstick = min(yardstick, time_of(() => Fraction.of_big(high.numerator, high.denominator)))
+    taken = min(taken, time_of(() => brackets.gini()))
+  }
+
   Log.line("the bounds took {taken}, and putting one in lowest terms took {yardstick}")
   if taken <= yardstick * 5 { 0 } else { 1 }
 }
