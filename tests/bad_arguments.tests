@@ -10,18 +10,27 @@ import ./helpers/refusal { refusal }
 test "a p that isn't from 0 to 1 panics, even where the answer wouldn't depend on it" {
   p = each(Fraction(-1, 100), Fraction(101, 100))
   zero = Fraction(0)
+  half = Fraction(1, 2)
   population = idle_and_busy()
   idle = population.split().groups[1]
   table = Brackets([Bracket { count: 1, total: 1 }])
-  sim.allow_panics(8)
+  sim.allow_panics(10)
   expect tasks.isolated(() => population.curve.bottom_share(p)) fails tasks.StopReport { .. }
+  expect tasks.isolated(() => population.curve.top_share(p)) fails tasks.StopReport { .. }
   expect tasks.isolated(() => population.percentile(p)) fails tasks.StopReport { .. }
   expect tasks.isolated(() => population.percentile_ratio(p, zero)) fails tasks.StopReport { .. }
+  expect tasks.isolated(() => population.percentile_ratio(half, p)) fails tasks.StopReport { .. }
   expect tasks.isolated(() => idle.percentile(p)) fails tasks.StopReport { .. }
   expect tasks.isolated(() => idle.percentile_ratio(p, zero)) fails tasks.StopReport { .. }
   expect tasks.isolated(() => table.percentile(p)) fails tasks.StopReport { .. }
   expect tasks.isolated(() => table.bottom_share(p)) fails tasks.StopReport { .. }
   expect tasks.isolated(() => table.top_share(p)) fails tasks.StopReport { .. }
+}
+
+test "dividing a fraction by 0 panics, and so does a denominator of 0" {
+  sim.allow_panics(2)
+  expect tasks.isolated(() => Fraction(1).div(Fraction(0))) fails tasks.StopReport { .. }
+  expect tasks.isolated(() => Fraction(1, 0)) fails tasks.StopReport { .. }
 }
 
 test "the first bad cut is named" {

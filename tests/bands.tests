@@ -49,6 +49,24 @@ test "bands inside one tie have its makeup, and those that reach past it have th
   expect bands[1].share == Fraction(5, 39) and bands[2].share == Fraction(5, 13)
 }
 
+test "bands in two ties have each one's makeup, and a band across them has some of both" {
+  population = Population([
+    Row { amount: 2, weight: 3, group: "a" },
+    Row { amount: 6, weight: 1, group: "a" },
+    Row { amount: 2, weight: 1, group: "b" },
+    Row { amount: 6, weight: 3, group: "b" },
+  ])
+
+  quarters = population.equal_bands(4)
+  expect quarters.map(makeup)
+    == ["3/4 'a', 1/4 'b'", "3/4 'a', 1/4 'b'", "1/4 'a', 3/4 'b'", "1/4 'a', 3/4 'b'"]
+  expect quarters.map(band => "{band.share}") == ["1/8", "1/8", "3/8", "3/8"]
+
+  middle = population.equal_bands(3)[1]
+  expect describe(middle) == "1/3 to 2/3: 2 to 6, mean 4, share 1/3"
+  expect makeup(middle) == "1/2 'a', 1/2 'b'"
+}
+
 test "a group with no weight in a band isn't listed there" {
   expect idle_and_busy().bands([Fraction(3, 4)]).map(makeup) == ["1 'idle'", "1 'busy'"]
 }

@@ -1,7 +1,7 @@
 // A table's most equal curve, and its bounds on the Gini index and on shares.
 
 import inequality { Bounds, Bracket, Brackets, Fraction, Population }
-import ./helpers/figures { exact_span }
+import ./helpers/figures { exact_span, span }
 import ./helpers/fixtures { closed_county }
 import ./helpers/generators { Amount, Positive, Sample, Total, Weight }
 import ./helpers/model { all_gaps, held_by_slices, people, plain_points }
@@ -22,6 +22,13 @@ test "an edge that's left out comes from a neighbor's edge, or else from its mea
   expect gini([Bracket { ..bottom, high: 10 }, top]) == gini(closed_county())
   expect gini([bottom, Bracket { count: 0, total: 0, low: 10 }, top]) == gini(closed_county())
   expect gini([bottom, top]) == "3/10 to 99/200"
+}
+
+test "a table of fifths with no edges has bounds" {
+  fifths = Brackets([3, 8, 14, 23, 52].map(total => Bracket { count: 20, total }))
+  expect exact_span(fifths.gini()) == "113/250 to 2257791/4180000"
+  expect span(fifths.gini_in_percent(1)) == "45.2% to 54.1%"
+  expect span(fifths.top_share_in_percent(Fraction(1, 5), 1)) == "52.0% to 52.0%"
 }
 
 test "with an open top, the upper bound is approached as fewer and fewer hold the excess" {

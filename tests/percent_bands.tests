@@ -35,6 +35,12 @@ test "the figures add up to 100%, even where the nearest ones don't" {
     == ["21%", "30%", "49%"]
 }
 
+test "a band's figure can change with the other cuts" {
+  population = Population.of_amounts([103, 203, 694])
+  expect population.equal_bands_in_percent(3, 0) == ["10%", "20%", "70%"]
+  expect population.bands_in_percent([Fraction(2, 3)], 0) == ["31%", "69%"]
+}
+
 test "a tie goes to the richer band" {
   even = Population.of_amounts([5])
   expect even.equal_bands_in_percent(3, 1) == ["33.3%", "33.3%", "33.4%"]

@@ -1,7 +1,7 @@
 // What a table can't show. These are the limits that README.md gives, and the ways around them.
 
 import inequality { Bracket, Brackets, Fraction, Population, Row }
-import ./helpers/figures { span }
+import ./helpers/figures { exact_span, span }
 import ./helpers/fixtures { county }
 
 fn top_percent(brackets: [Bracket]) -> Text {
@@ -60,4 +60,23 @@ test "Gini bounds that don't overlap order the indexes, but the curves may still
   second = Population.of_amounts([1, 1, 20, 20]).curve
   expect first.gini().compare(second.gini()) < 0
   expect first.rank(second) is :crossing(_)
+}
+
+// The amounts -20, 10, 10, 10, 10 and 30 make this table, and their Gini index is 83.3%.
+test "the bounds assume no losses in the lowest bracket, and an edge that shows some is refused" {
+  lowest = Bracket { count: 4, total: 10, high: 10 }
+  upper = Bracket { count: 2, total: 40, high: 30 }
+  expect exact_span(Brackets([lowest, upper]).gini()) == "7/15 to 19/30"
+  expect span(Brackets([lowest, upper]).gini_in_percent(1)) == "46.6% to 63.4%"
+  expect Brackets([Bracket { ..lowest, low: -20 }, upper]) fails :negative(0)
+}
+
+test "a total that's in thousands, with a count that isn't, is taken as it's given" {
+  matched = Brackets([Bracket { count: 2000, total: 50_000, high: 30 }])
+  expect matched.mean() == Fraction(25)
+  expect exact_span(matched.gini()) == "0 to 1/6"
+
+  mismatched = Brackets([Bracket { count: 2000, total: 50, high: 30 }])
+  expect mismatched.mean() == Fraction(1, 40)
+  expect exact_span(mismatched.gini()) == "0 to 1199/1200"
 }
