@@ -105,7 +105,7 @@ The constructors fail with a `Problem` for a negative or non-finite number, for 
 ## What's proved
 These hold for every call that returns. It isn't proved that no call panics or runs forever. Rows of floats are first turned into whole numbers, and that step is only tested, so for floats the proofs start from its result.
 
-The laws are in proved.stet and on the functions. Most of the definitions that they use are in textbook.stet, meaning.stet and filling.stet.
+The laws are in proved.stet and on the functions. Most of the definitions that they use are in textbook.stet and definitions/.
 
 **Rows of whole numbers**
 - They're refused exactly when one has a negative number or nothing is held, and the `Problem` has the right reason and row.

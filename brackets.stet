@@ -5,7 +5,8 @@
 // its two edges. Every bound on an index or a share comes from one of those two cases.
 
 part gini_bounds, percent_bounds, percentile_bounds, share_bounds, theil_bounds
-part filling, proofs/equal, proofs/inside, proofs/least, proofs/limits, proofs/unequal
+part definitions/brackets
+part proofs/equal, proofs/inside, proofs/least, proofs/limits, proofs/unequal
 
 import big { Integer }
 import math
@@ -53,7 +54,7 @@ pub type Brackets {
   claim @most_equal.is_made_of(@blocks)
   claim are_extremes_of(@extremes, @blocks, @most_equal.weight(), @most_equal.total())
   claim are_limits_of(@floors, @ceilings, @listed)
-  claim are_blocks_of(@blocks, @listed.filter(has_holders))
+  claim are_bracket_sums(@blocks, @listed.filter(has_holders))
 
 // Takes the brackets in order, the lowest first. They may share an edge, but not overlap.
 pub fn Brackets.new(brackets: [Bracket]) -> Brackets fails Problem {
@@ -86,7 +87,7 @@ pub fn Brackets.new(brackets: [Bracket]) -> Brackets fails Problem {
     }
   }
 
-  prove are_blocks_of(blocks, brackets.filter(has_holders))
+  prove are_bracket_sums(blocks, brackets.filter(has_holders))
   prove every filling: Filling {
     if fits(filling, brackets) { are_sums_of(blocks, occupied(filling)) }
   } by {

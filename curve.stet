@@ -1,7 +1,7 @@
 // Lorenz curves. A curve is kept as running sums in whole numbers, and is only divided into shares
 // when a caller asks for one, so nothing is rounded on the way.
 
-part meaning
+part definitions/curve
 part ranking
 part proofs/area
 part proofs/crossings
@@ -240,12 +240,13 @@ pub fn Curve.gini(self) -> Fraction {
   claim result.is_ratio(@area(), @weight() * @total())
 
   end = @end()
-  Fraction.of_big(@spread(), end.weight.mul(end.total))
+  Fraction.of_big(@measure_area(), end.weight.mul(end.total))
 }
 
-// Returns twice the area between the curve and its diagonal, by the shoelace formula. That's also
-// the sum, over all pairs of holders, of the gap between their amounts times both weights.
-fn Curve.spread(self) -> Integer {
+// Works out what the claims call `area`, by the shoelace formula. That's twice the area between the
+// curve and its diagonal. It's also the sum, over all pairs of holders, of the gap between their
+// amounts times both weights.
+fn Curve.measure_area(self) -> Integer {
   claim result.value() == @area()
 
   var sum = Integer.from_int(0)

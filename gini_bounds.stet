@@ -6,7 +6,9 @@ part of brackets
 // are given, no tighter ones hold.
 pub fn Brackets.gini(self) -> Bounds {
   claim every filling: Filling {
-    if @admits(filling) { result.has(gini_top(filling), gini_bottom(filling)) }
+    if @admits(filling) {
+      result.has(gini_numerator(filling), gini_denominator(filling))
+    }
   }
 
   low = @most_equal.gini()

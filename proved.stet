@@ -2,8 +2,8 @@
 // returns true if its law held. Nothing imports this file.
 
 import ./brackets {
-  Bounds, Bracket, Brackets, Filling, PercentBounds, PercentileBounds, cuts_at, fits, gini_bottom,
-  gini_top, has_mean, share_bottom, share_top,
+  Bounds, Bracket, Brackets, Filling, PercentBounds, PercentileBounds, cuts_at, fits,
+  gini_denominator, gini_numerator, has_mean, share_denominator, share_numerator,
 }
 import ./curve { Curve, Point, Ranking, are_lorenz_points }
 import ./fraction { Fraction, gcd_is_right }
@@ -326,7 +326,9 @@ pub fn sum_of_group_in_bands(whole: Population, cuts: [Fraction], label: Text) -
 pub fn gini_bounds_of(listed: [Bracket]) -> Bounds {
   claim if succeeds {
     every filling: Filling {
-      if fits(filling, listed) { result.has(gini_top(filling), gini_bottom(filling)) }
+      if fits(filling, listed) {
+        result.has(gini_numerator(filling), gini_denominator(filling))
+      }
     }
   }
 
@@ -348,7 +350,7 @@ pub fn bottom_share_bounds_of(listed: [Bracket], holders: Fraction) -> Bounds {
     every filling: Filling {
       every cut: Cut {
         if fits(filling, listed) and cuts_at(cut, filling, holders.top(), holders.bottom()) {
-          result.has(share_top(filling, cut), share_bottom(filling, cut))
+          result.has(share_numerator(filling, cut), share_denominator(filling, cut))
         }
       }
     }
@@ -374,8 +376,8 @@ pub fn top_share_bounds_of(listed: [Bracket], holders: Fraction) -> Bounds {
         if fits(filling, listed)
             and cuts_at(cut, filling, holders.bottom() - holders.top(), holders.bottom()) {
           result.has(
-            share_bottom(filling, cut) - share_top(filling, cut),
-            share_bottom(filling, cut),
+            share_denominator(filling, cut) - share_numerator(filling, cut),
+            share_denominator(filling, cut),
           )
         }
       }

@@ -22,7 +22,10 @@ pub fn Brackets.top_share(self, holders: Fraction) -> Bounds {
     every cut: Cut {
       if @admits(filling)
           and cuts_at(cut, filling, holders.bottom() - holders.top(), holders.bottom()) {
-        result.has(share_bottom(filling, cut) - share_top(filling, cut), share_bottom(filling, cut))
+        result.has(
+          share_denominator(filling, cut) - share_numerator(filling, cut),
+          share_denominator(filling, cut),
+        )
       }
     }
   }

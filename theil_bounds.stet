@@ -8,14 +8,14 @@ pub data TheilBounds { low: F64, high: F64? }
 // Returns bounds on Theil's T index. It has no upper bound if the top bracket has no high edge,
 // unless everyone in that bracket is at its low edge.
 pub fn Brackets.theil(self) -> TheilBounds {
-  TheilBounds.of(@most_equal.theil(), @most_within(part => part.share, part => part.holders))
+  TheilBounds.of(@most_equal.theil(), @most_theil_within(part => part.share, part => part.holders))
 }
 
 // Returns bounds on the mean log deviation. It has no upper bound if anyone could hold nothing. The
 // result is none if someone must, since the index is then infinite.
 pub fn Brackets.mean_log_deviation(self) -> TheilBounds? {
   between = try @most_equal.mean_log_deviation()
-  TheilBounds.of(between, @most_within(part => part.holders, part => part.share))
+  TheilBounds.of(between, @most_theil_within(part => part.holders, part => part.share))
 }
 
 // Some data is right at each bound, so they're moved apart by more than rounding can have moved
@@ -31,7 +31,11 @@ fn TheilBounds.of(between: F64, most_within: F64?) -> TheilBounds {
 
 // Returns the most that a Theil index can have within the brackets, or none if there's no limit.
 // Both indexes add up x ln(x / y), and differ in which of a part's two shares is x.
-fn Brackets.most_within(self, x_of: fn(Part) -> Fraction, y_of: fn(Part) -> Fraction) -> F64? {
+fn Brackets.most_theil_within(
+  self,
+  x_of: fn(Part) -> Fraction,
+  y_of: fn(Part) -> Fraction,
+) -> F64? {
   var sum = math.ExactSum.new()
   for each in @extremes {
     bracket_x = x_of(each.poor).add(x_of(each.rich))

@@ -15,7 +15,7 @@ internal spec fn Brackets.admits(self, filling: Filling) -> Bool {
   are_sums_of(@blocks, filling) and straddle(@extremes, filling.groups, filling)
 }
 
-spec fn are_blocks_of(blocks: [Block], brackets: [Bracket]) -> Bool {
+spec fn are_bracket_sums(blocks: [Block], brackets: [Bracket]) -> Bool {
   blocks.size == brackets.size and every at, bracket in brackets {
     blocks[at].x() == bracket.count and blocks[at].y() == bracket.total
   }
@@ -57,7 +57,7 @@ proof fn the_same_are_left_out(brackets: [Bracket], groups: [[Mass]], filling: F
 }
 
 proof fn blocks_are_sums(blocks: [Block], brackets: [Bracket], filling: Filling) {
-  require fits(filling, brackets), are_blocks_of(blocks, brackets.filter(has_holders))
+  require fits(filling, brackets), are_bracket_sums(blocks, brackets.filter(has_holders))
 
   claim are_sums_of(blocks, occupied(filling))
 
@@ -138,8 +138,11 @@ proof fn gini_of_the_means(bounded: Brackets, filling: Filling, low: Fraction) {
   require are_sums_of(bounded.blocks, filling),
     low.is_ratio(lorenz.area(), lorenz.weight() * lorenz.total())
 
-  claim low.is_ratio(gini_top(filling) - gaps_within(filling.groups), gini_bottom(filling))
-  claim low.is_at_most(gini_top(filling), gini_bottom(filling))
+  claim low.is_ratio(
+    gini_numerator(filling) - gaps_within(filling.groups),
+    gini_denominator(filling),
+  )
+  claim low.is_at_most(gini_numerator(filling), gini_denominator(filling))
 
   sums_of_all(bounded, filling)
   sums_are_in_order(bounded.blocks, filling)
@@ -154,13 +157,18 @@ proof fn means_give_the_least_gini(bounded: Brackets, low: Fraction) {
 
   claim bounded.covers_gaps_between(low)
   claim every filling: Filling {
-    if bounded.admits(filling) { low.is_at_most(gini_top(filling), gini_bottom(filling)) }
+    if bounded.admits(filling) {
+      low.is_at_most(gini_numerator(filling), gini_denominator(filling))
+    }
   }
 
   prove every filling: Filling {
     if bounded.admits(filling) {
-      low.is_at_most(gini_top(filling), gini_bottom(filling))
-        and low.is_at_least(gini_top(filling) - gaps_within(filling.groups), gini_bottom(filling))
+      low.is_at_most(gini_numerator(filling), gini_denominator(filling))
+        and low.is_at_least(
+          gini_numerator(filling) - gaps_within(filling.groups),
+          gini_denominator(filling),
+        )
     }
   } by {
     gini_of_the_means(bounded, filling, low)
@@ -172,7 +180,7 @@ internal spec fn Brackets.is_never_less(self, share: Fraction, n: Int, d: Int) -
   every filling: Filling {
     every cut: Cut {
       if @admits(filling) and cuts_at(cut, filling, n, d) {
-        share.is_at_least(share_top(filling, cut), share_bottom(filling, cut))
+        share.is_at_least(share_numerator(filling, cut), share_denominator(filling, cut))
       }
     }
   }
@@ -186,7 +194,7 @@ proof fn means_give_the_most(bounded: Brackets, holders: Fraction, share: Fracti
   prove every filling: Filling {
     every cut: Cut {
       if bounded.admits(filling) and cuts_at(cut, filling, holders.top(), holders.bottom()) {
-        share.is_at_least(share_top(filling, cut), share_bottom(filling, cut))
+        share.is_at_least(share_numerator(filling, cut), share_denominator(filling, cut))
       }
     }
   } by {
@@ -199,7 +207,7 @@ proof fn means_give_the_most_at(bounded: Brackets, filling: Filling, cut: Cut, s
   require are_sums_of(bounded.blocks, filling), cut.d > 0
   require bounded.most_equal.has_share(cut.n, cut.d, share.top(), share.bottom())
 
-  claim share.is_at_least(share_top(filling, cut), share_bottom(filling, cut))
+  claim share.is_at_least(share_numerator(filling, cut), share_denominator(filling, cut))
 
   slope = cut.amount * filling.per_count
   drop = textbook.shortfall(joined(filling.groups), cut.amount)

@@ -7,7 +7,7 @@ internal spec fn Brackets.is_never_more(self, share: Fraction, n: Int, d: Int) -
   every filling: Filling {
     every cut: Cut {
       if @admits(filling) and cuts_at(cut, filling, n, d) {
-        share.is_at_most(share_top(filling, cut), share_bottom(filling, cut))
+        share.is_at_most(share_numerator(filling, cut), share_denominator(filling, cut))
       }
     }
   }
@@ -273,7 +273,7 @@ proof fn data_is_over_a_tangent(
 
   spec sums = filling.scaled(bounded.sums_before(count))
 
-  claim share_top(filling, cut)
+  claim share_numerator(filling, cut)
     >= sums.total * cut.d
       + amount * (cut.n * bounded.most_equal.weight() * filling.per_count - sums.weight * cut.d)
 
@@ -319,19 +319,19 @@ proof fn line_is_under_the_data(
 
   claim (before.total * cut.d * inner.weight + inner.total * left)
       * (filling.per_count * filling.per_amount)
-    <= share_top(filling, cut) * (one.pair.scale * inner.weight)
+    <= share_numerator(filling, cut) * (one.pair.scale * inner.weight)
 
   group = filling.groups[at]
   scaled = filling.scaled(inner)
   unit = filling.per_count * filling.per_amount
-  held = share_top(filling, cut) * one.pair.scale
+  held = share_numerator(filling, cut) * one.pair.scale
   a_group_has_two_divides(bounded, filling, at)
   both_parts_make_a_bracket(bounded, at)
   prove filling.scaled_pair(one.pair).straddles(group)
   amount = group[if side == 0 { textbook.poorest(group) } else { textbook.richest(group) }].amount
   data_is_over_a_tangent(bounded, filling, cut, at + side, amount)
   sums = filling.scaled(bounded.sums_before(at + side))
-  spare = share_top(filling, cut)
+  spare = share_numerator(filling, cut)
     - sums.total * cut.d
     - amount * (cut.n * bounded.most_equal.weight() * filling.per_count - sums.weight * cut.d)
   steeper = amount * scaled.weight - scaled.total
@@ -371,7 +371,7 @@ proof fn edges_give_the_least_at(
 
   require ends_inside(share, walk, before, inner, one.pair.scale, bounded.most_equal)
 
-  claim share.is_at_most(share_top(filling, cut), share_bottom(filling, cut))
+  claim share.is_at_most(share_numerator(filling, cut), share_denominator(filling, cut))
 
   left = walk.left_after(before, one.pair.scale, bounded.most_equal)
   top = before.total * cut.d * inner.weight + inner.total * left
@@ -380,12 +380,18 @@ proof fn edges_give_the_least_at(
   sums_of_all(bounded, filling)
   line_is_under_the_data(bounded, filling, cut, at, side, left)
   prove one.pair.scale > 0 and cut.d * inner.weight > 0
-  prove share_bottom(filling, cut) == cut.d * bounded.most_equal.total() * unit
+  prove share_denominator(filling, cut) == cut.d * bounded.most_equal.total() * unit
   curve.positive_factor(
-    share_top(filling, cut) * (one.pair.scale * inner.weight) - top * unit,
+    share_numerator(filling, cut) * (one.pair.scale * inner.weight) - top * unit,
     cut.d * bounded.most_equal.total(),
   )
-  fraction.ratio_compares(share, top, bottom, share_top(filling, cut), share_bottom(filling, cut))
+  fraction.ratio_compares(
+    share,
+    top,
+    bottom,
+    share_numerator(filling, cut),
+    share_denominator(filling, cut),
+  )
 }
 
 proof fn edges_give_the_least(
@@ -424,7 +430,7 @@ proof fn edges_give_the_least(
     every cut: Cut {
       if bounded.admits(filling)
           and cuts_at(cut, filling, walk.holders.top(), walk.holders.bottom()) {
-        share.is_at_most(share_top(filling, cut), share_bottom(filling, cut))
+        share.is_at_most(share_numerator(filling, cut), share_denominator(filling, cut))
       }
     }
   } by {
@@ -452,7 +458,7 @@ proof fn everyone_has_it_all(bounded: Brackets, walk: Walk) {
     every cut: Cut {
       if bounded.admits(filling)
           and cuts_at(cut, filling, walk.holders.top(), walk.holders.bottom()) {
-        walk.held.is_at_most(share_top(filling, cut), share_bottom(filling, cut))
+        walk.held.is_at_most(share_numerator(filling, cut), share_denominator(filling, cut))
       }
     }
   } by {
@@ -460,6 +466,7 @@ proof fn everyone_has_it_all(bounded: Brackets, walk: Walk) {
     sums_of_all(bounded, filling)
     a_group_has_two_divides(bounded, filling, size - 1)
     data_is_over_a_tangent(bounded, filling, cut, size, group[textbook.richest(group)].amount)
-    prove share_top(filling, cut) >= share_bottom(filling, cut) and share_bottom(filling, cut) > 0
+    prove share_numerator(filling, cut) >= share_denominator(filling, cut)
+      and share_denominator(filling, cut) > 0
   }
 }

@@ -373,7 +373,7 @@ proof fn extremes_are_complete(
   whole: Block,
 ) {
   require are_extremes_in(extremes, brackets, brackets.size, whole.x(), whole.y()),
-    are_blocks_of(blocks, brackets.filter(has_holders))
+    are_bracket_sums(blocks, brackets.filter(has_holders))
 
   claim are_extremes_of(extremes, blocks, whole.x(), whole.y())
   claim every filling: Filling {
@@ -431,7 +431,10 @@ proof fn gap_of_parts(
 spec fn Brackets.covers_gaps_between(self, low: Fraction) -> Bool {
   every filling: Filling {
     if @admits(filling) {
-      low.is_at_least(gini_top(filling) - gaps_within(filling.groups), gini_bottom(filling))
+      low.is_at_least(
+        gini_numerator(filling) - gaps_within(filling.groups),
+        gini_denominator(filling),
+      )
     }
   }
 }
@@ -447,7 +450,7 @@ spec fn is_room_for(most: Fraction, filling: Filling, from: Int, to: Int) -> Boo
   0 <= from <= to <= filling.groups.size
     and most.is_at_least(
       gaps_within(filling.groups[..to]) - gaps_within(filling.groups[..from]),
-      gini_bottom(filling),
+      gini_denominator(filling),
     )
 }
 
@@ -459,18 +462,18 @@ proof fn edges_cover_the_gaps(bounded: Brackets, filling: Filling, at: Int, with
 
   require within.is_ratio(pair.gap(), unit)
 
-  claim within.is_at_least(all_gaps(filling.groups[at]), gini_bottom(filling))
+  claim within.is_at_least(all_gaps(filling.groups[at]), gini_denominator(filling))
 
   group = filling.groups[at]
   whole = bounded.most_equal.weight() * bounded.most_equal.total()
   sums_of_all(bounded, filling)
   textbook.edges_have_the_most_gaps(filling.scaled_pair(pair), group)
-  prove gini_bottom(filling) == 2 * whole * filling.per_gap()
+  prove gini_denominator(filling) == 2 * whole * filling.per_gap()
   curve.positive_factor(
     2 * pair.gap() * filling.per_gap() - all_gaps(group) * (pair.scale * pair.scale),
     whole,
   )
-  fraction.ratio_compares(within, pair.gap(), unit, all_gaps(group), gini_bottom(filling))
+  fraction.ratio_compares(within, pair.gap(), unit, all_gaps(group), gini_denominator(filling))
 }
 
 proof fn edges_cover_one_bracket(bounded: Brackets, at: Int, within: Fraction) {
@@ -503,16 +506,18 @@ proof fn edges_give_the_most_gini(
     high.is_sum(low, within)
 
   claim every filling: Filling {
-    if bounded.admits(filling) { high.is_at_least(gini_top(filling), gini_bottom(filling)) }
+    if bounded.admits(filling) {
+      high.is_at_least(gini_numerator(filling), gini_denominator(filling))
+    }
   } by {
     inside = gaps_within(filling.groups)
     fraction.sum_is_at_least(
       low,
       within,
       high,
-      gini_top(filling) - inside,
+      gini_numerator(filling) - inside,
       inside,
-      gini_bottom(filling),
+      gini_denominator(filling),
     )
   }
 }

@@ -1,6 +1,6 @@
 import inequality { Fraction, Population, Ranking }
 import ./helpers/generators { Sample }
-import ./helpers/model { gaps_between, people }
+import ./helpers/model { curve_gaps, people }
 
 fn rank(a: [Int], b: [Int]) -> Ranking {
   Population.of_amounts(a).curve.rank(Population.of_amounts(b).curve)
@@ -27,7 +27,7 @@ test "a gap that no float could show still counts" {
 }
 
 test "the ranking follows the gap at every step" (a: Sample, b: Sample) {
-  gaps = gaps_between(people(a.rows()), people(b.rows()))
+  gaps = curve_gaps(people(a.rows()), people(b.rows()))
   ranking = a.curve().rank(b.curve())
   expect (ranking is :same) == gaps.all(gap => gap == 0)
   expect (ranking is :more_equal) == (gaps.all(gap => gap >= 0) and gaps.any(gap => gap > 0))
@@ -77,7 +77,7 @@ fn sign_changes(gaps: [Int]) -> List<(Fraction, Fraction, Bool)> {
 }
 
 fn has_right_crossings(a: [Int], b: [Int]) -> Bool {
-  expected = sign_changes(gaps_between(a, b))
+  expected = sign_changes(curve_gaps(a, b))
   :crossing(found) = rank(a, b) else return expected.is_empty()
   curves = [Population.of_amounts(a).curve, Population.of_amounts(b).curve]
   points = found.map(c => c.from) + found.map(c => c.to)

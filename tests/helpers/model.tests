@@ -35,7 +35,7 @@ pub fn held_by_slices(amounts: [Int], slices: Int, taken: Int) -> Int {
 
 // Returns how far a's curve is above b's at each of `a.size * b.size` even steps, and at 0. Both
 // curves are straight between the steps. The unit is 1 / (steps * a.sum() * b.sum()).
-pub fn gaps_between(a: [Int], b: [Int]) -> List<Int> {
+pub fn curve_gaps(a: [Int], b: [Int]) -> List<Int> {
   a_unit = a.size * b.sum()
   b_unit = b.size * a.sum()
   var gaps: List<Int> = [0]

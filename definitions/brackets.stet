@@ -45,17 +45,19 @@ spec fn keeps_to_edges(amount: Int, at: Int, brackets: [Bracket], per_amount: In
   }
 }
 
-// The two sides of the fraction that's the Gini index of the data.
-pub spec fn gini_top(filling: Filling) -> Int { all_gaps(joined(filling.groups)) }
+// The Gini index of the data, as a fraction.
+pub spec fn gini_numerator(filling: Filling) -> Int { all_gaps(joined(filling.groups)) }
 
-pub spec fn gini_bottom(filling: Filling) -> Int {
+pub spec fn gini_denominator(filling: Filling) -> Int {
   2 * weight_of(joined(filling.groups)) * total_of(joined(filling.groups))
 }
 
 // The same for the share that's under a cut.
-pub spec fn share_top(filling: Filling, cut: Cut) -> Int { held_under(joined(filling.groups), cut) }
+pub spec fn share_numerator(filling: Filling, cut: Cut) -> Int {
+  held_under(joined(filling.groups), cut)
+}
 
-pub spec fn share_bottom(filling: Filling, cut: Cut) -> Int {
+pub spec fn share_denominator(filling: Filling, cut: Cut) -> Int {
   total_of(joined(filling.groups)) * cut.d
 }
 
