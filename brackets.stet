@@ -6,7 +6,7 @@
 
 part gini_bounds, percent_bounds, percentile_bounds, share_bounds, theil_bounds
 part definitions/brackets
-part proofs/equal, proofs/inside, proofs/least, proofs/limits, proofs/unequal
+part proofs/equal, proofs/inside, proofs/least, proofs/limits, proofs/sums, proofs/unequal
 
 import big { Integer }
 import math
@@ -53,17 +53,13 @@ pub type Brackets {
 }
   claim @most_equal.is_made_of(@blocks)
   claim are_extremes_of(@extremes, @blocks, @most_equal.weight(), @most_equal.total())
+  claim straddle_all_data(@extremes, @listed)
   claim are_limits_of(@floors, @ceilings, @listed)
   claim are_bracket_sums(@blocks, @listed.filter(has_holders))
 
 // Takes the brackets in order, the lowest first. They may share an edge, but not overlap.
 pub fn Brackets.new(brackets: [Bracket]) -> Brackets fails Problem {
   claim if succeeds { result.lists(brackets) }
-  claim if succeeds {
-    every filling: Filling {
-      if fits(filling, brackets) { result.admits(occupied(filling)) }
-    }
-  }
 
   for at, bracket in brackets { bracket.check(at) }
   floors = floors_of(brackets)
@@ -88,12 +84,6 @@ pub fn Brackets.new(brackets: [Bracket]) -> Brackets fails Problem {
   }
 
   prove are_bracket_sums(blocks, brackets.filter(has_holders))
-  prove every filling: Filling {
-    if fits(filling, brackets) { are_sums_of(blocks, occupied(filling)) }
-  } by {
-    blocks_are_sums(blocks, brackets, filling)
-  }
-
   proof extremes_are_complete(extremes, blocks, brackets, whole)
   Brackets { most_equal, listed: brackets, floors, ceilings, extremes, blocks: proof_only(blocks) }
 }

@@ -6,7 +6,7 @@ part of brackets
 // are given, no tighter ones hold.
 pub fn Brackets.gini(self) -> Bounds {
   claim every filling: Filling {
-    if @admits(filling) {
+    if fits(filling, @listed) {
       result.has(gini_numerator(filling), gini_denominator(filling))
     }
   }

@@ -332,14 +332,7 @@ pub fn gini_bounds_of(listed: [Bracket]) -> Bounds {
     }
   }
 
-  bounds = Brackets(listed).gini()
-  prove every filling: Filling {
-    joined(brackets.occupied(filling).groups) == joined(filling.groups)
-  } by {
-    brackets.empty_groups_add_nothing(filling.groups)
-  }
-
-  bounds
+  Brackets(listed).gini()
 }
 
 // So is what any bottom fraction of that data has.
@@ -356,14 +349,7 @@ pub fn bottom_share_bounds_of(listed: [Bracket], holders: Fraction) -> Bounds {
     }
   }
 
-  bounds = Brackets(listed).bottom_share(holders)
-  prove every filling: Filling {
-    joined(brackets.occupied(filling).groups) == joined(filling.groups)
-  } by {
-    brackets.empty_groups_add_nothing(filling.groups)
-  }
-
-  bounds
+  Brackets(listed).bottom_share(holders)
 }
 
 // And so is what any top fraction has, which is what the rest don't.
@@ -384,14 +370,7 @@ pub fn top_share_bounds_of(listed: [Bracket], holders: Fraction) -> Bounds {
     }
   }
 
-  bounds = Brackets(listed).top_share(holders)
-  prove every filling: Filling {
-    joined(brackets.occupied(filling).groups) == joined(filling.groups)
-  } by {
-    brackets.empty_groups_add_nothing(filling.groups)
-  }
-
-  bounds
+  Brackets(listed).top_share(holders)
 }
 
 // And so is any percentile.

@@ -20,7 +20,7 @@ pub fn Brackets.top_share(self, holders: Fraction) -> Bounds {
 
   claim every filling: Filling {
     every cut: Cut {
-      if @admits(filling)
+      if fits(filling, @listed)
           and cuts_at(cut, filling, holders.bottom() - holders.top(), holders.bottom()) {
         result.has(
           share_denominator(filling, cut) - share_numerator(filling, cut),

@@ -45,6 +45,9 @@ spec fn keeps_to_edges(amount: Int, at: Int, brackets: [Bracket], per_amount: In
   }
 }
 
+// Whether the table was made from these brackets.
+internal spec fn Brackets.lists(self, brackets: [Bracket]) -> Bool { @listed == brackets }
+
 // The Gini index of the data, as a fraction.
 pub spec fn gini_numerator(filling: Filling) -> Int { all_gaps(joined(filling.groups)) }
 
@@ -64,6 +67,28 @@ pub spec fn share_denominator(filling: Filling, cut: Cut) -> Int {
 // Whether the cut takes the bottom n / d of the data.
 pub spec fn cuts_at(cut: Cut, filling: Filling, n: Int, d: Int) -> Bool {
   cut.n == n and cut.d == d and is_cut(joined(filling.groups), cut)
+}
+
+// Whether this share is never more than what the bottom n / d have, in any data that fits.
+internal spec fn Brackets.is_never_more(self, share: Fraction, n: Int, d: Int) -> Bool {
+  every filling: Filling {
+    every cut: Cut {
+      if fits(filling, @listed) and cuts_at(cut, filling, n, d) {
+        share.is_at_most(share_numerator(filling, cut), share_denominator(filling, cut))
+      }
+    }
+  }
+}
+
+// Whether it's never less.
+internal spec fn Brackets.is_never_less(self, share: Fraction, n: Int, d: Int) -> Bool {
+  every filling: Filling {
+    every cut: Cut {
+      if fits(filling, @listed) and cuts_at(cut, filling, n, d) {
+        share.is_at_least(share_numerator(filling, cut), share_denominator(filling, cut))
+      }
+    }
+  }
 }
 
 // Whether top / bottom is within the bounds.

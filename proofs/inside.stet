@@ -2,27 +2,11 @@
 
 part of brackets
 
-internal spec fn Brackets.lists(self, brackets: [Bracket]) -> Bool { @listed == brackets }
-
 spec fn are_limits_of(floors: [Fraction], ceilings: [Fraction?], brackets: [Bracket]) -> Bool {
   floors.size == brackets.size
     and ceilings.size == brackets.size
     and (every at, floor in floors { is_floor(floor, brackets, at) })
     and every at, ceiling in ceilings { is_ceiling(ceiling, brackets, at) }
-}
-
-proof fn table_has_the_sums(bounded: Brackets, filling: Filling) {
-  require fits(filling, bounded.listed)
-
-  spec masses = joined(filling.groups)
-
-  claim weight_of(masses) == bounded.most_equal.weight() * filling.per_count
-  claim total_of(masses) == bounded.most_equal.total() * filling.per_count * filling.per_amount
-  claim bounded.most_equal.weight() > 0 and weight_of(masses) > 0 and are_valid(masses)
-
-  blocks_are_sums(bounded.blocks, bounded.listed, filling)
-  sums_of_all(bounded, occupied(filling))
-  empty_groups_add_nothing(filling.groups)
 }
 
 spec fn count_of(brackets: [Bracket]) -> Int { brackets.sum(bracket => bracket.count) }

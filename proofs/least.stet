@@ -2,17 +2,6 @@
 
 part of brackets
 
-// Whether this share is never more than what the bottom n / d of the data have.
-internal spec fn Brackets.is_never_more(self, share: Fraction, n: Int, d: Int) -> Bool {
-  every filling: Filling {
-    every cut: Cut {
-      if @admits(filling) and cuts_at(cut, filling, n, d) {
-        share.is_at_most(share_numerator(filling, cut), share_denominator(filling, cut))
-      }
-    }
-  }
-}
-
 // The variables of `least_bottom_share`.
 spec data Walk { holders: Fraction, left: Fraction, held: Fraction }
 
@@ -268,8 +257,8 @@ proof fn data_is_over_a_tangent(
   count: Int,
   amount: Int,
 ) {
-  require are_sums_of(bounded.blocks, filling), is_cut(joined(filling.groups), cut)
-  require 0 <= count <= bounded.blocks.size, textbook.divides(amount, filling.groups, count)
+  require fits(filling, bounded.listed), is_cut(joined(filling.groups), cut)
+  require 0 <= count <= bounded.blocks.size, textbook.divides(amount, filling.nonempty(), count)
 
   spec sums = filling.scaled(bounded.sums_before(count))
 
@@ -277,22 +266,23 @@ proof fn data_is_over_a_tangent(
     >= sums.total * cut.d
       + amount * (cut.n * bounded.most_equal.weight() * filling.per_count - sums.weight * cut.d)
 
-  sums_of_all(bounded, filling)
+  table_has_the_sums(bounded, filling)
   sums_of_a_prefix(bounded.blocks, filling, count)
-  textbook.cut_is_over_a_tangent(filling.groups, count, amount, cut)
+  textbook.cut_is_over_a_tangent(filling.nonempty(), count, amount, cut)
 }
 
 proof fn a_group_has_two_divides(bounded: Brackets, filling: Filling, at: Int) {
-  require are_sums_of(bounded.blocks, filling), 0 <= at < bounded.blocks.size
+  require fits(filling, bounded.listed), 0 <= at < bounded.blocks.size
 
-  spec group = filling.groups[at]
+  spec group = filling.nonempty()[at]
 
   claim group.size > 0
-    and textbook.divides(group[textbook.poorest(group)].amount, filling.groups, at)
-    and textbook.divides(group[textbook.richest(group)].amount, filling.groups, at + 1)
+    and textbook.divides(group[textbook.poorest(group)].amount, filling.nonempty(), at)
+    and textbook.divides(group[textbook.richest(group)].amount, filling.nonempty(), at + 1)
 
-  prove every k in 0..at { is_under(filling.groups[k], group) }
-  prove every k in at + 1..filling.groups.size { is_under(group, filling.groups[k]) }
+  table_has_the_sums(bounded, filling)
+  prove every k in 0..at { is_under(filling.nonempty()[k], group) }
+  prove every k in at + 1..filling.nonempty().size { is_under(group, filling.nonempty()[k]) }
 }
 
 // The poor's line starts at a bracket's start, and rises no faster than the data's tangent there.
@@ -305,7 +295,7 @@ proof fn line_is_under_the_data(
   side: Int,
   left: Int,
 ) {
-  require bounded.admits(filling),
+  require fits(filling, bounded.listed),
     is_cut(joined(filling.groups), cut),
     0 <= at < bounded.extremes.size,
     0 <= side < 2
@@ -321,7 +311,8 @@ proof fn line_is_under_the_data(
       * (filling.per_count * filling.per_amount)
     <= share_numerator(filling, cut) * (one.pair.scale * inner.weight)
 
-  group = filling.groups[at]
+  extremes_straddle_the_data(bounded, filling, at)
+  group = filling.nonempty()[at]
   scaled = filling.scaled(inner)
   unit = filling.per_count * filling.per_amount
   held = share_numerator(filling, cut) * one.pair.scale
@@ -362,7 +353,8 @@ proof fn edges_give_the_least_at(
   walk: Walk,
   share: Fraction,
 ) {
-  require bounded.admits(filling), cuts_at(cut, filling, walk.holders.top(), walk.holders.bottom())
+  require fits(filling, bounded.listed),
+    cuts_at(cut, filling, walk.holders.top(), walk.holders.bottom())
   require 0 <= at < bounded.extremes.size, 0 <= side < 2
 
   spec one = bounded.extremes[at]
@@ -377,7 +369,7 @@ proof fn edges_give_the_least_at(
   top = before.total * cut.d * inner.weight + inner.total * left
   bottom = cut.d * inner.weight * (one.pair.scale * bounded.most_equal.total())
   unit = filling.per_count * filling.per_amount
-  sums_of_all(bounded, filling)
+  table_has_the_sums(bounded, filling)
   line_is_under_the_data(bounded, filling, cut, at, side, left)
   prove one.pair.scale > 0 and cut.d * inner.weight > 0
   prove share_denominator(filling, cut) == cut.d * bounded.most_equal.total() * unit
@@ -428,7 +420,7 @@ proof fn edges_give_the_least(
   )
   prove every filling: Filling {
     every cut: Cut {
-      if bounded.admits(filling)
+      if fits(filling, bounded.listed)
           and cuts_at(cut, filling, walk.holders.top(), walk.holders.bottom()) {
         share.is_at_most(share_numerator(filling, cut), share_denominator(filling, cut))
       }
@@ -456,14 +448,14 @@ proof fn everyone_has_it_all(bounded: Brackets, walk: Walk) {
   prove walk.holders.top() == walk.holders.bottom() and walk.held.top() == walk.held.bottom()
   prove every filling: Filling {
     every cut: Cut {
-      if bounded.admits(filling)
+      if fits(filling, bounded.listed)
           and cuts_at(cut, filling, walk.holders.top(), walk.holders.bottom()) {
         walk.held.is_at_most(share_numerator(filling, cut), share_denominator(filling, cut))
       }
     }
   } by {
-    group = filling.groups[size - 1]
-    sums_of_all(bounded, filling)
+    table_has_the_sums(bounded, filling)
+    group = filling.nonempty()[size - 1]
     a_group_has_two_divides(bounded, filling, size - 1)
     data_is_over_a_tangent(bounded, filling, cut, size, group[textbook.richest(group)].amount)
     prove share_numerator(filling, cut) >= share_denominator(filling, cut)

@@ -201,6 +201,15 @@ spec fn straddle(extremes: [Extremes], groups: [[Mass]], filling: Filling) -> Bo
   }
 }
 
+// Whether nobody is outside their bracket's extremes, in any data that fits.
+spec fn straddle_all_data(extremes: [Extremes], brackets: [Bracket]) -> Bool {
+  opaque
+
+  every filling: Filling {
+    if fits(filling, brackets) { straddle(extremes, filling.nonempty(), filling) }
+  }
+}
+
 proof fn limits_bound_the_mean(
   group: [Mass],
   floor: Fraction,
@@ -376,11 +385,23 @@ proof fn extremes_are_complete(
     are_bracket_sums(blocks, brackets.filter(has_holders))
 
   claim are_extremes_of(extremes, blocks, whole.x(), whole.y())
-  claim every filling: Filling {
-    if fits(filling, brackets) {
-      straddle(extremes, occupied(filling).groups, occupied(filling))
-    }
+  claim straddle_all_data(extremes, brackets)
+
+  prove every filling: Filling {
+    if fits(filling, brackets) { straddle(extremes, filling.nonempty(), filling) }
+  } by {
+    unfold filling.nonempty()
   }
+}
+
+proof fn extremes_straddle_the_data(bounded: Brackets, filling: Filling, at: Int) {
+  require fits(filling, bounded.listed), 0 <= at < bounded.extremes.size
+
+  claim filling.nonempty().size == bounded.extremes.size
+    and filling.scaled_pair(bounded.extremes[at].pair).straddles(filling.nonempty()[at])
+
+  unfold straddle_all_data(bounded.extremes, bounded.listed)
+  prove straddle(bounded.extremes, filling.nonempty(), filling)
 }
 
 proof fn gap_of_parts(
@@ -430,9 +451,9 @@ proof fn gap_of_parts(
 // Whether `low` covers the gaps between holders in different brackets.
 spec fn Brackets.covers_gaps_between(self, low: Fraction) -> Bool {
   every filling: Filling {
-    if @admits(filling) {
+    if fits(filling, @listed) {
       low.is_at_least(
-        gini_numerator(filling) - gaps_within(filling.groups),
+        gini_numerator(filling) - gaps_within(filling.nonempty()),
         gini_denominator(filling),
       )
     }
@@ -442,31 +463,32 @@ spec fn Brackets.covers_gaps_between(self, low: Fraction) -> Bool {
 // Whether `most` covers the gaps within the brackets `from..to`.
 spec fn Brackets.covers_gaps_within(self, most: Fraction, from: Int, to: Int) -> Bool {
   every filling: Filling {
-    if @admits(filling) { is_room_for(most, filling, from, to) }
+    if fits(filling, @listed) { is_room_for(most, filling, from, to) }
   }
 }
 
 spec fn is_room_for(most: Fraction, filling: Filling, from: Int, to: Int) -> Bool {
-  0 <= from <= to <= filling.groups.size
+  0 <= from <= to <= filling.nonempty().size
     and most.is_at_least(
-      gaps_within(filling.groups[..to]) - gaps_within(filling.groups[..from]),
+      gaps_within(filling.nonempty()[..to]) - gaps_within(filling.nonempty()[..from]),
       gini_denominator(filling),
     )
 }
 
 proof fn edges_cover_the_gaps(bounded: Brackets, filling: Filling, at: Int, within: Fraction) {
-  require bounded.admits(filling), 0 <= at < bounded.extremes.size
+  require fits(filling, bounded.listed), 0 <= at < bounded.extremes.size
 
   spec pair = bounded.extremes[at].pair
   spec unit = pair.scale * bounded.most_equal.weight() * (pair.scale * bounded.most_equal.total())
 
   require within.is_ratio(pair.gap(), unit)
 
-  claim within.is_at_least(all_gaps(filling.groups[at]), gini_denominator(filling))
+  claim within.is_at_least(all_gaps(filling.nonempty()[at]), gini_denominator(filling))
 
-  group = filling.groups[at]
+  extremes_straddle_the_data(bounded, filling, at)
+  group = filling.nonempty()[at]
   whole = bounded.most_equal.weight() * bounded.most_equal.total()
-  sums_of_all(bounded, filling)
+  table_has_the_sums(bounded, filling)
   textbook.edges_have_the_most_gaps(filling.scaled_pair(pair), group)
   prove gini_denominator(filling) == 2 * whole * filling.per_gap()
   curve.positive_factor(
@@ -489,7 +511,7 @@ proof fn edges_cover_one_bracket(bounded: Brackets, at: Int, within: Fraction) {
   claim bounded.covers_gaps_within(within, at, at + 1)
 
   prove every filling: Filling {
-    if bounded.admits(filling) { is_room_for(within, filling, at, at + 1) }
+    if fits(filling, bounded.listed) { is_room_for(within, filling, at, at + 1) }
   } by {
     edges_cover_the_gaps(bounded, filling, at, within)
   }
@@ -506,11 +528,11 @@ proof fn edges_give_the_most_gini(
     high.is_sum(low, within)
 
   claim every filling: Filling {
-    if bounded.admits(filling) {
+    if fits(filling, bounded.listed) {
       high.is_at_least(gini_numerator(filling), gini_denominator(filling))
     }
   } by {
-    inside = gaps_within(filling.groups)
+    inside = gaps_within(filling.nonempty())
     fraction.sum_is_at_least(
       low,
       within,
