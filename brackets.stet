@@ -51,6 +51,7 @@ pub type Brackets {
   extremes: List<Extremes>,
   blocks: ProofOnly<List<Block>>,
 }
+  // These are for the proofs. The claims that a caller can rely on are on the functions.
   claim @most_equal.is_made_of(@blocks)
   claim are_extremes_of(@extremes, @blocks, @most_equal.weight(), @most_equal.total())
   claim straddle_all_data(@extremes, @listed)

@@ -59,6 +59,10 @@ pub spec fn Fraction.is_times(self, other: Fraction, factor: Int) -> Bool {
   @is_ratio(other.top() * factor, other.bottom())
 }
 
+internal spec fn Fraction.is_quotient(self, a: Fraction, b: Fraction) -> Bool {
+  @is_ratio(a.top() * b.bottom(), a.bottom() * b.top())
+}
+
 // Whether this is a / b, or none if b is 0.
 pub spec fn is_quotient_if_any(found: Fraction?, a: Fraction, b: Fraction) -> Bool {
   if found is some(quotient) { b.top() != 0 and quotient.is_quotient(a, b) } else { b.top() == 0 }

@@ -6,6 +6,29 @@ part proofs/apart, proofs/cuts, proofs/edges, proofs/gaps, proofs/percentile, pr
 // An amount that each of `weight` holders has, and their label.
 pub spec data Mass { amount: Int, weight: Int, group: Text }
 
+// Whether no amount or weight is negative.
+internal spec fn are_valid(masses: [Mass]) -> Bool {
+  every mass in masses { mass.weight >= 0 and mass.amount >= 0 }
+}
+
+internal spec fn has_weight(mass: Mass) -> Bool { mass.weight != 0 }
+
+internal spec fn all_have_weight(masses: [Mass]) -> Bool {
+  every mass in masses { mass.weight > 0 }
+}
+
+// Whether `kept` has the masses that have some weight, in any order.
+internal spec fn are_kept_from(kept: [Mass], masses: [Mass]) -> Bool {
+  is_permutation(kept, masses.filter(has_weight))
+}
+
+// Whether the masses are in order of amount, the lowest first.
+internal spec fn is_rising(masses: [Mass]) -> Bool {
+  every j in 0..masses.size {
+    every i in 0..j { masses[i].amount <= masses[j].amount }
+  }
+}
+
 pub spec fn in_group(masses: [Mass], label: Text) -> [Mass] {
   masses.filter(mass => mass.group == label)
 }

@@ -14,10 +14,6 @@ internal spec fn Fraction.is_product(self, a: Fraction, b: Fraction) -> Bool {
   @is_ratio(a.top() * b.top(), a.bottom() * b.bottom())
 }
 
-internal spec fn Fraction.is_quotient(self, a: Fraction, b: Fraction) -> Bool {
-  @is_ratio(a.top() * b.bottom(), a.bottom() * b.top())
-}
-
 internal proof fn sum_over_one_bottom(
   a: Fraction,
   b: Fraction,

@@ -2,8 +2,6 @@
 
 part of textbook
 
-internal spec fn has_weight(mass: Mass) -> Bool { mass.weight != 0 }
-
 // Whether two lists have the same sums, which is all that a curve depends on.
 internal spec fn are_alike(a: [Mass], b: [Mass]) -> Bool {
   all_gaps(a) == all_gaps(b)
@@ -44,12 +42,6 @@ internal proof fn gaps_after_push(masses: [Mass], next: Mass) {
   longer = masses + [next]
 
   prove masses.sum(one => gaps_from(one, longer)) == all_gaps(masses) + gaps_from(next, masses)
-}
-
-internal spec fn is_rising(masses: [Mass]) -> Bool {
-  every j in 0..masses.size {
-    every i in 0..j { masses[i].amount <= masses[j].amount }
-  }
 }
 
 internal proof fn gaps_are_bounded(masses: [Mass]) {
@@ -127,10 +119,6 @@ internal proof fn below_is_a_prefix(masses: [Mass], count: Int, amount: Int) {
   }
 }
 
-internal spec fn are_valid(masses: [Mass]) -> Bool {
-  every mass in masses { mass.weight >= 0 and mass.amount >= 0 }
-}
-
 // What it would take to raise everyone to an amount.
 internal spec fn shortfall(masses: [Mass], amount: Int) -> Int {
   amount * weight_below(masses, amount) - total_below(masses, amount)
@@ -175,11 +163,6 @@ internal proof fn cut_holds_most(masses: [Mass], cut: Cut, amount: Int) {
   prove held_under(masses, cut) == total_below(masses, limit) * cut.d + cut.amount * left
 }
 
-// Whether `kept` has the masses that have some weight, in any order.
-internal spec fn are_kept_from(kept: [Mass], masses: [Mass]) -> Bool {
-  is_permutation(kept, masses.filter(has_weight))
-}
-
 internal proof fn kept_are_alike(kept: [Mass], masses: [Mass]) {
   require are_kept_from(kept, masses)
 
@@ -195,10 +178,6 @@ internal proof fn groups_are_kept(kept: [Mass], masses: [Mass], label: Text) {
   claim are_alike(in_group(kept, label), in_group(masses, label))
 
   kept_are_alike(in_group(kept, label), in_group(masses, label))
-}
-
-internal spec fn all_have_weight(masses: [Mass]) -> Bool {
-  every mass in masses { mass.weight > 0 }
 }
 
 internal proof fn groups_rise_too(masses: [Mass], label: Text) {
