@@ -105,6 +105,12 @@ pub spec fn PercentBounds.are_rounded_from(self, exact: Bounds, places: Int) -> 
   is_rounded_down(@low, places, exact.low) and is_rounded_up(@high, places, exact.high)
 }
 
+// Why a call for a share in percent is refused, or none if it isn't.
+spec fn refusal_of(holders: Fraction, places: Int) -> Problem? {
+  if not (0 <= holders.top() <= holders.bottom()) { return :bad_share }
+  if 0 <= places <= 6 { none } else { :bad_places }
+}
+
 pub spec fn has_mean(filling: Filling, mean: Fraction) -> Bool {
   masses = joined(filling.groups)
   weight_of(masses) > 0 and mean.is_ratio(total_of(masses), weight_of(masses) * filling.per_amount)
