@@ -29,12 +29,12 @@ data Boundary {
   // The shares of the weight and of the total that are under it.
   holders: Fraction,
   share: Fraction,
-  // The tier that it cuts, or ends, whose holders are those at `start..end`.
-  tier: Tier,
+  // The tie that it cuts, or ends, whose holders are those at `start..end`.
+  tie: Tie,
   start: Size,
   end: Size,
   tied: Frozen<Tally>,
-  // Each group in the tier has `taken / slices` of its weight under the boundary.
+  // Each group in the tie has `taken / slices` of its weight under the boundary.
   taken: Integer,
   slices: Integer,
 }
@@ -53,28 +53,28 @@ pub fn Population.bands(self, cuts: [Fraction]) -> List<Band> fails Problem {
   check_cuts(cuts)
   var bands = List<Band>(), from = @boundary(Fraction(0), none)
 
-  // The bands inside one tier all have the same makeup, and there may be very many of them, with
-  // very many groups. So they share this, which is the last band's if that was inside a tier.
-  var tier_makeup: Frozen<List<GroupShare>>? = none
+  // The bands inside one tie all have the same makeup, and there may be very many of them, with
+  // very many groups. So they share this, which is the last band's if that was inside a tie.
+  var tie_makeup: Frozen<List<GroupShare>>? = none
   for at, cut in cuts + [Fraction(1)] {
     // The bands so far are right, and `from` is where the last of them ends.
     invariant from.is_in(@masses())
       and @has_bands(bands, @masses())
       and bands.size == at
       and lead_to(bands, cuts, from.holders)
-    invariant if tier_makeup is some(same) { is_makeup_at(same, @masses(), from.cut().amount) }
+    invariant if tie_makeup is some(same) { is_makeup_at(same, @masses(), from.cut().amount) }
 
     proof next_cut_is_higher(bands, cuts, from.holders, cut)
     to = @boundary(cut, from)
-    is_inside_tier = from.start == to.start
-    makeup = if is_inside_tier and tier_makeup is some(same) {
+    is_inside_tie = from.start == to.start
+    makeup = if is_inside_tie and tie_makeup is some(same) {
       same
     } else {
       Frozen.of(@makeup(from, to))
     }
 
-    proof if is_inside_tier { inside_has_the_tiers_makeup(makeup, @masses(), from, to) }
-    tier_makeup = if is_inside_tier { makeup } else { none }
+    proof if is_inside_tie { inside_has_the_ties_makeup(makeup, @masses(), from, to) }
+    tie_makeup = if is_inside_tie { makeup } else { none }
     bands.push(@band(from, to, makeup))
     from = to
   }
@@ -149,31 +149,31 @@ fn even_cuts(count: Int) -> List<Fraction> fails Problem {
   cuts
 }
 
-// Many cuts can fall in one large tier, so a boundary shares the `previous` one's tally if it can.
+// Many cuts can fall in one large tie, so a boundary shares the `previous` one's tally if it can.
 fn Population.boundary(self, holders: Fraction, previous: read Boundary?) -> Boundary {
   require holders.is_share()
   proved require if previous is some(last) { last.is_in(@masses()) } else { true }
 
   claim result.is_in(@masses()) and result.holders == holders
 
-  tier = @curve.tier_at(holders)
-  start = @holders.partition_point(holder => holder.amount.compare(tier.amount) < 0)
-  end = @holders.partition_point(holder => holder.amount.compare(tier.amount) <= 0)
-  proof tier_is_a_slice(@masses(), tier, holders, start, end)
+  tie = @curve.tie_at(holders)
+  start = @holders.partition_point(holder => holder.amount.compare(tie.amount) < 0)
+  end = @holders.partition_point(holder => holder.amount.compare(tie.amount) <= 0)
+  proof tie_is_a_slice(@masses(), tie, holders, start, end)
   tied = if previous is some(last) and last.start == start {
     last.tied
   } else {
     fresh = tally(@holders[start..end], Tally())
-    proof slice_is_tallied(self, start, end, tier.amount.value(), tier.amount.value() + 1)
+    proof slice_is_tallied(self, start, end, tie.amount.value(), tie.amount.value() + 1)
     Frozen.of(fresh)
   }
 
   share = @curve.bottom_share(holders)
-  proof share_is_under_the_tier(self, tier, holders, share)
+  proof share_is_under_the_tie(self, tie, holders, share)
   cut = holders.numerator.mul(@curve.as_block().weight)
-  taken = cut.sub(tier.below.mul(holders.denominator))
-  slices = tier.weight.mul(holders.denominator)
-  Boundary { holders, share, tier, start, end, tied, taken, slices }
+  taken = cut.sub(tie.below.mul(holders.denominator))
+  slices = tie.weight.mul(holders.denominator)
+  Boundary { holders, share, tie, start, end, tied, taken, slices }
 }
 
 fn Population.band(
@@ -187,8 +187,8 @@ fn Population.band(
 
   claim result.from == from.holders and result.to == to.holders and @has_band(result, @masses())
 
-  is_tier_used_up = from.taken.compare(from.slices) == 0
-  lowest = if is_tier_used_up { @holders[from.end].amount } else { from.tier.amount }
+  is_tie_used_up = from.taken.compare(from.slices) == 0
+  lowest = if is_tie_used_up { @holders[from.end].amount } else { from.tie.amount }
   share = to.share.sub(from.share)
   width = to.holders.sub(from.holders)
   relative = share.div(width)
@@ -197,7 +197,7 @@ fn Population.band(
     from: from.holders,
     to: to.holders,
     lowest: @units.amount_of(lowest),
-    highest: @units.amount_of(to.tier.amount),
+    highest: @units.amount_of(to.tie.amount),
     mean: whole_mean.mul(relative),
     share,
     makeup,
@@ -214,7 +214,7 @@ fn Population.makeup(self, from: Boundary, to: Boundary) -> List<GroupShare> {
 
   claim is_makeup_of(result, @masses(), from.cut(), to.cut())
 
-  // This is the tally of `from.start..to.start`, without going over the first tier again.
+  // This is the tally of `from.start..to.start`, without going over the first tie again.
   passed = if from.start == to.start {
     Tally()
   } else {
@@ -231,8 +231,7 @@ fn Population.makeup(self, from: Boundary, to: Boundary) -> List<GroupShare> {
     labels.has(label) == (passed.has(label) or to.tied.has(label))
   }
 
-  whole =
-    weight_between(from, to, to.tier.below.sub(from.tier.below), from.tier.weight, to.tier.weight)
+  whole = weight_between(from, to, to.tie.below.sub(from.tie.below), from.tie.weight, to.tie.weight)
   zero = Integer.from_int(0)
   var makeup = List<GroupShare>()
   proof weight_is_inside(@masses(), @masses(), from, to)
@@ -264,8 +263,8 @@ fn Population.makeup(self, from: Boundary, to: Boundary) -> List<GroupShare> {
 }
 
 // Returns the weight that some holders have between two boundaries, times each one's `slices`. They
-// weigh `first` in the tier of `from`, `last` in the tier of `to`, and `passed` from the start of
-// one tier to the start of the other.
+// weigh `first` in the tie of `from`, `last` in the tie of `to`, and `passed` from the start of
+// one tie to the start of the other.
 fn weight_between(
   from: Boundary,
   to: Boundary,

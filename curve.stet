@@ -28,8 +28,9 @@ internal data Block { weight: Integer, total: Integer }
 // The weight of everyone up to some place in the order, and what they hold together.
 internal data Corner { weight: Integer, total: Integer }
 
-// Everyone who has one amount: their weight, and the weight of those who have less.
-internal data Tier { amount: Integer, weight: Integer, below: Integer }
+// Everyone who has one amount, even if that's a single holder: their weight, and the weight of
+// those who have less.
+internal data Tie { amount: Integer, weight: Integer, below: Integer }
 
 // A point of a curve: the bottom `holders` of the population have `share` of the total.
 pub data Point { holders: Fraction, share: Fraction }
@@ -180,8 +181,8 @@ pub fn Curve.bottom_share(self, holders: Fraction) -> Fraction {
   share
 }
 
-// Returns the lowest tier that reaches the bottom `holders` of the population.
-internal fn Curve.tier_at(self, holders: Fraction) -> Tier {
+// Returns the lowest tie that reaches the bottom `holders` of the population.
+internal fn Curve.tie_at(self, holders: Fraction) -> Tie {
   require holders.is_share()
 
   claim every masses: [Mass] {
@@ -192,14 +193,14 @@ internal fn Curve.tier_at(self, holders: Fraction) -> Tier {
   block = @corners[at + 1].since(@corners[at])
   division = block.total.div_rem_floor(block.weight) else panic("a curve always moves right")
   spec remainder = division.remainder.value()
-  tier = Tier { amount: division.quotient, weight: block.weight, below: @corners[at].weight }
+  tie = Tie { amount: division.quotient, weight: block.weight, below: @corners[at].weight }
   prove every masses: [Mass] {
-    if describes(self, masses) { tier.is_at(masses, holders.top(), holders.bottom()) }
+    if describes(self, masses) { tie.is_at(masses, holders.top(), holders.bottom()) }
   } by {
-    segment_is_a_tier(self, masses, at, tier, remainder, holders)
+    segment_is_a_tie(self, masses, at, tie, remainder, holders)
   }
 
-  tier
+  tie
 }
 
 // Returns the first corner whose segment reaches the weight `cut / slices`.

@@ -39,14 +39,14 @@ pub fn Group.percentile(self, p: Fraction) -> Fraction {
     }
   }
 
-  amount = if @curve is some(lorenz) { lorenz.tier_at(p).amount } else { Integer.from_int(0) }
+  amount = if @curve is some(lorenz) { lorenz.tie_at(p).amount } else { Integer.from_int(0) }
   found = @units.amount_of(amount)
   prove every masses: [Mass] {
     if are_valid(masses) and is_group_of(self, masses) {
       @units.is_percentile(found, in_group(masses, @label), p)
     }
   } by {
-    tier_has_the_percentile(self, masses, p, Level { amount: amount.value() })
+    tie_has_the_percentile(self, masses, p, Level { amount: amount.value() })
   }
 
   found

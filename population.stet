@@ -3,7 +3,7 @@
 part bands, proofs/bands, proofs/figures, proofs/makeup, proofs/totals
 
 import big { Integer }
-import ./curve { Block, Curve, Tier, are_blocks_of, describes }
+import ./curve { Block, Curve, Tie, are_blocks_of, describes }
 import ./fraction { Fraction, is_quotient_if_any }
 import ./groups { Split, is_split_of }
 import ./percent { checked_places }
@@ -184,7 +184,7 @@ pub fn Population.percentile(self, p: Fraction) -> Fraction {
 
   claim @units.is_percentile(result, @masses(), p)
 
-  amount = @curve.tier_at(p).amount
+  amount = @curve.tie_at(p).amount
   proof textbook.first_is_the_percentile(@masses(), p.top(), p.bottom(), amount.value())
   @units.amount_of(amount)
 }

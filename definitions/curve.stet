@@ -36,8 +36,8 @@ spec fn Corner.is_below(self, amount: Int, masses: [Mass]) -> Bool {
   @x() == weight_below(masses, amount) and @y() == total_below(masses, amount)
 }
 
-// Whether this is the tier of the percentile at n / d.
-internal spec fn Tier.is_at(self, masses: [Mass], n: Int, d: Int) -> Bool {
+// Whether this is the tie of the percentile at n / d.
+internal spec fn Tie.is_at(self, masses: [Mass], n: Int, d: Int) -> Bool {
   amount = @amount.value()
   textbook.is_first_to_reach(masses, n, d, amount)
     and @below.value() == weight_below(masses, amount)

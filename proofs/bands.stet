@@ -52,18 +52,18 @@ spec fn is_tally_of(weights: Tally, masses: [Mass], low: Int, high: Int) -> Bool
 }
 
 spec fn Boundary.cut(self) -> Cut {
-  Cut { n: @holders.top(), d: @holders.bottom(), amount: @tier.amount.value() }
+  Cut { n: @holders.top(), d: @holders.bottom(), amount: @tie.amount.value() }
 }
 
 spec fn Boundary.is_in(self, masses: [Mass]) -> Bool {
   cut = @cut()
   0 <= cut.n <= cut.d
-    and @tier.is_at(masses, cut.n, cut.d)
+    and @tie.is_at(masses, cut.n, cut.d)
     and @share.is_ratio(held_under(masses, cut), total_of(masses) * cut.d)
     and is_slice_of(masses, @start, @end, cut.amount)
     and is_tally_of(@tied, masses, cut.amount, cut.amount + 1)
-    and @taken.value() == cut.n * weight_of(masses) - @tier.below.value() * cut.d
-    and @slices.value() == @tier.weight.value() * cut.d
+    and @taken.value() == cut.n * weight_of(masses) - @tie.below.value() * cut.d
+    and @slices.value() == @tie.weight.value() * cut.d
 }
 
 // Whether those who have an amount are the ones at `start..end`.
@@ -74,10 +74,10 @@ spec fn is_slice_of(masses: [Mass], start: Int, end: Int, amount: Int) -> Bool {
     and masses[start].amount == amount
 }
 
-proof fn tier_is_a_slice(masses: [Mass], tier: Tier, p: Fraction, start: Int, end: Int) {
-  spec amount = tier.amount.value()
+proof fn tie_is_a_slice(masses: [Mass], tie: Tie, p: Fraction, start: Int, end: Int) {
+  spec amount = tie.amount.value()
 
-  require are_valid(masses), tier.is_at(masses, p.top(), p.bottom())
+  require are_valid(masses), tie.is_at(masses, p.top(), p.bottom())
   require textbook.is_parted_at(masses, start, amount),
     textbook.is_parted_at(masses, end, amount + 1)
 
@@ -101,11 +101,11 @@ proof fn slice_is_tallied(whole: Population, start: Int, end: Int, low: Int, hig
   }
 }
 
-proof fn share_is_under_the_tier(whole: Population, tier: Tier, p: Fraction, share: Fraction) {
+proof fn share_is_under_the_tie(whole: Population, tie: Tie, p: Fraction, share: Fraction) {
   spec masses = whole.masses()
-  spec cut = Cut { n: p.top(), d: p.bottom(), amount: tier.amount.value() }
+  spec cut = Cut { n: p.top(), d: p.bottom(), amount: tie.amount.value() }
 
-  require tier.is_at(masses, cut.n, cut.d), cut.n >= 0
+  require tie.is_at(masses, cut.n, cut.d), cut.n >= 0
   require whole.curve.has_share(cut.n, cut.d, share.top(), share.bottom())
 
   claim share.is_ratio(held_under(masses, cut), total_of(masses) * cut.d)

@@ -52,7 +52,7 @@ internal proof fn alike_share_a_cut(a: [Mass], b: [Mass], n: Int, d: Int) {
   alike_share_percentiles(a, b, n, d)
 }
 
-proof fn alike_share_a_tier(a: [Mass], b: [Mass], amount: Int) {
+proof fn alike_share_a_tie(a: [Mass], b: [Mass], amount: Int) {
   require are_alike(a, b)
 
   claim weight_below(a, amount) == weight_below(b, amount)
@@ -79,10 +79,10 @@ internal proof fn alike_weigh_the_same(
 
   claim weight_inside(in_a, a, from, to) == weight_inside(in_b, b, from, to)
 
-  alike_share_a_tier(a, b, from.amount)
-  alike_share_a_tier(a, b, to.amount)
-  alike_share_a_tier(in_a, in_b, from.amount)
-  alike_share_a_tier(in_a, in_b, to.amount)
+  alike_share_a_tie(a, b, from.amount)
+  alike_share_a_tie(a, b, to.amount)
+  alike_share_a_tie(in_a, in_b, from.amount)
+  alike_share_a_tie(in_a, in_b, to.amount)
 }
 
 proof fn ends_have_none_or_all(masses: [Mass], amount: Int, label: Text) {

@@ -65,7 +65,7 @@ internal proof fn kept_split_alike(found: Split, kept: [Mass], masses: [Mass]) {
   }
 }
 
-proof fn tier_has_the_percentile(group: Group, masses: [Mass], p: Fraction, level: Level) {
+proof fn tie_has_the_percentile(group: Group, masses: [Mass], p: Fraction, level: Level) {
   spec own = in_group(masses, group.label)
 
   require are_valid(masses), is_group_of(group, masses), 0 <= p.top() <= p.bottom()

@@ -122,8 +122,8 @@ spec fn GroupShare.is_part_at(self, masses: [Mass], amount: Int) -> Bool {
   weight != 0 and @share.is_ratio(weight, weight_at(masses, amount))
 }
 
-// A band inside one tier takes the same proportion of each group there, however wide it is.
-proof fn inside_has_the_tiers_makeup(
+// A band inside one tie takes the same proportion of each group there, however wide it is.
+proof fn inside_has_the_ties_makeup(
   makeup: [GroupShare],
   masses: [Mass],
   from: Boundary,

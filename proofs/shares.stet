@@ -59,11 +59,11 @@ proof fn segment_is_a_cut(lorenz: Curve, masses: [Mass], at: Int, n: Int, d: Int
   textbook.one_amount_between(masses, lorenz.cut_on(at, n, d).amount)
 }
 
-proof fn segment_is_a_tier(
+proof fn segment_is_a_tie(
   lorenz: Curve,
   masses: [Mass],
   at: Int,
-  tier: Tier,
+  tie: Tie,
   remainder: Int,
   p: Fraction,
 ) {
@@ -73,15 +73,15 @@ proof fn segment_is_a_tier(
   spec from = lorenz.corners[at]
   spec to = lorenz.corners[at + 1]
 
-  require tier.below.value() == from.x(), tier.weight.value() == to.x() - from.x()
-  require 0 <= remainder < tier.weight.value(),
-    tier.amount.value() * tier.weight.value() + remainder == to.y() - from.y()
+  require tie.below.value() == from.x(), tie.weight.value() == to.x() - from.x()
+  require 0 <= remainder < tie.weight.value(),
+    tie.amount.value() * tie.weight.value() + remainder == to.y() - from.y()
 
-  claim tier.is_at(masses, p.top(), p.bottom())
+  claim tie.is_at(masses, p.top(), p.bottom())
 
   amount_is_the_slope(from, to, masses)
   textbook.one_amount_between(masses, amount_on(from, to))
-  prove tier.amount.value() == amount_on(from, to)
+  prove tie.amount.value() == amount_on(from, to)
 }
 
 internal proof fn share_fits_rows(
