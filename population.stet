@@ -1,6 +1,8 @@
 // Populations whose amounts are all known.
 
-part bands, proofs/bands, proofs/figures, proofs/makeup, proofs/totals
+part bands, percent_bands
+part definitions/bands
+part proofs/bands, proofs/figures, proofs/makeup, proofs/totals
 
 import big { Integer }
 import ./curve { Block, Curve, Tie, are_blocks_of, describes }
