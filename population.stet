@@ -1,6 +1,6 @@
 // Populations whose amounts are all known.
 
-part bands, percent_bands
+part bands, makeup, percent_bands
 part definitions/bands
 part proofs/bands, proofs/figures, proofs/makeup, proofs/totals
 

@@ -33,24 +33,6 @@ proof fn even_cuts_are_good(cuts: [Fraction], count: Int) {
   claim are_good_cuts(cuts, cuts.size)
 }
 
-spec fn weight_in(weights: Tally, label: Text) -> Int {
-  if weights.get(label) is some(weight) { weight.value() } else { 0 }
-}
-
-spec fn is_tally_with(after: Tally, before: Tally, masses: [Mass]) -> Bool {
-  every label: Text {
-    weight_in(after, label) == weight_in(before, label) + weight_of(in_group(masses, label))
-  }
-}
-
-// Whether this is the tally of those who have at least `low`, and less than `high`.
-spec fn is_tally_of(weights: Tally, masses: [Mass], low: Int, high: Int) -> Bool {
-  every label: Text {
-    weight_in(weights, label)
-      == weight_below(in_group(masses, label), high) - weight_below(in_group(masses, label), low)
-  }
-}
-
 spec fn Boundary.cut(self) -> Cut {
   Cut { n: @holders.top(), d: @holders.bottom(), amount: @tie.amount.value() }
 }
@@ -61,7 +43,6 @@ spec fn Boundary.is_in(self, masses: [Mass]) -> Bool {
     and @tie.is_at(masses, cut.n, cut.d)
     and @share.is_ratio(held_under(masses, cut), total_of(masses) * cut.d)
     and is_slice_of(masses, @start, @end, cut.amount)
-    and is_tally_of(@tied, masses, cut.amount, cut.amount + 1)
     and @taken.value() == cut.n * weight_of(masses) - @tie.below.value() * cut.d
     and @slices.value() == @tie.weight.value() * cut.d
 }
@@ -82,23 +63,6 @@ proof fn tie_is_a_slice(masses: [Mass], tie: Tie, p: Fraction, start: Int, end: 
     textbook.is_parted_at(masses, end, amount + 1)
 
   claim is_slice_of(masses, start, end, amount)
-}
-
-proof fn slice_is_tallied(whole: Population, start: Int, end: Int, low: Int, high: Int) {
-  spec masses = whole.masses()
-
-  require textbook.is_parted_at(masses, start, low),
-    textbook.is_parted_at(masses, end, high),
-    start <= end
-
-  claim every label: Text {
-    weight_of(in_group(held_masses(whole.holders[start..end]), label))
-      == weight_below(in_group(masses, label), high) - weight_below(in_group(masses, label), low)
-  } by {
-    textbook.group_below_is_a_prefix(masses, start, low, label)
-    textbook.group_below_is_a_prefix(masses, end, high, label)
-    prove masses[..end] == masses[..start] + held_masses(whole.holders[start..end])
-  }
 }
 
 proof fn share_is_under_the_tie(whole: Population, tie: Tie, p: Fraction, share: Fraction) {

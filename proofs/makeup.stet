@@ -2,24 +2,93 @@
 
 part of population
 
-spec fn mix(from: Boundary, to: Boundary, passed: Int, first: Int, last: Int) -> Int {
-  opaque
-
-  (passed * to.slices.value() + last * to.taken.value()) * from.slices.value()
-    - first * from.taken.value() * to.slices.value()
+spec fn weight_in(weights: Tally, label: Text) -> Int {
+  if weights.get(label) is some(weight) { weight.value() } else { 0 }
 }
 
-proof fn weight_is_inside(own: [Mass], masses: [Mass], from: Boundary, to: Boundary) {
-  require from.is_in(masses), to.is_in(masses)
+spec fn has_no_zero(weights: Tally) -> Bool {
+  every label: Text { not weights.has(label) or weight_in(weights, label) > 0 }
+}
+
+spec fn is_tally(weights: Tally, masses: [Mass]) -> Bool {
+  has_no_zero(weights) and every label: Text {
+    weight_in(weights, label) == weight_of(in_group(masses, label))
+  }
+}
+
+// Whether this is the tally of those who have at least `low`, and less than `high`.
+spec fn is_tally_of(weights: Tally, masses: [Mass], low: Int, high: Int) -> Bool {
+  every label: Text {
+    weight_in(weights, label)
+      == weight_below(in_group(masses, label), high) - weight_below(in_group(masses, label), low)
+  }
+}
+
+spec fn is_tally_at(weights: Tally, masses: [Mass], amount: Int) -> Bool {
+  is_tally_of(weights, masses, amount, amount + 1)
+}
+
+spec fn is_tally_of_tie(weights: Tally, tie: Tie, masses: [Mass]) -> Bool {
+  has_no_zero(weights)
+    and is_tally_at(weights, masses, tie.amount.value())
+    and tie.weight.value() == weight_at(masses, tie.amount.value())
+}
+
+// Whether these are the groups of all who have one amount.
+spec fn TiedGroups.are_at(self, masses: [Mass], amount: Int) -> Bool {
+  opaque
+
+  has_no_zero(@weights)
+    and is_tally_at(@weights, masses, amount)
+    and if @makeup is some(parts) { is_makeup_at(parts, masses, amount) } else { true }
+}
+
+proof fn slice_is_tallied(whole: Population, start: Int, end: Int, low: Int, high: Int) {
+  spec masses = whole.masses()
+
+  require textbook.is_parted_at(masses, start, low),
+    textbook.is_parted_at(masses, end, high),
+    start <= end
+
+  claim every label: Text {
+    weight_of(in_group(held_masses(whole.holders[start..end]), label))
+      == weight_below(in_group(masses, label), high) - weight_below(in_group(masses, label), low)
+  } by {
+    textbook.group_below_is_a_prefix(masses, start, low, label)
+    textbook.group_below_is_a_prefix(masses, end, high, label)
+    prove masses[..end] == masses[..start] + held_masses(whole.holders[start..end])
+  }
+}
+
+spec fn Portions.are_between(self, from: Boundary, to: Boundary) -> Bool {
+  opaque
+
+  @lower.value() == (from.slices.value() - from.taken.value()) * to.slices.value()
+    and @middle.value() == from.slices.value() * to.slices.value()
+    and @upper.value() == to.taken.value() * from.slices.value()
+}
+
+spec fn Portions.applied_to(self, lower: Int, middle: Int, upper: Int) -> Int {
+  opaque
+
+  lower * @lower.value() + middle * @middle.value() + upper * @upper.value()
+}
+
+proof fn weight_is_inside(
+  own: [Mass],
+  masses: [Mass],
+  from: Boundary,
+  to: Boundary,
+  portions: Portions,
+) {
+  require from.is_in(masses), to.is_in(masses), portions.are_between(from, to)
 
   spec low = from.cut().amount
   spec high = to.cut().amount
 
-  claim weight_inside(own, masses, from.cut(), to.cut()) == mix(
-    from,
-    to,
-    weight_below(own, high) - weight_below(own, low),
+  claim weight_inside(own, masses, from.cut(), to.cut()) == portions.applied_to(
     weight_at(own, low),
+    weight_below(own, high) - weight_below(own, low + 1),
     weight_at(own, high),
   )
 
@@ -72,37 +141,33 @@ proof fn one_more_label(
 proof fn others_have_no_weight(
   makeup: [GroupShare],
   labels: [Text],
-  passed: Tally,
+  lower: Tally,
+  middle: Tally,
+  upper: Tally,
   masses: [Mass],
   from: Boundary,
   to: Boundary,
+  portions: Portions,
 ) {
-  require from.is_in(masses),
-    to.is_in(masses),
-    are_valid(masses),
-    from.cut().amount <= to.cut().amount
-  require is_tally_of(passed, masses, from.cut().amount, to.cut().amount)
+  spec low = from.cut().amount
+  spec high = to.cut().amount
+
+  require from.is_in(masses), to.is_in(masses), portions.are_between(from, to)
+  require is_tally_at(lower, masses, low), is_tally_at(upper, masses, high)
+  require is_tally_of(middle, masses, low + 1, high)
   require is_makeup_among(makeup, labels, masses, from.cut(), to.cut())
   require every label: Text {
-    labels.has(label) == (passed.has(label) or to.tied.has(label))
+    labels.has(label) == (lower.has(label) or middle.has(label) or upper.has(label))
   }
 
   claim is_makeup_of(makeup, masses, from.cut(), to.cut())
 
-  low = from.cut().amount
-  high = to.cut().amount
   prove every label: Text {
     if not labels.has(label) {
       weight_inside(in_group(masses, label), masses, from.cut(), to.cut()) == 0
     }
   } by {
-    own = in_group(masses, label)
-    if low < high {
-      textbook.below_only_grows(own, low, low + 1)
-      textbook.below_only_grows(own, low + 1, high)
-    }
-
-    weight_is_inside(own, masses, from, to)
+    weight_is_inside(in_group(masses, label), masses, from, to, portions)
   }
 }
 
