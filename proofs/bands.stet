@@ -186,7 +186,6 @@ proof fn mean_is_a_quotient(
 
   claim band.mean.is_ratio(held * unit.top(), span * weight * unit.bottom())
 
-  fraction.ratio_has_its_sign(width, span, slices)
   fraction.quotient_of_ratios(band.share, width, relative, held, total * slices, span, slices)
   fraction.product_of_ratios(
     whole_mean,

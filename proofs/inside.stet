@@ -133,6 +133,8 @@ proof fn floor_limits_it(
   far = weight_of(group) - weight_below(group, amount.top)
   textbook.total_is_at_least(group, amount.top, edge, floor.bottom())
   held = total_of(group) * floor.bottom() - edge * weight_of(group)
+
+  // What the group holds above the floor is its weight times the mean's distance from there.
   prove width(floor, mean) * amount.bottom * weight_of(group) == held * mean.bottom()
   far_ones_move_the_mean(
     gap * mean.bottom(),
@@ -161,14 +163,12 @@ proof fn ceiling_limits_it(
   claim width(mean, top) != 0 or mean.is_at_most(amount.top, amount.bottom)
 
   textbook.below_is_all_or_none(group, amount.top + 1)
-  textbook.below_is_all_or_none(group, amount.top)
   edge = top.top() * amount.bottom
   gap = edge - amount.top * top.bottom()
   far = weight_below(group, amount.top + 1)
   textbook.total_is_at_most(group, amount.top, edge, top.bottom())
   lacking = edge * weight_of(group) - total_of(group) * top.bottom()
   prove width(mean, top) * amount.bottom * weight_of(group) == lacking * mean.bottom()
-  prove (lacking - gap * far) * mean.bottom() >= 0
   far_ones_move_the_mean(
     gap * mean.bottom(),
     width(mean, top) * amount.bottom,

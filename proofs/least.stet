@@ -318,7 +318,6 @@ proof fn line_is_under_the_data(
   held = share_numerator(filling, cut) * one.pair.scale
   a_group_has_two_divides(bounded, filling, at)
   both_parts_make_a_bracket(bounded, at)
-  prove filling.scaled_pair(one.pair).straddles(group)
   amount = group[if side == 0 { textbook.poorest(group) } else { textbook.richest(group) }].amount
   data_is_over_a_tangent(bounded, filling, cut, at + side, amount)
   sums = filling.scaled(bounded.sums_before(at + side))

@@ -205,7 +205,6 @@ proof fn inside_has_the_ties_makeup(
   a = from.cut()
   b = to.cut()
   factor = (b.n * a.d - a.n * b.d) * weight_of(masses) * weight_at(masses, amount)
-  prove a.amount == b.amount
   prove weight_at(masses, amount) > 0 and weight_of(masses) > 0
   prove factor > 0
   inside_is_in_proportion(masses, masses, a, b, factor)

@@ -82,8 +82,6 @@ proof fn table_has_the_sums(bounded: Brackets, filling: Filling) {
   unfold filling.nonempty()
   the_same_are_left_out(bounded.listed, filling.groups, filling)
   empty_groups_add_nothing(filling.groups)
-  prove are_sums_of(bounded.blocks, filling)
   sums_of_a_prefix(bounded.blocks, filling, bounded.blocks.size)
   textbook.joining_keeps_valid(filling.nonempty())
-  prove bounded.most_equal.weight() > 0
 }

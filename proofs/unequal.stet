@@ -386,12 +386,6 @@ proof fn extremes_are_complete(
 
   claim are_extremes_of(extremes, blocks, whole.x(), whole.y())
   claim straddle_all_data(extremes, brackets)
-
-  prove every filling: Filling {
-    if fits(filling, brackets) { straddle(extremes, filling.nonempty(), filling) }
-  } by {
-    unfold filling.nonempty()
-  }
 }
 
 proof fn extremes_straddle_the_data(bounded: Brackets, filling: Filling, at: Int) {
@@ -401,7 +395,6 @@ proof fn extremes_straddle_the_data(bounded: Brackets, filling: Filling, at: Int
     and filling.scaled_pair(bounded.extremes[at].pair).straddles(filling.nonempty()[at])
 
   unfold straddle_all_data(bounded.extremes, bounded.listed)
-  prove straddle(bounded.extremes, filling.nonempty(), filling)
 }
 
 proof fn gap_of_parts(
