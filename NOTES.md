@@ -15,6 +15,4 @@ None.
 
 ## Other rules
 - A row whose weight is 0 counts for nothing, but its amount is still checked.
-- Labels are compared exactly, so "North" and "north" are two groups. Rows with no label make up the group "".
 - A bracket whose count is 0 must have a total of 0. Its edges still limit the brackets beside it.
-- Bands take time and memory for each row and each band, and never for each group in each band of a tie. A million rows in 3,000 groups give 100,000 bands in under 2 GB and 10 seconds, with equal bands or a list of cuts, and a tie at any amount.
