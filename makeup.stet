@@ -57,13 +57,9 @@ fn makeup_inside(tie: Tie, weights: Tally) -> List<GroupShare> {
   }
 
   labels = weights.keys().sorted()
-  prove labels.all_distinct(label => label)
-  prove every label: Text { labels.has(label) == weights.has(label) }
   makeup =
     labels.map(label => GroupShare { label, share: Fraction.of_big(weights[label], tie.weight) })
-  prove makeup.map(part => part.label) == labels
-  prove makeup.all_distinct(part => part.label)
-  prove every label in labels { makeup.any(part => part.label == label) }
+  proof each_label_is_listed_once(makeup, labels, weights)
   makeup
 }
 

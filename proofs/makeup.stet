@@ -187,6 +187,19 @@ spec fn GroupShare.is_part_at(self, masses: [Mass], amount: Int) -> Bool {
   weight != 0 and @share.is_ratio(weight, weight_at(masses, amount))
 }
 
+proof fn each_label_is_listed_once(makeup: [GroupShare], labels: [Text], weights: Tally) {
+  require labels == weights.keys().sorted(), makeup.map(part => part.label) == labels
+
+  claim makeup.all_distinct(part => part.label)
+  claim every label: Text {
+    weights.has(label) == makeup.any(part => part.label == label)
+  }
+
+  prove labels.all_distinct(label => label)
+  prove every label: Text { labels.has(label) == weights.has(label) }
+  prove every label in labels { makeup.any(part => part.label == label) }
+}
+
 // A band inside one tie takes the same proportion of each group there, however wide it is.
 proof fn inside_has_the_ties_makeup(
   makeup: [GroupShare],
