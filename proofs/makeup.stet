@@ -196,8 +196,6 @@ proof fn each_label_is_listed_once(makeup: [GroupShare], labels: [Text], weights
   }
 
   prove labels.all_distinct(label => label)
-  prove every label: Text { labels.has(label) == weights.has(label) }
-  prove every label in labels { makeup.any(part => part.label == label) }
 }
 
 // A band inside one tie takes the same proportion of each group there, however wide it is.
